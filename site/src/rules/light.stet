@@ -1,0 +1,88 @@
+// Who gets each ray, and how the rays add up. Surfaces are numbered with the plant's own leaves
+// first, and then whatever else stands in the garden.
+import ./beam { Crossing, ray_count }
+
+// Where a ray ends.
+pub data Hit { surface: Size, distance: Int }
+
+// Whether each ray ends on the first surface that it meets, and nowhere if it meets none.
+pub spec fn are_first_hits(hits: [Hit?], crossings: [List<Crossing>]) -> Bool {
+  hits.size == ray_count and are_real(hits, crossings) and every met in crossings {
+    every crossing in met { is_stopped_by(hits, crossing) }
+  }
+}
+
+// A ray only ends on a surface that it really meets, and at the place where it meets it.
+spec fn are_real(hits: [Hit?], crossings: [List<Crossing>]) -> Bool {
+  every ray, end in hits {
+    if end is some(hit) {
+      hit.surface < crossings.size and any crossing in crossings[hit.surface] {
+        crossing.ray == ray and crossing.distance == hit.distance
+      }
+    }
+  }
+}
+
+// The crossing's ray ends there, or sooner.
+spec fn is_stopped_by(hits: [Hit?], crossing: Crossing) -> Bool {
+  hits[crossing.ray] is some(hit) and hit.distance <= crossing.distance
+}
+
+// `crossings` has a list for each surface. In a dead heat, the surface that's listed first wins.
+pub fn first_hits(crossings: [List<Crossing>]) -> List<Hit?> {
+  claim are_first_hits(result, crossings)
+
+  var hits = List<Hit?>.filled(ray_count, none)
+  for surface, met in crossings {
+    for crossing in met {
+      if hits[crossing.ray] is some(hit) and hit.distance <= crossing.distance { continue }
+      hits[crossing.ray] = Hit { surface, distance: crossing.distance }
+    }
+  }
+
+  hits
+}
+
+// The light that a plant caught, at one point for each ray.
+pub type Score { pub readonly by_leaf: List<Int>, pub readonly total: Int }
+  // The leaves' scores add up exactly to the plant's.
+  claim @total == @by_leaf.sum()
+  claim every points in @by_leaf { points >= 0 }
+
+pub fn Score.zero(leaf_count: Size) -> Score {
+  claim result.total == 0 and result.by_leaf == List.filled(leaf_count, 0)
+
+  Score { by_leaf: List.filled(leaf_count, 0), total: 0 }
+}
+
+pub fn Score.of(hits: [Hit?], leaf_count: Size) -> Score {
+  claim result.by_leaf.size == leaf_count
+
+  // A leaf scores just the rays that end on it.
+  claim every leaf, points in result.by_leaf {
+    points == hits.count(end => end is some(hit) and hit.surface == leaf)
+  }
+
+  // No ray is counted twice, and none that ends on a fence or a neighbor is counted at all.
+  claim result.total == hits.count(end => end is some(hit) and hit.surface < leaf_count)
+
+  var by_leaf = List.filled(leaf_count, 0), total = 0
+  for end in hits {
+    if end is some(hit) and hit.surface < leaf_count {
+      by_leaf[hit.surface] += 1
+      total += 1
+    }
+  }
+
+  Score { by_leaf, total }
+}
+
+pub fn Score.plus(self, other: Score) -> Score {
+  require other.by_leaf.size == @by_leaf.size
+  claim result.total == @total + other.total and result.by_leaf.size == @by_leaf.size
+  claim every leaf, points in result.by_leaf { points == @by_leaf[leaf] + other.by_leaf[leaf] }
+
+  var by_leaf = List<Int>()
+  for leaf, points in @by_leaf { by_leaf.push(points + other.by_leaf[leaf]) }
+  Score { by_leaf, total: @total + other.total }
+}
