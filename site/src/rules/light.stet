@@ -55,16 +55,17 @@ pub fn Score.zero(leaf_count: Size) -> Score {
   Score { by_leaf: List.filled(leaf_count, 0), total: 0 }
 }
 
+// Whether each leaf scores just the rays that end on it. So no ray is counted twice, and none that
+// ends on a fence or a neighbor is counted at all.
+pub spec fn is_score_of(score: Score, hits: [Hit?]) -> Bool {
+  score.total == hits.count(end => end is some(hit) and hit.surface < score.by_leaf.size)
+    and every leaf, points in score.by_leaf {
+      points == hits.count(end => end is some(hit) and hit.surface == leaf)
+    }
+}
+
 pub fn Score.of(hits: [Hit?], leaf_count: Size) -> Score {
-  claim result.by_leaf.size == leaf_count
-
-  // A leaf scores just the rays that end on it.
-  claim every leaf, points in result.by_leaf {
-    points == hits.count(end => end is some(hit) and hit.surface == leaf)
-  }
-
-  // No ray is counted twice, and none that ends on a fence or a neighbor is counted at all.
-  claim result.total == hits.count(end => end is some(hit) and hit.surface < leaf_count)
+  claim result.by_leaf.size == leaf_count and is_score_of(result, hits)
 
   var by_leaf = List.filled(leaf_count, 0), total = 0
   for end in hits {
