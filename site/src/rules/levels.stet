@@ -19,8 +19,8 @@ pub table Level | title: Str       | story: Str {
 
 // Only the wild patch depends on the seed.
 pub table plot_for(level: Level, seed: Int) -> Plot {
-  :sprout   | _ => Plot { leaves: grow(4, 3) }
-  :open_bed | _ => Plot { leaves: grow(8, 12) }
+  :sprout   | _ => Plot { leaves: grow(4, 9) }
+  :open_bed | _ => Plot { leaves: grow(8, 0) }
   :fence    | _ => Plot { leaves: grow(7, 5), fences: [fence_to(east, 380.0)] }
   :neighbor | _ => Plot { leaves: grow(8, 21), season: :late_summer, neighbors: [neighbor_to(165.0, 520.0)] }
   :alley    | _ => Plot { leaves: grow(9, 8), fences: [fence_to(east, 390.0), fence_to(west, 340.0)] }
