@@ -46,21 +46,33 @@ body { background: var(--paper) }
 
 .notebook { display: flex; flex-direction: column; gap: 12px; padding: 0 4px; overflow-y: auto }
 .notebook > * { flex: none }
-.notebook h2 { margin: 0; font-size: 1.6rem }
+.notebook h2 { margin: 0; font: bold 1.7rem var(--font-heading) }
 .notebook h2 small { margin-left: 10px; color: var(--muted-foreground); font: italic 1rem var(--font-heading) }
 .notebook hgroup p { margin: 2px 0 0; color: var(--muted-foreground) }
 
 /* The garden keeps its daylight colors in dark mode. */
 
-.sky { position: relative; background: linear-gradient(#8fcbee, #eaf6f2) }
+.sky {
+  position: relative;
+  background: linear-gradient(
+    color-mix(in oklab, #7cc2ee, #8f9fd8 var(--dusk)),
+    color-mix(in oklab, #e6f5f4, #ffd29c var(--dusk)) 55%
+  );
+}
+
 .scene { position: absolute; inset: 0; width: 100%; height: 100%; user-select: none }
 .scene path { stroke-linecap: round; stroke-linejoin: round }
 .scene text { text-anchor: middle; dominant-baseline: central }
 
-.earth { fill: #7b5636 }
+.sun path { stroke: #ffc933; stroke-width: 4 }
+.sun .disc { fill: #ffd84a; stroke: #fff3b0; stroke-width: 3 }
+.sun-path { fill: #fff; opacity: 0.75 }
+
+.far-hills { fill: #a9cdbb }
+.near-hills { fill: #a3c48c }
 .lawn { fill: #b9cf86 }
 .soil { fill: #c9a273; stroke: #b48c5e; stroke-width: 3 }
-.pebbles { stroke: #ad8558; stroke-width: 3.5 }
+.pebbles { stroke: #ad8558; stroke-width: 4.5 }
 .tufts { fill: none; stroke: #8fae5d; stroke-width: 2 }
 .compass { fill: #6d4b2b; font: bold 20px var(--font-heading) }
 
@@ -70,4 +82,16 @@ body { background: var(--paper) }
 .stalk { stroke: #6f9f3f; stroke-width: 4.5 }
 .blade { stroke: #1f4423; stroke-width: 1.2 }
 .fold { fill: #0b2a10; opacity: 0.08 }
-.veins { fill: none; stroke: #f5ffd6; stroke-width: 1.2; opacity: 0.45 }
+.veins { fill: none; stroke: #f5ffd6; stroke-width: 1.1; opacity: 0.35 }
+.rays { stroke: #fff08a; stroke-width: 2.3; opacity: 0.85 }
+.shade { fill: #06202b; opacity: 0.48 }
+.ground-shadows { fill: #1d2a33; opacity: 0.24 }
+.ground-shadows .of-stem { stroke: #1d2a33 }
+
+/* The bar under the garden. */
+
+.timeline { display: flex; align-items: center; gap: 8px 20px; padding: 10px 16px }
+.hours { flex: 1; min-width: 0 }
+.hours input { display: block; width: 100%; margin: 0; accent-color: var(--sunlight) }
+.clock { width: 7.5rem; margin: 0; color: var(--muted-foreground); font-size: 0.85rem }
+.clock strong { display: block; color: var(--foreground); font: bold 1.5rem var(--font-heading) }

@@ -3,6 +3,7 @@ import icons { Icon }
 import ./rules/levels { Level }
 import ./state/garden
 import ./views/scene { Scene }
+import ./views/timeline { Timeline }
 
 view Page() {
   <div class="game">
@@ -12,7 +13,8 @@ view Page() {
     </header>
     <main>
       <section class="stage" aria-label="Garden">
-        <div class="sky"><Scene/></div>
+        <Scene/>
+        <Timeline/>
       </section>
       <section class="notebook" aria-label="Notebook">
         <hgroup>

@@ -1,4 +1,6 @@
-import test_tabs { css, open_tab }
+import test_tabs { BrowserTab, css, open_tab }
+import ./rules/day
+import ./rules/seedling
 
 with test_tabs
 
@@ -8,4 +10,36 @@ test "each plot shows its own seedling" {
   tab.click("Crowded Corner")
   expect tab.count(css(".scene .leaf")) == 12
   expect tab.texts(css("nav [aria-current=true]")) == ["Crowded Corner"]
+}
+
+fn dots_on(tab: BrowserTab, leaf: Int) -> Int {
+  (tab.attribute(css("[data-leaf='{leaf}'] .rays"), "d") else "").bytes.count(byte => byte == 'M')
+}
+
+test "each leaf has a dot for every ray that it catches at the chosen hour" {
+  tab = open_tab("/")
+  tab.click("Morning Fence")
+  hour = each(7, 12, 17)
+  tab.type("Hour", "{hour}")
+  score = day.expose(levels.plot_for(:fence, 1), seedling.huddle(7), hour).score
+  expect List.filled_by(7, i => dots_on(tab, i + 1)) == score.by_leaf
+  expect tab.texts(css(".clock > *")) == ["{hour}:00", "{score.total} rays caught"]
+}
+
+fn sun_x(tab: BrowserTab) -> F64 {
+  transform = tab.attribute(css(".sun"), "transform") else panic("the sun has no place")
+  transform["translate(".size..].cut(' ').0.to_float()
+    else panic("the sun's place has another form")
+}
+
+test "the sun crosses from left to right, and the shadows follow it" {
+  tab = open_tab("/")
+  tab.type("Hour", "7")
+  morning_shade = tab.attribute(css("[data-leaf='1'] .shade"), "d")
+  expect sun_x(tab) < -250.0
+  tab.type("Hour", "12")
+  expect sun_x(tab).abs() < 1.0
+  tab.type("Hour", "17")
+  expect sun_x(tab) > 250.0
+  expect tab.attribute(css("[data-leaf='1'] .shade"), "d") != morning_shade
 }

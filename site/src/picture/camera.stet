@@ -57,6 +57,15 @@ pub fn Camera.line(self, places: [Vector]) -> Text {
 
 pub fn Camera.shape(self, corners: [Vector]) -> Text { @line(corners) + "Z" }
 
+pub fn Camera.shapes(self, outlines: [List<Vector>]) -> Text {
+  outlines.map(corners => @shape(corners)).join("")
+}
+
+// The dots only show if the path has round ends.
+pub fn Camera.dots(self, places: [Vector]) -> Text {
+  places.map(place => "M{@project(place).text()}h0").join("")
+}
+
 // The corners of a level circle around the stem.
 pub fn ring(radius: F64, level: F64) -> List<Vector> {
   List.filled_by(

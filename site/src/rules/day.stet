@@ -23,6 +23,11 @@ pub fn expose(plot: Plot, poses: [Pose], hour: Hour) -> Exposure {
   Exposure { score: Score.of(hits, plot.leaves.size), crossings, hits }
 }
 
+// Where the rays that a leaf caught met it.
+pub fn Exposure.caught_by(self, leaf: Size) -> List<Crossing> {
+  @crossings[leaf].filter(crossing => @hits[crossing.ray]?.surface == leaf)
+}
+
 // The rays that were headed for a leaf and never reached it. `to_leaves` has those that each of the
 // other leaves took, and `to_scenery` those that ended on a fence or a neighbor.
 pub data Loss { to_leaves: List<Int>, to_scenery: Int = 0 }

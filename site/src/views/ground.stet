@@ -1,15 +1,14 @@
-// The round bed that the seedling grows in, with a compass on it.
+// The lawn, the round bed that the seedling grows in, and the shadows on them.
 import random
 import ../picture/camera { Camera, ring }
-import ../rules/space { Heading, Vector }
+import ../picture/shadows
+import ../rules/space { Heading, Surface, Vector }
 
-const radius = 300.0
 const soil_radius = 185.0
-const thickness = 26.0
 
 const compass: List<(Text, F64)> = [("N", 0.0), ("E", 90.0), ("S", 180.0), ("W", 270.0)]
 const pebbles = scatter(46, 25.0, soil_radius - 10.0)
-const tufts = scatter(70, soil_radius + 12.0, radius - 12.0)
+const tufts = scatter(170, soil_radius + 12.0, 700.0)
 
 fn scatter(count: Size, nearest: F64, furthest: F64) -> List<Vector> {
   var rng = random.new(count)
@@ -28,17 +27,57 @@ fn tuft(camera: Camera, root: Vector) -> Text {
   camera.line([root - lean + Vector { z: 9.0 }, root, root + lean + Vector { z: 13.0 }])
 }
 
+// A picture with no perspective has no horizon either, so this makes one up. It climbs out of sight
+// as the camera looks further down.
+fn horizon(camera: Camera) -> F64 {
+  slope = camera.frame.toward.z / max(camera.frame.up.z, 0.01)
+  max(camera.project(Vector {}).y - camera.zoom * (60.0 + 170.0 * slope), -2000.0)
+}
+
 pub view Ground(camera: Camera) {
+  live top = horizon(camera)
+
   <g aria-hidden="true">
-    <path class="earth" d={camera.shape(ring(radius, -thickness))}/>
-    <path class="earth" d={camera.shape(ring(radius, -thickness / 2.0))}/>
-    <path class="lawn" d={camera.shape(ring(radius, 0.0))}/>
+    <g transform="translate(0 {@top})">
+      <path
+        class="far-hills"
+        d="M-2000 0Q-1000 -70 -560 -14Q-330 -84 -90 -18Q60 -44 170 -20Q400 -96 700 -16Q1200 -70 2000 0Z"
+      />
+      <path
+        class="near-hills"
+        d="M-2000 2Q-800 -30 -330 -8Q-160 -34 40 -6Q260 -36 520 -8Q1100 -40 2000 2Z"
+      />
+    </g>
+    <clipPath id="below-horizon"><rect x="-2000" y={@top} width="4000" height="4000"/></clipPath>
+    <rect class="lawn" x="-2000" y={@top} width="4000" height="4000"/>
+    <path
+      class="tufts"
+      clip-path="url(#below-horizon)"
+      d={tufts.map(root => tuft(camera, root)).join("")}
+    />
     <path class="soil" d={camera.shape(ring(soil_radius, 0.0))}/>
-    <path class="pebbles" d={pebbles.map(pebble => camera.line([pebble]) + "h2").join("")}/>
-    <path class="tufts" d={tufts.map(root => tuft(camera, root)).join("")}/>
+    <path class="pebbles" d={camera.dots(pebbles)}/>
     for (letter, bearing) in compass key letter {
       at = camera.project(on_ground(bearing, soil_radius - 24.0))
       <text class="compass" x={at.x} y={at.y}>{letter}</text>
+    }
+  </g>
+}
+
+// `stems` has the top of each stem.
+pub view GroundShadows(
+  surfaces: List<Surface>,
+  stems: List<Vector>,
+  toward_sun: Vector,
+  camera: Camera,
+) {
+  outlines = surfaces.map(surface => shadows.cast(surface, shadows.ground, toward_sun))
+
+  <g class="ground-shadows" clip-path="url(#below-horizon)">
+    <path d={camera.shapes(outlines)}/>
+    for i, top in stems key i {
+      line = camera.line([Vector { ..top, z: 0.0 }, top - toward_sun * (top.z / toward_sun.z)])
+      <path class="of-stem" d={line} stroke-width={8.0 * camera.zoom}/>
     }
   </g>
 }

@@ -3,19 +3,31 @@ import colors
 import ../picture/camera { Camera }
 import ../picture/layers
 import ../rules/leaf { Placed }
+import ../rules/space { Vector }
+import ../state/sky
 import ./blade { Blade }
 
-pub view Plant(leaves: List<Placed>, camera: Camera) {
+// `shade` has the shadows on each leaf.
+pub view Plant(leaves: List<Placed>, shade: List<List<List<Vector>>>, camera: Camera) {
   live parts = layers.back_to_front(leaves, camera.frame)
 
   for part in @parts key part {
     match part {
-      :leaf(i) => <g class="leaf" data-leaf={i + 1}>
-        <Blade placed={leaves[i]} camera={camera} color={colors.rgb(90, 166, 72)}/>
-      </g>
+      :leaf(i) => <Leaf index={i} placed={leaves[i]} shade={shade[i]} camera={camera}/>
       :stem(i) => <Stem leaves={leaves} index={i} camera={camera}/>
     }
   }
+}
+
+view Leaf(index: Int, placed: Placed, shade: List<List<Vector>>, camera: Camera) {
+  live edge = camera.shape(placed.blade().corners)
+
+  <g class="leaf" data-leaf={index + 1}>
+    <Blade placed={placed} camera={camera} color={colors.rgb(90, 166, 72)}/>
+    <clipPath id="blade-{index}"><path d={@edge}/></clipPath>
+    <path class="shade" clip-path="url(#blade-{index})" d={camera.shapes(shade)}/>
+    <path class="rays" d={camera.dots(sky.landings[index])}/>
+  </g>
 }
 
 view Stem(leaves: List<Placed>, index: Int, camera: Camera) {

@@ -1,19 +1,39 @@
 // The picture of the garden.
 import ../picture/camera { height, width }
+import ../picture/layers
+import ../picture/shadows
 import ../state/garden
-import ./ground { Ground }
+import ../state/sky
+import ./ground { Ground, GroundShadows }
 import ./plant { Plant }
+import ./sun { Sun }
 
 pub view Scene() {
   live eye = camera.looking_at(garden.plot, camera.home)
+  live leaves = garden.plot.placed(garden.poses)
+  live surfaces = garden.plot.surfaces(garden.poses)
+  live stems =
+    [layers.stem_ends(@leaves, @leaves.size).1] + garden.plot.neighbors.map(it => it.top())
+  live toward_sun = sky.heading.frame().toward
 
-  <svg
-    class="scene"
-    viewBox="{-width / 2.0} {-height / 2.0} {width} {height}"
-    role="group"
-    aria-label="The garden"
-  >
-    <Ground camera={@eye}/>
-    <Plant leaves={garden.plot.placed(garden.poses)} camera={@eye}/>
-  </svg>
+  // The sky warms as the sun gets low.
+  live dusk = (2.8 * (46.0 - sky.heading.rise)).clamp(0.0, 100.0).round()
+
+  <div class="sky" style.--dusk="{@dusk}%">
+    <svg
+      class="scene"
+      viewBox="{-width / 2.0} {-height / 2.0} {width} {height}"
+      role="group"
+      aria-label="The garden"
+    >
+      <Ground camera={@eye}/>
+      <GroundShadows surfaces={@surfaces} stems={@stems} toward_sun={@toward_sun} camera={@eye}/>
+      <Sun season={garden.plot.season} heading={sky.heading} eye={@eye}/>
+      <Plant
+        leaves={@leaves}
+        shade={shadows.on_leaves(@surfaces, @leaves.size, @toward_sun)}
+        camera={@eye}
+      />
+    </svg>
+  </div>
 }
