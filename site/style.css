@@ -88,6 +88,21 @@ body { background: var(--paper) }
 .ground-shadows { fill: #1d2a33; opacity: 0.24 }
 .ground-shadows .of-stem { stroke: #1d2a33 }
 
+/* What's in front of the seedling is see-through, unless the point is to see what the sun does. */
+.scenery { pointer-events: none }
+.sky:not(.seen-sun) .scenery.in-front { opacity: 0.35 }
+.fence .edges { fill: none; stroke: #6e4f33; stroke-width: 5 }
+.fence .boards { fill: #b38e66; transition: fill 0.4s }
+.fence.lit .boards { fill: #ecd0a2 }
+.neighbor .stem, .neighbor .stalk { stroke: #63885c }
+.neighbor .blade { stroke: #3d5f47 }
+.petals { fill: #ffc61f; stroke: #cf8a0c; stroke-width: 1.2 }
+.heart { fill: #59381c }
+.heart.from-behind { fill: #63885c }
+.seeds { stroke: #b9843c; stroke-width: 3.2 }
+
+.viewpoints { position: absolute; bottom: 12px; left: 12px }
+
 /* The bar under the garden. */
 
 .timeline { display: flex; align-items: center; gap: 8px 20px; padding: 10px 16px }

@@ -34,6 +34,7 @@ fn sun_x(tab: BrowserTab) -> F64 {
 
 test "the sun crosses from left to right, and the shadows follow it" {
   tab = open_tab("/")
+  tab.click("From above")
   tab.type("Hour", "7")
   morning_shade = tab.attribute(css("[data-leaf='1'] .shade"), "d")
   expect sun_x(tab) < -250.0
@@ -42,4 +43,21 @@ test "the sun crosses from left to right, and the shadows follow it" {
   tab.type("Hour", "17")
   expect sun_x(tab) > 250.0
   expect tab.attribute(css("[data-leaf='1'] .shade"), "d") != morning_shade
+}
+
+test "later plots show their fences and neighbors" {
+  tab = open_tab("/")
+  expect tab.count(css(".fence")) == 0 and tab.count(css(".neighbor")) == 0
+  tab.click("Crowded Corner")
+  expect tab.count(css(".fence")) == 2 and tab.count(css(".neighbor")) == 2
+}
+
+test "from the sun's eye, a fence is in front of the plant only while it's on the sun's side" {
+  tab = open_tab("/")
+  tab.click("Morning Fence")
+  tab.click("Sun's eye")
+  tab.type("Hour", "8")
+  expect tab.count(css(".in-front .fence")) == 1 and tab.count(css(".sun")) == 0
+  tab.type("Hour", "16")
+  expect tab.count(css(".in-front .fence")) == 0 and tab.count(css(".fence")) == 1
 }

@@ -19,23 +19,27 @@ pub fn point_in_picture(pixels: Point, element_width: F64, element_height: F64) 
   (pixels - Point { x: element_width, y: element_height } / 2.0) * scale
 }
 
-// The garden is first seen from the north, so that the sun crosses behind it from left to right.
-pub const home = Heading { bearing: 0.0, rise: 34.0 }
+// The garden is first seen from the north side, so that the sun crosses behind it from left to
+// right.
+pub const home = Heading { bearing: 340.0, rise: 34.0 }
 
 // There's no perspective, so what a camera sees from the sun is just what the sun lights.
 pub data Camera { frame: Frame, focus: Vector, zoom: F64 }
 
-// A camera stands back to take in tall things, but has no need to when it looks straight down.
-pub fn looking_at(plot: Plot, from: Heading) -> Camera {
-  heights = plot.fences.map(fence => fence.height) + plot.neighbors.map(it => it.height + 60.0)
-  tallest = max(heights.max() else 0.0, 270.0)
-  steepness = ((from.rise - home.rise) / (90.0 - home.rise)).clamp(0.0, 1.0)
-  far = 1.42 - 0.0016 * (tallest - 270.0)
-  Camera {
-    frame: from.frame(),
-    focus: Vector { z: 175.0 + 0.3 * (tallest - 270.0) * (1.0 - steepness) },
-    zoom: far + (1.42 - far) * steepness,
-  }
+const close_zoom = 1.45
+
+pub fn close_up(from: Heading) -> Camera {
+  Camera { frame: from.frame(), focus: Vector { z: 180.0 }, zoom: close_zoom }
+}
+
+// This stands back far enough to take in the neighbors, and the sun above the fences. The foot of
+// the stem stays in one place.
+pub fn wide_shot(plot: Plot, bearing: F64) -> Camera {
+  frame = Heading { ..home, bearing }.frame()
+  tops =
+    plot.fences.map(fence => fence.height + 220.0) + plot.neighbors.map(it => it.height + 240.0)
+  zoom = min(close_zoom, 510.0 / ((tops.max() else 1.0) * frame.up.z))
+  Camera { frame, focus: Vector { z: 205.0 / (zoom * frame.up.z) }, zoom }
 }
 
 pub fn Camera.project(self, place: Vector) -> Point {

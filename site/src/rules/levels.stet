@@ -36,11 +36,12 @@ const west = 270.0
 // Fences stand just out of the longest leaf's reach, and neighbors lean over it.
 const fence_distance = 205.0
 const neighbor_distance = 255.0
+const fence_length = 415.0
 
 fn fence_to(bearing: F64, height: F64) -> Fence {
   frame = Heading { bearing }.frame()
-  (middle, half) = (frame.toward * fence_distance, frame.right * fence_distance)
-  Fence { from: middle - half, to: middle + half * 1.03, height }
+  (middle, half) = (frame.toward * fence_distance, frame.right * (fence_length / 2.0))
+  Fence { from: middle - half, to: middle + half, height }
 }
 
 fn neighbor_to(bearing: F64, height: F64) -> Neighbor {
@@ -54,19 +55,19 @@ fn crowded_corner() -> Plot {
     leaves: grow(12, 55),
     season: :late_summer,
     fences: [fence_to(east, 300.0), fence_to(south, 240.0)],
-    neighbors: [neighbor_to(205.0, 540.0), neighbor_to(265.0, 500.0)],
+    neighbors: [neighbor_to(175.0, 540.0), neighbor_to(243.0, 500.0)],
   }
 }
 
 fn wild_patch(seed: Int) -> Plot {
   var rng = random.new(seed)
-  sides = rng.sample([east, south, west], 3)
   fence_count = rng.below(3)
+  sides = rng.sample([east, west], fence_count)
   Plot {
     leaves: grow(6 + rng.below(6), seed),
     season: Season.all[rng.below(Season.all.size)],
-    fences: sides[..fence_count].map(side => fence_to(side, 240.0 + F64(rng.below(100)))),
-    neighbors: [neighbor_to(sides[2] + F64(rng.below(40) - 20), 500.0 + F64(rng.below(50)))],
+    fences: sides.map(side => fence_to(side, 240.0 + F64(rng.below(100)))),
+    neighbors: [neighbor_to(south + F64(rng.below(40) - 20), 500.0 + F64(rng.below(50)))],
   }
 }
 

@@ -26,7 +26,7 @@ pub fn Fence.boards(self) -> List<Surface> {
 
 const neighbor_leaf_count = 7
 const petal_count = 16
-pub const bloom_radius = 78.0
+const bloom_radius = 78.0
 
 // An older sunflower. `turn` is where its lowest leaf points.
 pub data Neighbor { foot: Vector, height: F64, turn: leaf.Turn }
@@ -48,14 +48,17 @@ pub fn Neighbor.top(self) -> Vector { @foot + Vector { z: @height } }
 // A flower that has opened stops following the sun, and faces the summer sunrise.
 pub const bloom_frame = Heading { bearing: 40.0, rise: 35.0 }.frame()
 
-// The flower, out to the tips of its petals.
+// A place on the flower's face, where a share of 1 is as far out as the petals' tips.
+pub fn Neighbor.on_bloom(self, degrees: F64, share: F64) -> Vector {
+  angle = degrees.to_radians()
+  outward = bloom_frame.right * angle.cos() + bloom_frame.up * angle.sin()
+  @top() + outward * (share * bloom_radius)
+}
+
 pub fn Neighbor.bloom(self) -> Surface {
   petal = [0.55, 0.85, 1.0, 0.85]
-  corners = List.filled_by(petal_count * petal.size, i => {
-    angle = (360.0 * F64(i) / F64(petal_count * petal.size)).to_radians()
-    outward = bloom_frame.right * angle.cos() + bloom_frame.up * angle.sin()
-    @top() + outward * (bloom_radius * petal[i % petal.size])
-  })
-
+  count = petal_count * petal.size
+  corners =
+    List.filled_by(count, i => @on_bloom(360.0 * F64(i) / F64(count), petal[i % petal.size]))
   Surface { corners, normal: bloom_frame.toward }
 }

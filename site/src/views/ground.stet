@@ -23,8 +23,7 @@ fn on_ground(bearing: F64, distance: F64) -> Vector {
 }
 
 fn tuft(camera: Camera, root: Vector) -> Text {
-  lean = camera.frame.right * 5.0
-  camera.line([root - lean + Vector { z: 9.0 }, root, root + lean + Vector { z: 13.0 }])
+  "M{camera.project(root).text()}q-1 -6 -6 -9m6 9q0 -8 1 -14m-1 14q2 -6 7 -9"
 }
 
 // A picture with no perspective has no horizon either, so this makes one up. It climbs out of sight

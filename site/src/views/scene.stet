@@ -4,12 +4,14 @@ import ../picture/layers
 import ../picture/shadows
 import ../state/garden
 import ../state/sky
+import ../state/viewpoint { Viewpoint }
 import ./ground { Ground, GroundShadows }
 import ./plant { Plant }
+import ./scenery { Scenery }
 import ./sun { Sun }
 
 pub view Scene() {
-  live eye = camera.looking_at(garden.plot, camera.home)
+  live eye = viewpoint.eye
   live leaves = garden.plot.placed(garden.poses)
   live surfaces = garden.plot.surfaces(garden.poses)
   live stems =
@@ -19,7 +21,7 @@ pub view Scene() {
   // The sky warms as the sun gets low.
   live dusk = (2.8 * (46.0 - sky.heading.rise)).clamp(0.0, 100.0).round()
 
-  <div class="sky" style.--dusk="{@dusk}%">
+  <div class="sky seen-{viewpoint.chosen.name}" style.--dusk="{@dusk}%">
     <svg
       class="scene"
       viewBox="{-width / 2.0} {-height / 2.0} {width} {height}"
@@ -28,12 +30,27 @@ pub view Scene() {
     >
       <Ground camera={@eye}/>
       <GroundShadows surfaces={@surfaces} stems={@stems} toward_sun={@toward_sun} camera={@eye}/>
-      <Sun season={garden.plot.season} heading={sky.heading} eye={@eye}/>
+      if viewpoint.chosen != :sun {
+        <Sun season={garden.plot.season} heading={sky.heading} eye={@eye}/>
+      }
+      <Scenery plot={garden.plot} is_in_front={false} toward_sun={@toward_sun} eye={@eye}/>
       <Plant
         leaves={@leaves}
         shade={shadows.on_leaves(@surfaces, @leaves.size, @toward_sun)}
         camera={@eye}
       />
+      <Scenery plot={garden.plot} is_in_front={true} toward_sun={@toward_sun} eye={@eye}/>
     </svg>
+    <Viewpoints/>
+  </div>
+}
+
+view Viewpoints() {
+  <div class="segmented viewpoints" role="group" aria-label="Viewpoint">
+    for choice in Viewpoint.all {
+      <button aria-pressed={choice == viewpoint.chosen} on.click={viewpoint.choose(choice)}>
+        {choice.label}
+      </button>
+    }
   </div>
 }

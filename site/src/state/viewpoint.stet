@@ -1,0 +1,27 @@
+// Where the garden is seen from.
+import ../picture/camera
+import ../rules/space { Heading }
+import ./garden
+import ./sky
+
+pub table Viewpoint | label: Str {
+  beside            | "Garden"
+  above             | "From above"
+  sun               | "Sun's eye"
+}
+
+pub var chosen = Viewpoint.beside
+
+// How far the player has walked around the plant, as a compass bearing.
+var bearing = camera.home.bearing
+
+pub live eye = match @chosen {
+  :beside => camera.wide_shot(garden.plot, @bearing)
+  :above => camera.close_up(Heading { bearing: @bearing, rise: 90.0 })
+  :sun => camera.close_up(sky.heading)
+}
+
+pub fn choose(viewpoint: Viewpoint) {
+  @chosen = viewpoint
+  @bearing = if viewpoint == :above { 0.0 } else { camera.home.bearing }
+}
