@@ -110,3 +110,14 @@ body { background: var(--paper) }
 .hours input { display: block; width: 100%; margin: 0; accent-color: var(--sunlight) }
 .clock { width: 7.5rem; margin: 0; color: var(--muted-foreground); font-size: 0.85rem }
 .clock strong { display: block; color: var(--foreground); font: bold 1.5rem var(--font-heading) }
+
+/* The notebook. */
+
+.leaf-controls { padding: 6px 12px 10px; border: 1px solid var(--border); border-radius: 12px; background: var(--card) }
+.leaf-controls header { display: flex; align-items: center; gap: 2px }
+.leaf-controls h3 { margin: 0 8px 0 0; font: bold 1.1rem var(--font-heading) }
+.leaf-controls header p { flex: 1; margin: 0; color: var(--muted-foreground); font-size: 0.85rem }
+.slider { display: grid; grid-template-columns: 2.2rem minmax(0, 1fr) 4.6rem; align-items: center; gap: 8px }
+.slider input { width: 100%; margin: 0 }
+.reading { font-variant-numeric: tabular-nums; text-align: right }
+.tools { display: flex; flex-wrap: wrap; align-items: center }

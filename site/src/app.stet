@@ -1,7 +1,9 @@
 // Leaves Around a Stem: arrange a seedling's leaves so that they catch as much sun as they can.
 import icons { Icon }
+import widgets/tooltips { Tooltips }
 import ./rules/levels { Level }
 import ./state/garden
+import ./views/controls { LeafControls, Tools }
 import ./views/scene { Scene }
 import ./views/timeline { Timeline }
 
@@ -21,8 +23,11 @@ view Page() {
           <h2>{garden.level.title} <small>{garden.plot.season.month}</small></h2>
           <p>{garden.level.story}</p>
         </hgroup>
+        <LeafControls/>
+        <Tools/>
       </section>
     </main>
+    <Tooltips/>
   </div>
 }
 

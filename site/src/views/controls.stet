@@ -1,0 +1,92 @@
+// The sliders for the selected leaf, and the buttons for the whole arrangement.
+import icons { Icon }
+import ../rules/leaf { max_tilt }
+import ../state/garden
+import ./words
+
+pub view LeafControls() {
+  live leaf = garden.plot.leaves[garden.selected]
+  live pose = garden.poses[garden.selected]
+
+  <section class="leaf-controls" aria-label="Selected leaf">
+    <header>
+      <h3>"Leaf {garden.selected + 1}"</h3>
+      <p>
+        "{@leaf.outline.name}, {(@leaf.area() / 100.0).to_fixed(0)} cm², {(@leaf.height / 10.0).to_fixed(0)} cm up"
+      </p>
+      <button
+        class="ghost icon small"
+        aria-label="Next leaf down"
+        data-tip="Next leaf down"
+        on.click={garden.select(garden.selected - 1)}
+      >
+        <Icon name={icons.chevron_down}/>
+      </button>
+      <button
+        class="ghost icon small"
+        aria-label="Next leaf up"
+        data-tip="Next leaf up"
+        on.click={garden.select(garden.selected + 1)}
+      >
+        <Icon name={icons.chevron_up}/>
+      </button>
+    </header>
+    <Slider
+      label="Turn"
+      low={0}
+      high={359}
+      degrees={@pose.turn}
+      reading={words.turn(@pose.turn)}
+      on.slide={garden.try_pose(@pose.moved(turn: value - @pose.turn))}
+    />
+    <Slider
+      label="Tilt"
+      low={-max_tilt}
+      high={max_tilt}
+      degrees={@pose.tilt}
+      reading={words.tilt(@pose.tilt)}
+      on.slide={garden.try_pose(@pose.moved(tilt: value - @pose.tilt))}
+    />
+  </section>
+}
+
+view Slider(label: Str, low: Int, high: Int, degrees: Int, reading: Str, on.slide: Int) {
+  <div class="slider">
+    <span aria-hidden="true">{label}</span>
+    <input
+      type="range"
+      aria-label={label}
+      aria-valuetext={reading}
+      min={low}
+      max={high}
+      value={degrees}
+      on.input={on.slide(value)}
+      on.change={garden.settle()}
+    />
+    <span class="reading" aria-hidden="true">{reading}</span>
+  </div>
+}
+
+pub view Tools() {
+  <div class="tools">
+    <button
+      class="ghost icon small"
+      aria-label="Undo"
+      data-tip="Undo"
+      disabled={not garden.can_undo}
+      on.click={garden.undo()}
+    >
+      <Icon name={icons.undo_2}/>
+    </button>
+    <button
+      class="ghost icon small"
+      aria-label="Redo"
+      data-tip="Redo"
+      disabled={not garden.can_redo}
+      on.click={garden.redo()}
+    >
+      <Icon name={icons.redo_2}/>
+    </button>
+    <button class="ghost small" on.click={garden.start_over()}>"Start over"</button>
+  </div>
+}

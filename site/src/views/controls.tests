@@ -1,0 +1,54 @@
+import test_tabs { css, open_tab }
+import ../helpers { blade, readings }
+
+with test_tabs
+
+test "the sliders turn and tilt the selected leaf, and no other" {
+  tab = open_tab("/")
+  (first, second) = (blade(tab, 1), blade(tab, 2))
+  tab.click("Next leaf up")
+  expect readings(tab) == ["Leaf 2", "345° N", "flat"]
+  tab.type("Turn", "135")
+  tab.type("Tilt", "-20")
+  expect readings(tab) == ["Leaf 2", "135° SE", "20° down"]
+  expect blade(tab, 1) == first and blade(tab, 2) != second
+}
+
+test "below the lowest leaf comes the highest" {
+  tab = open_tab("/")
+  tab.click("Next leaf down")
+  expect readings(tab)[0] == "Leaf 4"
+}
+
+test "a slide is one step to undo, however far it goes" {
+  tab = open_tab("/")
+  expect tab.is_disabled("Undo") and tab.is_disabled("Redo")
+  tab.point_at("Turn", 150.0, 8.0)
+  tab.pointer_down()
+  for x in [100.0, 50.0, 0.0] { tab.point_at("Turn", x, 8.0) }
+  tab.pointer_up()
+  tab.click("Undo")
+  expect readings(tab)[1] == "290° W" and tab.is_disabled("Undo")
+  tab.click("Redo")
+  expect readings(tab)[1] == "0° N" and tab.is_disabled("Redo")
+}
+
+test "starting over can be undone, and doing it twice is one step" {
+  tab = open_tab("/")
+  tab.type("Turn", "90")
+  tab.click("Start over")
+  tab.click("Start over")
+  expect readings(tab)[1] == "290° W"
+  tab.click("Undo")
+  expect readings(tab)[1] == "90° E"
+}
+
+test "each plot keeps its own arrangement, and Undo doesn't reach into another" {
+  tab = open_tab("/")
+  tab.type("Turn", "90")
+  tab.click("Open Bed")
+  expect readings(tab)[1] == "290° W" and tab.is_disabled("Undo")
+  tab.click("Next leaf down")
+  tab.click("First Leaves")
+  expect readings(tab) == ["Leaf 1", "90° E", "flat"]
+}
