@@ -60,7 +60,7 @@ body { background: var(--paper) }
   );
 }
 
-.scene { position: absolute; inset: 0; width: 100%; height: 100%; user-select: none }
+.scene { position: absolute; inset: 0; width: 100%; height: 100%; user-select: none; touch-action: none }
 .scene path { stroke-linecap: round; stroke-linejoin: round }
 .scene text { text-anchor: middle; dominant-baseline: central }
 
@@ -87,6 +87,20 @@ body { background: var(--paper) }
 .shade { fill: #06202b; opacity: 0.48 }
 .ground-shadows { fill: #1d2a33; opacity: 0.24 }
 .ground-shadows .of-stem { stroke: #1d2a33 }
+
+.leaf { cursor: grab }
+.leaf:hover .blade { stroke: #fff; stroke-width: 2 }
+.shade, .rays, .stem, .bud, .orbit, .selection { pointer-events: none }
+.tag circle { fill: #173a1d; opacity: 0.8 }
+.tag text { fill: #fff; font-size: 11px; font-weight: 600 }
+.orbit { fill: none; stroke: #fff; stroke-width: 1.5; stroke-dasharray: 2 7 }
+.selection { fill: none; stroke: #fff; stroke-width: 2.5 }
+.knob { cursor: grab }
+.knob.tilt { cursor: ns-resize }
+.knob circle { fill: #fff; stroke: #2c5a28; stroke-width: 1.5 }
+.knob:hover circle { fill: #fff1b8 }
+.knob path { fill: none; stroke: #2c5a28; stroke-width: 2 }
+.scene.dragging { cursor: grabbing }
 
 /* What's in front of the seedling is see-through, unless the point is to see what the sun does. */
 .scenery { pointer-events: none }

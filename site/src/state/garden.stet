@@ -18,6 +18,7 @@ var draft: List<Pose>? = none
 pub live plot = levels.plot_for(@level, 1)
 live settled = @arranged.get(@level) else seedling.huddle(@plot.leaves.size)
 pub live poses = @draft else @settled
+pub live is_trying = @draft is not none
 pub live can_undo = @history.can_undo() or @poses != @settled
 pub live can_redo = @history.can_redo() and @poses == @settled
 
@@ -30,7 +31,10 @@ pub fn open(chosen: Level) {
 }
 
 // Past the top leaf comes the bottom one again.
-pub fn select(leaf: Int) { @selected = leaf.floor_mod(@plot.leaves.size) }
+pub fn select(leaf: Int) {
+  settle()
+  @selected = leaf.floor_mod(@plot.leaves.size)
+}
 
 // Moves the selected leaf for now, until `settle` or `abandon`.
 pub fn try_pose(pose: Pose) {

@@ -13,15 +13,20 @@ pub table Viewpoint | label: Str {
 pub var chosen = Viewpoint.beside
 
 // How far the player has walked around the plant, as a compass bearing.
-var bearing = camera.home.bearing
+pub var bearing = camera.home.bearing
 
 pub live eye = match @chosen {
   :beside => camera.wide_shot(garden.plot, @bearing)
-  :above => camera.close_up(Heading { bearing: @bearing, rise: 90.0 })
+  :above => camera.close_up(Heading { bearing: 0.0, rise: 90.0 })
   :sun => camera.close_up(sky.heading)
 }
 
 pub fn choose(viewpoint: Viewpoint) {
   @chosen = viewpoint
-  @bearing = if viewpoint == :above { 0.0 } else { camera.home.bearing }
+  @bearing = camera.home.bearing
+}
+
+// The other two viewpoints are fixed.
+pub fn walk_to(degrees: F64) {
+  if @chosen == :beside { @bearing = degrees }
 }

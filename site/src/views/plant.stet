@@ -3,7 +3,9 @@ import colors
 import ../picture/camera { Camera }
 import ../picture/layers
 import ../rules/leaf { Placed }
+import ../rules/outline { Spot }
 import ../rules/space { Vector }
+import ../state/gesture
 import ../state/sky
 import ./blade { Blade }
 
@@ -21,12 +23,17 @@ pub view Plant(leaves: List<Placed>, shade: List<List<List<Vector>>>, camera: Ca
 
 view Leaf(index: Int, placed: Placed, shade: List<List<Vector>>, camera: Camera) {
   live edge = camera.shape(placed.blade().corners)
+  live tag = camera.project(placed.point_at(Spot { along: 0.7, across: 0.0 }))
 
-  <g class="leaf" data-leaf={index + 1}>
+  <g class="leaf" data-leaf={index + 1} on.pointerdown={gesture.press(:blade(index))}>
     <Blade placed={placed} camera={camera} color={colors.rgb(90, 166, 72)}/>
     <clipPath id="blade-{index}"><path d={@edge}/></clipPath>
     <path class="shade" clip-path="url(#blade-{index})" d={camera.shapes(shade)}/>
     <path class="rays" d={camera.dots(sky.landings[index])}/>
+    <g class="tag" transform="translate({@tag.text()})">
+      <circle r="9"/>
+      <text>"{index + 1}"</text>
+    </g>
   </g>
 }
 

@@ -3,9 +3,11 @@ import ../picture/camera { height, width }
 import ../picture/layers
 import ../picture/shadows
 import ../state/garden
+import ../state/gesture
 import ../state/sky
 import ../state/viewpoint { Viewpoint }
 import ./ground { Ground, GroundShadows }
+import ./handles { Handles }
 import ./plant { Plant }
 import ./scenery { Scenery }
 import ./sun { Sun }
@@ -27,6 +29,11 @@ pub view Scene() {
       viewBox="{-width / 2.0} {-height / 2.0} {width} {height}"
       role="group"
       aria-label="The garden"
+      class.dragging={gesture.is_dragging}
+      on.pointerdown={gesture.begin(event)}
+      on.pointermove={gesture.follow(event)}
+      on.pointerup={gesture.end(event)}
+      on.pointercancel={gesture.interrupt(event)}
     >
       <Ground camera={@eye}/>
       <GroundShadows surfaces={@surfaces} stems={@stems} toward_sun={@toward_sun} camera={@eye}/>
@@ -40,6 +47,7 @@ pub view Scene() {
         camera={@eye}
       />
       <Scenery plot={garden.plot} is_in_front={true} toward_sun={@toward_sun} eye={@eye}/>
+      <Handles placed={@leaves[garden.selected]} eye={@eye}/>
     </svg>
     <Viewpoints/>
   </div>

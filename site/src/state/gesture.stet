@@ -1,0 +1,90 @@
+// Dragging in the picture, to turn a leaf, to tilt it or to walk around the plant.
+import ../picture/camera { Point }
+import ../rules/leaf { Pose }
+import ../rules/outline { Spot }
+import ./garden
+import ./viewpoint
+
+const tilt_per_unit = 0.45
+const walk_per_unit = 0.4
+
+pub type Target = blade(Int) | turn_knob | tilt_knob | ground
+
+// A leaf turns with the pointer, as if both were on a level table at that height.
+type Motion = turning(level: F64) | tilting | walking
+
+// One pointer's drag, and how things stood when it began.
+data Grip { pointer: Int, motion: Motion, start: Point, pose: Pose, bearing: F64 }
+
+var grip: Grip? = none
+
+// A press is heard by what's under it, and then by the picture, which knows where it is.
+var pressed = Target.ground
+
+pub live is_dragging = @grip is not none
+
+pub fn press(target: Target) { @pressed = target }
+
+fn point_of(event: PointerEvent) -> Point {
+  camera.point_in_picture(Point { x: event.x, y: event.y }, event.width, event.height)
+}
+
+pub fn begin(event: PointerEvent) {
+  target = replace(edit @pressed, :ground)
+  if event.button != 0 or (@grip is some(held) and held.pointer != event.id) { return }
+  if target is :blade(leaf) { garden.select(leaf) }
+
+  pose = garden.poses[garden.selected]
+  placed = garden.plot.leaves[garden.selected].placed(pose)
+  motion: Motion = match target {
+    :blade(_) => :turning(placed.point_at(Spot { along: 0.5, across: 0.0 }).z)
+    :turn_knob => :turning(placed.tip().z)
+    :tilt_knob => :tilting
+    :ground => :walking
+  }
+
+  if motion != :walking { garden.try_pose(pose) }
+  @grip = Grip {
+    pointer: event.id,
+    motion,
+    start: point_of(event),
+    pose,
+    bearing: viewpoint.bearing,
+  }
+}
+
+pub fn follow(event: PointerEvent) {
+  held = @grip else return
+
+  // Something else may have settled the leaf, such as Undo or another finger.
+  if event.id != held.pointer or (held.motion != :walking and not garden.is_trying) { return }
+
+  point = point_of(event)
+  match held.motion {
+    :turning(level) => {
+      swept = viewpoint.eye.bearing_at(point, level) - viewpoint.eye.bearing_at(held.start, level)
+      garden.try_pose(held.pose.moved(turn: whole(swept)))
+    }
+    :tilting =>
+      garden.try_pose(held.pose.moved(tilt: whole((held.start.y - point.y) * tilt_per_unit)))
+    :walking => viewpoint.walk_to(held.bearing + (point.x - held.start.x) * walk_per_unit)
+  }
+}
+
+fn whole(degrees: F64) -> Int { degrees.round().to_int_clamped(-3600, 3600) }
+
+pub fn end(event: PointerEvent) {
+  if @grip?.pointer != event.id { return }
+  @grip = none
+  garden.settle()
+}
+
+pub fn interrupt(event: PointerEvent) {
+  if @grip?.pointer == event.id { cancel() }
+}
+
+// Puts the leaf back where the drag found it.
+pub fn cancel() {
+  @grip = none
+  garden.abandon()
+}

@@ -1,0 +1,77 @@
+import test_tabs { BrowserTab, css, open_tab }
+import ../helpers { blade, readings }
+
+with test_tabs
+
+const scene = css(".scene")
+
+// The stem is at (0, 0), with north below it and east to the left.
+// Leaf 2 points south, by itself, and leaf 1 is selected.
+fn open_from_above() -> BrowserTab {
+  tab = open_tab("/")
+  tab.click("From above")
+  tab.click("Next leaf up")
+  tab.type("Turn", "180")
+  tab.click("Next leaf down")
+  tab
+}
+
+test "dragging a leaf selects it and turns it with the pointer, as one step" {
+  tab = open_from_above()
+  tab.point_at(scene, 0.0, -120.0)
+  tab.pointer_down()
+  tab.point_at(scene, -150.0, -150.0)
+  expect readings(tab) == ["Leaf 2", "135° SE", "flat"]
+  tab.point_at(scene, -200.0, 0.0)
+  tab.pointer_up()
+  tab.point_at(scene, 0.0, 200.0)
+  expect readings(tab) == ["Leaf 2", "90° E", "flat"]
+  tab.click("Undo")
+  expect readings(tab)[1] == "180° S"
+}
+
+test "a click on a leaf selects it, and leaves it where it is" {
+  tab = open_from_above()
+  tab.point_at(scene, 20.0, -120.0)
+  tab.pointer_down()
+  tab.pointer_up()
+  expect readings(tab) == ["Leaf 2", "180° S", "flat"]
+}
+
+test "the tilt knob raises a leaf as far as it can go, and the turn knob turns it" {
+  tab = open_from_above()
+  tab.hover(css(".knob.tilt"))
+  tab.pointer_down()
+  tab.point_at(scene, 0.0, -200.0)
+  tab.pointer_up()
+  expect readings(tab) == ["Leaf 1", "290° W", "45° up"]
+
+  tab.hover(css(".knob.turn"))
+  tab.pointer_down()
+  tab.point_at(scene, -200.0, 0.0)
+  tab.pointer_up()
+  expect readings(tab)[1].ends_with("° E") and readings(tab)[2] == "45° up"
+}
+
+test "a touch that's interrupted puts the leaf back, and a second finger does nothing" {
+  tab = open_from_above()
+  tab.finger_down(scene, 0.0, -120.0)
+  tab.finger_move(scene, -200.0, 0.0)
+  tab.finger_down(scene, 0.0, 100.0, finger: 2)
+  tab.finger_move(scene, 0.0, -120.0, finger: 2)
+  expect readings(tab) == ["Leaf 2", "90° E", "flat"]
+  tab.cancel_touch()
+  expect readings(tab) == ["Leaf 2", "180° S", "flat"]
+}
+
+test "dragging the ground walks around the plant, and Garden goes back" {
+  tab = open_tab("/")
+  at_first = blade(tab, 1)
+  tab.point_at(scene, -300.0, 100.0)
+  tab.pointer_down()
+  tab.point_at(scene, -100.0, 100.0)
+  tab.pointer_up()
+  expect blade(tab, 1) != at_first and tab.is_disabled("Undo")
+  tab.click("Garden")
+  expect blade(tab, 1) == at_first
+}
