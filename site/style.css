@@ -80,11 +80,12 @@ body { background: var(--paper) }
 .bud path { fill: #7db548; stroke: #3c6b2a; stroke-width: 0.7 }
 .bud circle { fill: #f2c230; stroke: #3c6b2a; stroke-width: 0.7 }
 .stalk { stroke: #6f9f3f; stroke-width: 4.5 }
-.blade { stroke: #1f4423; stroke-width: 1.2 }
+.blade { stroke: #1f4423; stroke-width: 1.2; transition: fill 0.45s linear }
 .fold { fill: #0b2a10; opacity: 0.08 }
 .veins { fill: none; stroke: #f5ffd6; stroke-width: 1.1; opacity: 0.35 }
 .rays { stroke: #fff08a; stroke-width: 2.3; opacity: 0.85 }
-.shade { fill: #06202b; opacity: 0.48 }
+.shade { fill: #06202b; opacity: 0.48; transition: opacity 0.3s }
+.tinted .shade { opacity: 0.22 }
 .ground-shadows { fill: #1d2a33; opacity: 0.24 }
 .ground-shadows .of-stem { stroke: #1d2a33 }
 
@@ -116,6 +117,21 @@ body { background: var(--paper) }
 .seeds { stroke: #b9843c; stroke-width: 3.2 }
 
 .viewpoints { position: absolute; bottom: 12px; left: 12px }
+.legend {
+  position: absolute;
+  right: 12px;
+  bottom: 12px;
+  display: flex;
+  align-items: center;
+  gap: 8px;
+  margin: 0;
+  padding: 6px 12px;
+  border-radius: var(--radius);
+  background: var(--secondary);
+  font-size: 0.85rem;
+}
+.scale { display: flex; overflow: hidden; border-radius: 5px }
+.scale span { width: 8px; height: 10px }
 
 /* The bar under the garden. */
 
@@ -124,6 +140,8 @@ body { background: var(--paper) }
 .hours input { display: block; width: 100%; margin: 0; accent-color: var(--sunlight) }
 .clock { width: 7.5rem; margin: 0; color: var(--muted-foreground); font-size: 0.85rem }
 .clock strong { display: block; color: var(--foreground); font: bold 1.5rem var(--font-heading) }
+.run { min-width: 11rem; min-height: 46px; border-color: #cf9410; background: #ffcb3d; color: #3a2a00; font-size: 1rem; font-weight: 600 }
+.run:hover { background: #ffd866 }
 
 /* The notebook. */
 
@@ -134,4 +152,4 @@ body { background: var(--paper) }
 .slider { display: grid; grid-template-columns: 2.2rem minmax(0, 1fr) 4.6rem; align-items: center; gap: 8px }
 .slider input { width: 100%; margin: 0 }
 .reading { font-variant-numeric: tabular-nums; text-align: right }
-.tools { display: flex; flex-wrap: wrap; align-items: center }
+.tools { display: flex; flex-flow: row wrap; align-items: center; gap: 0; margin: 0; padding: 0; border: 0 }

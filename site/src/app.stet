@@ -3,6 +3,7 @@ import icons { Icon }
 import widgets/tooltips { Tooltips }
 import ./rules/levels { Level }
 import ./state/garden
+import ./state/trial
 import ./views/controls { LeafControls, Tools }
 import ./views/scene { Scene }
 import ./views/timeline { Timeline }
@@ -34,9 +35,14 @@ view Page() {
 view Plots() {
   <nav aria-label="Plots">
     for level in Level.all {
-      <button class="plain" aria-current={level == garden.level} on.click={garden.open(level)}>
+      <button class="plain" aria-current={level == garden.level} on.click={open(level)}>
         {level.title}
       </button>
     }
   </nav>
+}
+
+fn open(level: Level) {
+  trial.finish()
+  garden.open(level)
 }

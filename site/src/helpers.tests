@@ -1,4 +1,5 @@
 // Steps and readings that the page tests share.
+import colors { Color }
 import test_tabs { BrowserTab, css }
 import ./rules/leaf { Pose }
 
@@ -17,4 +18,17 @@ pub fn readings(tab: BrowserTab) -> List<Text> { tab.texts(css(".leaf-controls h
 // The outline that's drawn for a leaf, counting from 1.
 pub fn blade(tab: BrowserTab, leaf: Int) -> Text {
   tab.attribute(css("[data-leaf='{leaf}'] .blade"), "d") else panic("the leaf isn't drawn")
+}
+
+pub fn run_day(tab: BrowserTab) {
+  tab.click("Run the day")
+  tab.click("Skip to evening")
+}
+
+// The color of each leaf, from the lowest up.
+pub fn fills(tab: BrowserTab) -> List<Color> {
+  List.filled_by(tab.count(css(".scene .leaf")), i => {
+    fill = tab.attribute(css("[data-leaf='{i + 1}'] .blade"), "fill") else ""
+    colors.parse(fill) else panic("the leaf has no color")
+  })
 }

@@ -3,6 +3,7 @@ import ../picture/camera { Point }
 import ../rules/leaf { Pose }
 import ../rules/outline { Spot }
 import ./garden
+import ./shown
 import ./viewpoint
 
 const tilt_per_unit = 0.45
@@ -37,6 +38,7 @@ pub fn begin(event: PointerEvent) {
   pose = garden.poses[garden.selected]
   placed = garden.plot.leaves[garden.selected].placed(pose)
   motion: Motion = match target {
+    _ if not shown.can_edit => :walking
     :blade(_) => :turning(placed.point_at(Spot { along: 0.5, across: 0.0 }).z)
     :turn_knob => :turning(placed.tip().z)
     :tilt_knob => :tilting

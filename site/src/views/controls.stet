@@ -2,6 +2,7 @@
 import icons { Icon }
 import ../rules/leaf { max_tilt }
 import ../state/garden
+import ../state/shown
 import ./words
 
 pub view LeafControls() {
@@ -59,6 +60,7 @@ view Slider(label: Str, low: Int, high: Int, degrees: Int, reading: Str, on.slid
       aria-valuetext={reading}
       min={low}
       max={high}
+      disabled={not shown.can_edit}
       value={degrees}
       on.input={on.slide(value)}
       on.change={garden.settle()}
@@ -68,7 +70,7 @@ view Slider(label: Str, low: Int, high: Int, degrees: Int, reading: Str, on.slid
 }
 
 pub view Tools() {
-  <div class="tools">
+  <fieldset class="tools" aria-label="Arrangement" disabled={not shown.can_edit}>
     <button
       class="ghost icon small"
       aria-label="Undo"
@@ -88,5 +90,5 @@ pub view Tools() {
       <Icon name={icons.redo_2}/>
     </button>
     <button class="ghost small" on.click={garden.start_over()}>"Start over"</button>
-  </div>
+  </fieldset>
 }

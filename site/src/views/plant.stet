@@ -1,12 +1,14 @@
 // The seedling.
-import colors
 import ../picture/camera { Camera }
 import ../picture/layers
+import ../picture/tint
 import ../rules/leaf { Placed }
 import ../rules/outline { Spot }
 import ../rules/space { Vector }
 import ../state/gesture
+import ../state/shown
 import ../state/sky
+import ../state/trial
 import ./blade { Blade }
 
 // `shade` has the shadows on each leaf.
@@ -23,13 +25,21 @@ pub view Plant(leaves: List<Placed>, shade: List<List<List<Vector>>>, camera: Ca
 
 view Leaf(index: Int, placed: Placed, shade: List<List<Vector>>, camera: Camera) {
   live edge = camera.shape(placed.blade().corners)
+  live color = if shown.is_tinted and shown.tints is some(tints) {
+    tints[index]
+  } else {
+    tint.untinted
+  }
+
   live tag = camera.project(placed.point_at(Spot { along: 0.7, across: 0.0 }))
 
   <g class="leaf" data-leaf={index + 1} on.pointerdown={gesture.press(:blade(index))}>
-    <Blade placed={placed} camera={camera} color={colors.rgb(90, 166, 72)}/>
+    <Blade placed={placed} camera={camera} color={@color}/>
     <clipPath id="blade-{index}"><path d={@edge}/></clipPath>
     <path class="shade" clip-path="url(#blade-{index})" d={camera.shapes(shade)}/>
-    <path class="rays" d={camera.dots(sky.landings[index])}/>
+
+    // Rays are only sampled on the hour, so they wouldn't match the shadows of a moving sun.
+    if not trial.is_running { <path class="rays" d={camera.dots(sky.landings[index])}/> }
     <g class="tag" transform="translate({@tag.text()})">
       <circle r="9"/>
       <text>"{index + 1}"</text>

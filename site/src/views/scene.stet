@@ -2,8 +2,10 @@
 import ../picture/camera { height, width }
 import ../picture/layers
 import ../picture/shadows
+import ../picture/tint
 import ../state/garden
 import ../state/gesture
+import ../state/shown
 import ../state/sky
 import ../state/viewpoint { Viewpoint }
 import ./ground { Ground, GroundShadows }
@@ -29,6 +31,7 @@ pub view Scene() {
       viewBox="{-width / 2.0} {-height / 2.0} {width} {height}"
       role="group"
       aria-label="The garden"
+      class.tinted={shown.is_tinted}
       class.dragging={gesture.is_dragging}
       on.pointerdown={gesture.begin(event)}
       on.pointermove={gesture.follow(event)}
@@ -47,9 +50,10 @@ pub view Scene() {
         camera={@eye}
       />
       <Scenery plot={garden.plot} is_in_front={true} toward_sun={@toward_sun} eye={@eye}/>
-      <Handles placed={@leaves[garden.selected]} eye={@eye}/>
+      if shown.can_edit { <Handles placed={@leaves[garden.selected]} eye={@eye}/> }
     </svg>
     <Viewpoints/>
+    if shown.is_tinted { <Legend/> }
   </div>
 }
 
@@ -61,4 +65,16 @@ view Viewpoints() {
       </button>
     }
   </div>
+}
+
+view Legend() {
+  <p class="legend">
+    "Starved"
+    <span class="scale">
+      for tenth in 0..=10 {
+        <span style.background-color="{tint.of_share(F64(tenth) / 10.0)}"></span>
+      }
+    </span>
+    "Full sun"
+  </p>
 }

@@ -1,0 +1,46 @@
+// Running a day over the player's arrangement. The whole day is scored at once, and then played
+// back, so that the score doesn't depend on the screen's frames.
+import ../rules/day { Day }
+import ../rules/plot { Plot }
+import ../rules/sun { first_hour, last_hour }
+import ./garden
+
+const milliseconds_an_hour = 450.0
+
+// `total_before` is from the day before this one, if that was in the same plot.
+pub data Trial { plot: Plot, day: Day, total_before: Int? }
+
+var latest: Trial? = none
+
+// The time of day, for as long as a day is playing.
+pub var time: F64? = none
+
+pub live is_running = @time is not none
+
+// The day that's playing or was played last, if it was in this plot.
+pub live current = if @latest?.plot == garden.plot { @latest } else { none }
+
+pub fn start() {
+  garden.settle()
+  total_before = @current.map(trial => trial.day.score.total)
+  @latest = Trial { plot: garden.plot, day: day.run(garden.plot, garden.poses), total_before }
+  @time = F64(first_hour)
+}
+
+pub fn finish() { @time = none }
+
+task play {
+  run while @is_running
+
+  var last_frame = await Window.next_frame()
+  while @time is some(before) and before < F64(last_hour) {
+    now = await Window.next_frame()
+
+    // A hidden tab gets no frames, so a long gap counts as a short one.
+    @time = min(before + min(now - last_frame, 250.0) / milliseconds_an_hour, F64(last_hour))
+    last_frame = now
+  }
+
+  await sleep(300ms)
+  finish()
+}
