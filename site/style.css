@@ -135,9 +135,19 @@ body { background: var(--paper) }
 
 /* The bar under the garden. */
 
-.timeline { display: flex; align-items: center; gap: 8px 20px; padding: 10px 16px }
+.timeline { display: flex; align-items: center; gap: 8px 20px; padding: 10px 16px 6px }
 .hours { flex: 1; min-width: 0 }
-.hours input { display: block; width: 100%; margin: 0; accent-color: var(--sunlight) }
+/* The slider's thumb stops under the middle of each hour's bar. */
+.hours input { display: block; width: calc(100% * 10 / 11 + 16px); margin: 0 auto }
+.chart { display: flex; height: 38px; margin: 0; padding: 0; list-style: none }
+.chart li { position: relative; flex: 1; margin: 0 }
+.chart span { position: absolute; inset: auto 18% 0 }
+.caught { border-radius: 3px 3px 0 0; background: var(--sunlight); transition: height 0.3s }
+.rival { height: 2px; background: var(--muted-foreground) }
+.outdated .caught, .outdated .total, .outdated .bar span { opacity: 0.45 }
+.key { display: flex; justify-content: space-between; margin: -2px 0 0; color: var(--muted-foreground); font-size: 0.78rem }
+.key .caught, .key .rival { display: inline-block; width: 12px; margin: 0 5px 0 12px; vertical-align: middle }
+.key .caught { height: 9px }
 .clock { width: 7.5rem; margin: 0; color: var(--muted-foreground); font-size: 0.85rem }
 .clock strong { display: block; color: var(--foreground); font: bold 1.5rem var(--font-heading) }
 .run { min-width: 11rem; min-height: 46px; border-color: #cf9410; background: #ffcb3d; color: #3a2a00; font-size: 1rem; font-weight: 600 }
@@ -145,7 +155,25 @@ body { background: var(--paper) }
 
 /* The notebook. */
 
-.leaf-controls { padding: 6px 12px 10px; border: 1px solid var(--border); border-radius: 12px; background: var(--card) }
+.scoreboard, .leaf-controls { padding: 8px 14px 10px; border: 1px solid var(--border); border-radius: 12px; background: var(--card) }
+.scoreboard p { margin: 0 }
+.scoreboard header { display: flex; align-items: baseline; justify-content: space-between; gap: 8px }
+.total { color: var(--muted-foreground); white-space: nowrap }
+.total strong { color: var(--foreground); font: bold 2.2rem var(--font-heading); font-variant-numeric: lining-nums tabular-nums }
+.change { font-size: 0.85rem; text-align: right }
+.marks { display: flex; gap: 6px; height: 44px; margin: 0; padding: 0; list-style: none }
+.marks li { display: grid; flex: 1 1 auto; grid-template: 22px auto / 1fr auto; align-items: center; gap: 0 3px; margin: 0 }
+.marks svg { width: 20px; height: 20px; color: var(--input) }
+.marks .earned svg { color: #c98a06; fill: #ffcb3d; animation: pop 0.5s }
+.bar { height: 9px; overflow: hidden; border-radius: 5px; background: var(--accent) }
+.bar span { display: block; height: 100%; background: var(--sunlight); transition: width 0.3s linear }
+.mark { grid-column: 1 / -1; color: var(--muted-foreground); font-size: 0.85rem; text-align: right; white-space: nowrap }
+.mark b { color: var(--foreground) }
+.searching { align-items: center; color: var(--muted-foreground) }
+.scoreboard .verdict { min-height: 2.9em; margin-top: 6px }
+
+@keyframes pop { 40% { scale: 1.7; rotate: 20deg } }
+
 .leaf-controls header { display: flex; align-items: center; gap: 2px }
 .leaf-controls h3 { margin: 0 8px 0 0; font: bold 1.1rem var(--font-heading) }
 .leaf-controls header p { flex: 1; margin: 0; color: var(--muted-foreground); font-size: 0.85rem }

@@ -6,6 +6,7 @@ import ./state/garden
 import ./state/trial
 import ./views/controls { LeafControls, Tools }
 import ./views/scene { Scene }
+import ./views/scoreboard { Scoreboard }
 import ./views/timeline { Timeline }
 
 view Page() {
@@ -24,6 +25,7 @@ view Page() {
           <h2>{garden.level.title} <small>{garden.plot.season.month}</small></h2>
           <p>{garden.level.story}</p>
         </hgroup>
+        <Scoreboard/>
         <LeafControls/>
         <Tools/>
       </section>

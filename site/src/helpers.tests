@@ -1,6 +1,6 @@
 // Steps and readings that the page tests share.
 import colors { Color }
-import test_tabs { BrowserTab, css }
+import test_tabs { BrowserTab, becomes_true, css }
 import ./rules/leaf { Pose }
 
 // Poses every leaf with the sliders. The lowest has to be selected, and is again afterward.
@@ -20,8 +20,18 @@ pub fn blade(tab: BrowserTab, leaf: Int) -> Text {
   tab.attribute(css("[data-leaf='{leaf}'] .blade"), "d") else panic("the leaf isn't drawn")
 }
 
-pub fn run_day(tab: BrowserTab) {
+// A day can't start until the page has found its goal.
+pub fn start_day(tab: BrowserTab) {
+  wait_for_goal(tab)
   tab.click("Run the day")
+}
+
+pub fn wait_for_goal(tab: BrowserTab) {
+  expect becomes_true(30s, () => tab.count(css(".searching")) == 0)
+}
+
+pub fn run_day(tab: BrowserTab) {
+  start_day(tab)
   tab.click("Skip to evening")
 }
 

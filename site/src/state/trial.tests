@@ -1,6 +1,6 @@
 import colors { Color }
 import test_tabs { css, open_tab, wait }
-import ../helpers { fills, run_day }
+import ../helpers { fills, run_day, start_day }
 import ../picture/tint
 import ../rules/levels
 import ../rules/seedling
@@ -18,7 +18,7 @@ test "a day goes from seven to five, and the leaves take on color as it does" {
   tab = open_tab("/")
   tab.set_frame_rate(10)
   expect fills(tab) == green
-  tab.click("Run the day")
+  start_day(tab)
   expect tab.texts(css(".clock strong")) == ["7:00"]
   wait(2500ms)
   expect tab.texts(css(".clock strong")) == ["12:00"] and fills(tab) == first_tints(12)
@@ -36,7 +36,7 @@ test "skipping to evening gives the same colors" {
 test "leaves can't be moved while the day runs" {
   tab = open_tab("/")
   tab.type("Turn", "10")
-  tab.click("Run the day")
+  start_day(tab)
   for control in ["Turn", "Tilt", "Hour", "Undo", "Start over"] { expect tab.is_disabled(control) }
   expect tab.count(css(".knob")) == 0
   tab.click("Skip to evening")
@@ -54,7 +54,7 @@ test "the colors go once a leaf has moved, and come back if that's undone" {
 
 test "going to another plot ends the day, and doesn't color that plot's leaves" {
   tab = open_tab("/")
-  tab.click("Run the day")
+  start_day(tab)
   tab.click("Open Bed")
   expect tab.is_visible("Run the day") and fills(tab) == green + green
 }

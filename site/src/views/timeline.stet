@@ -1,16 +1,20 @@
 // The bar under the garden, which moves the sun and runs the day.
 import icons { Icon }
 import ../rules/sun { first_hour, last_hour }
+import ../state/rivals
+import ../state/shown
 import ../state/sky
 import ../state/trial
+import ./words
 
 pub view Timeline() {
   <div class="timeline">
     <p class="clock">
       <strong>"{sky.hour}:00"</strong>
-      <span>"{sky.exposure.score.total.with_noun("ray", "rays")} caught"</span>
+      <span>"{words.rays(sky.exposure.score.total)} caught"</span>
     </p>
     <div class="hours">
+      <Chart/>
       <input
         type="range"
         aria-label="Hour"
@@ -20,8 +24,17 @@ pub view Timeline() {
         value={Int(sky.hour)}
         on.input={sky.set_hour(value)}
       />
+      <p class="key" aria-hidden="true">
+        <span>"Morning"</span>
+        <span><span class="caught"></span>"This plant"<span class="rival"></span>"Spiral"</span>
+        <span>"Evening"</span>
+      </p>
     </div>
-    <button class="run" on.click={if trial.is_running { trial.finish() } else { trial.start() }}>
+    <button
+      class="run"
+      disabled={rivals.current is none}
+      on.click={if trial.is_running { trial.finish() } else { trial.start() }}
+    >
       if trial.is_running {
         <Icon name={icons.fast_forward}/>"Skip to evening"
       } else {
@@ -29,4 +42,26 @@ pub view Timeline() {
       }
     </button>
   </div>
+}
+
+// A bar for each hour's light, and a line across it for what the spiral catches then.
+view Chart() {
+  live caught = shown.day.map(
+    day => day.hours[..shown.last_counted - first_hour + 1].map(hour => hour.total)
+  ) else []
+  live spiral =
+    rivals.current.map(challenge => challenge.spiral.hours.map(hour => hour.total)) else []
+  live most = max(((shown.day?.hours else []).map(hour => hour.total) + @spiral).max() else 1, 1)
+
+  <ol class="chart" class.outdated={shown.is_outdated} aria-label="Light in each hour">
+    for hour in first_hour..=last_hour {
+      (ours, theirs) = (@caught.get(hour - first_hour), @spiral.get(hour - first_hour))
+      <li data-tip={words.hour(hour, ours, theirs)} aria-label={words.hour(hour, ours, theirs)}>
+        <span class="caught" style.height="{100 * (ours else 0) / @most}%"></span>
+        if theirs is some(rays) {
+          <span class="rival" style.bottom="{100 * rays / @most}%"></span>
+        }
+      </li>
+    }
+  </ol>
 }

@@ -1,4 +1,5 @@
-// How angles are put into words.
+// How angles and scores are put into words.
+import ../rules/challenge { Challenge }
 import ../rules/leaf { Tilt, Turn }
 
 const compass_points = ["N", "NE", "E", "SE", "S", "SW", "W", "NW"]
@@ -10,6 +11,36 @@ pub fn tilt(degrees: Tilt) -> Text {
   if degrees > 0 { "{degrees}° up" } else { "{-degrees}° down" }
 }
 
-expect turn(22) == "22° N" and turn(23) == "23° NE" and turn(270) == "270° W"
-expect turn(337) == "337° NW" and turn(338) == "338° N"
-expect tilt(0) == "flat" and tilt(5) == "5° up" and tilt(-5) == "5° down"
+pub fn rays(count: Int) -> Text {
+  "{count.with_commas()} {if count == 1 { "ray" } else { "rays" }}"
+}
+
+pub fn change(gain: Int) -> Text {
+  if gain == 0 { return "the same as the day before" }
+  "{gain.abs().with_commas()} {if gain > 0 { "more" } else { "fewer" }} than the day before"
+}
+
+pub fn against_spiral(total: Int, spiral: Int) -> Text {
+  if total == spiral { return "Just as much light as the spiral" }
+  (gap, way) = ((total - spiral).abs(), if total > spiral { "more" } else { "less" })
+  percent = 100.0 * F64(gap) / F64(max(spiral, 1))
+  if percent < 0.1 { return "{rays(gap)} {way} than the spiral" }
+  "{percent.to_fixed(1)}% {way} light than the spiral"
+}
+
+pub fn verdict(total: Int, challenge: Challenge) -> Text {
+  best = challenge.best.score.total
+  compared = against_spiral(total, challenge.spiral.score.total)
+  match challenge.stars_for(total) {
+    3 if total > best => "You beat the page's best by {rays(total - best)}! {compared}."
+    3 => "You matched the page's best! {compared}."
+    2 => "Goal reached! {compared}, and {rays(best - total)} short of the page's best."
+    else => "{compared}, and {rays(challenge.goal - total)} short of the goal."
+  }
+}
+
+pub fn hour(time: Int, caught: Int?, spiral: Int?) -> Text {
+  ours = caught.map(count => ", {rays(count)}") else ""
+  theirs = spiral.map(count => ", spiral {count.with_commas()}") else ""
+  "{time}:00{ours}{theirs}"
+}

@@ -1,0 +1,72 @@
+// The plant's score, beside the spiral's, the goal and the best that the page found.
+import icons { Icon }
+import ../rules/challenge { Challenge }
+import ../state/rivals
+import ../state/shown
+import ../state/trial
+import ./words
+
+pub view Scoreboard() {
+  live total = shown.score.map(score => score.total)
+
+  <section class="scoreboard" class.outdated={shown.is_outdated} aria-label="Score">
+    <header>
+      <p class="total"><strong>{@total.map(rays => rays.with_commas()) else "–"}</strong>" rays"</p>
+      if not trial.is_running
+          and @total is some(rays)
+          and trial.current?.total_before is some(before) {
+        <p class="change" class.success={rays > before} class.danger={rays < before}>
+          {words.change(rays - before)}
+        </p>
+      }
+    </header>
+    if rivals.current is some(challenge) {
+      <Marks challenge={challenge} total={@total else 0}/>
+    } else {
+      <p class="marks searching">
+        <span class="spinner"></span>"Trying arrangements to set a goal…"
+      </p>
+    }
+    <p class="verdict" role="status">{verdict()}</p>
+  </section>
+}
+
+fn verdict() -> Text {
+  if trial.is_running { return "The sun is crossing…" }
+  day = shown.day else return "Drag the leaves around the stem, then run the day."
+  if shown.is_outdated {
+    return "You've moved leaves since that day. Run another to see how they do."
+  }
+
+  challenge = rivals.current else return ""
+  words.verdict(day.score.total, challenge)
+}
+
+// The marks are close together, so each has a bar of its own that starts at the mark before it.
+view Marks(challenge: Challenge, total: Int) {
+  live spiral = challenge.spiral.score.total
+  live stars = challenge.stars_for(total)
+
+  <ol class="marks">
+    <Mark label="Spiral" from={0} to={@spiral} total={total} is_earned={@stars >= 1}/>
+    <Mark label="Goal" from={@spiral} to={challenge.goal} total={total} is_earned={@stars >= 2}/>
+    <Mark
+      label="Page's best"
+      from={challenge.goal}
+      to={challenge.best.score.total}
+      total={total}
+      is_earned={@stars >= 3}
+    />
+  </ol>
+}
+
+view Mark(label: Str, from: Int, to: Int, total: Int, is_earned: Bool) {
+  live percent = if total >= to { 100 } else { 100 * max(total - from, 0) / max(to - from, 1) }
+
+  <li class.earned={is_earned}>
+    <span class="bar"><span style.width="{@percent}%"></span></span>
+    <Icon name={icons.star}/>
+    <span class="mark">"{label} " <b>{to.with_commas()}</b></span>
+    if is_earned { <span class="sr-only">"Earned"</span> }
+  </li>
+}
