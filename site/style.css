@@ -181,3 +181,15 @@ body { background: var(--paper) }
 .slider input { width: 100%; margin: 0 }
 .reading { font-variant-numeric: tabular-nums; text-align: right }
 .tools { display: flex; flex-flow: row wrap; align-items: center; gap: 0; margin: 0; padding: 0; border: 0 }
+.thief { margin: 2px 0 0; color: var(--muted-foreground); font-size: 0.85rem }
+
+.ledger table :is(td, th) { height: 27px; padding-block: 0; white-space: nowrap }
+.ledger .row-link { display: flex; align-items: center; gap: 6px; min-height: 0; padding: 0 }
+.ledger small { color: var(--muted-foreground) }
+.ledger > p { margin: 6px 2px 0; color: var(--muted-foreground); font-size: 0.8rem }
+.ledger .totals td { border-top: 2px solid var(--input); font-weight: bold; font-variant-numeric: tabular-nums }
+.ledger .totals td + td { text-align: end }
+.ledger.outdated td + td, .outdated .swatch, .outdated .thief { opacity: 0.55 }
+.swatch { width: 14px; height: 14px; border: 1px solid #1f4423; border-radius: 2px 11px }
+.ledger th:first-child { text-align: start }
+.ledger th:first-child button { flex-direction: row; justify-content: start }

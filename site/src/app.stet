@@ -5,6 +5,7 @@ import ./rules/levels { Level }
 import ./state/garden
 import ./state/trial
 import ./views/controls { LeafControls, Tools }
+import ./views/ledger { Ledger }
 import ./views/scene { Scene }
 import ./views/scoreboard { Scoreboard }
 import ./views/timeline { Timeline }
@@ -28,6 +29,7 @@ view Page() {
         <Scoreboard/>
         <LeafControls/>
         <Tools/>
+        <Ledger/>
       </section>
     </main>
     <Tooltips/>

@@ -42,3 +42,8 @@ pub fn fills(tab: BrowserTab) -> List<Color> {
     colors.parse(fill) else panic("the leaf has no color")
   })
 }
+
+// The numbers in one of the table's columns, counting from 1. The last is the whole plant's.
+pub fn column(tab: BrowserTab, place: Int) -> List<Int> {
+  tab.texts(css(".ledger td:nth-child({place})")).filter_map(cell => cell.replace(",", "").to_int())
+}

@@ -32,12 +32,12 @@ pub fn close_up(from: Heading) -> Camera {
   Camera { frame: from.frame(), focus: Vector { z: 180.0 }, zoom: close_zoom }
 }
 
-// This stands back far enough to take in the neighbors, and the sun above the fences. The foot of
+// This stands back far enough to take in the neighbors and the fences. The foot of
 // the stem stays in one place.
 pub fn wide_shot(plot: Plot, bearing: F64) -> Camera {
   frame = Heading { ..home, bearing }.frame()
   tops =
-    plot.fences.map(fence => fence.height + 220.0) + plot.neighbors.map(it => it.height + 240.0)
+    plot.fences.map(fence => fence.height + 140.0) + plot.neighbors.map(it => it.height + 240.0)
   zoom = min(close_zoom, 510.0 / ((tops.max() else 1.0) * frame.up.z))
   Camera { frame, focus: Vector { z: 205.0 / (zoom * frame.up.z) }, zoom }
 }

@@ -8,8 +8,12 @@ import ./words
 pub view LeafControls() {
   live leaf = garden.plot.leaves[garden.selected]
   live pose = garden.poses[garden.selected]
+  live hint = match shown.losses.get(garden.selected) {
+    some(loss) => words.worst_loss(loss)
+    none => "A day will show what takes this leaf's light."
+  }
 
-  <section class="leaf-controls" aria-label="Selected leaf">
+  <section class="leaf-controls" class.outdated={shown.is_outdated} aria-label="Selected leaf">
     <header>
       <h3>"Leaf {garden.selected + 1}"</h3>
       <p>
@@ -48,6 +52,7 @@ pub view LeafControls() {
       reading={words.tilt(@pose.tilt)}
       on.slide={garden.try_pose(@pose.moved(tilt: value - @pose.tilt))}
     />
+    <p class="thief">{@hint}</p>
   </section>
 }
 

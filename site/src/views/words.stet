@@ -1,5 +1,6 @@
 // How angles and scores are put into words.
 import ../rules/challenge { Challenge }
+import ../rules/day { Loss }
 import ../rules/leaf { Tilt, Turn }
 
 const compass_points = ["N", "NE", "E", "SE", "S", "SW", "W", "NW"]
@@ -43,4 +44,18 @@ pub fn hour(time: Int, caught: Int?, spiral: Int?) -> Text {
   ours = caught.map(count => ", {rays(count)}") else ""
   theirs = spiral.map(count => ", spiral {count.with_commas()}") else ""
   "{time}:00{ours}{theirs}"
+}
+
+// Names whatever took the most from a leaf.
+pub fn worst_loss(loss: Loss) -> Text {
+  most = loss.to_leaves.max() else 0
+  if loss.to_scenery > most {
+    return "It lost most to the surroundings: {rays(loss.to_scenery)}."
+  }
+
+  if most > 0 and loss.to_leaves.find(most) is some(thief) {
+    return "It lost most to leaf {thief + 1}: {rays(most)}."
+  }
+
+  "Nothing shaded it all day."
 }

@@ -26,3 +26,11 @@ test "the verdict says what's next to aim for" {
   expect verdict(best, challenge).starts_with("You matched the page's best! ")
   expect verdict(best + 9, challenge).starts_with("You beat the page's best by 9 rays! ")
 }
+
+test "a leaf's worst loss names the leaf that took most, or else the surroundings" {
+  expect worst_loss(Loss { to_leaves: [0, 7, 30, 2], to_scenery: 29 })
+    == "It lost most to leaf 3: 30 rays."
+  expect worst_loss(Loss { to_leaves: [0, 7], to_scenery: 8 })
+    == "It lost most to the surroundings: 8 rays."
+  expect worst_loss(Loss { to_leaves: [0, 0] }) == "Nothing shaded it all day."
+}

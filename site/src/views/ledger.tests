@@ -1,0 +1,37 @@
+import test_tabs { css, open_tab }
+import ../helpers { column, readings, run_day }
+import ../rules/day
+import ../rules/levels
+import ../rules/seedling
+
+with test_tabs
+
+test "the table has each leaf's figures, from the top leaf down, and their sums" {
+  set_time_limit(120s)
+  tab = open_tab("/")
+  tab.click("Morning Fence")
+  run_day(tab)
+  known = day.run(levels.plot_for(:fence, 1), seedling.huddle(7))
+  (stolen, blocked) =
+    (known.losses.map(it => it.to_leaves.sum()), known.losses.map(it => it.to_scenery))
+  expect column(tab, 2) == known.score.by_leaf.reversed() + [known.score.by_leaf.sum()]
+  expect column(tab, 3) == stolen.reversed() + [stolen.sum()]
+  expect column(tab, 4) == blocked.reversed() + [blocked.sum()]
+  expect tab.texts(css(".total strong")) == [known.score.by_leaf.sum().with_commas()]
+}
+
+test "an open plot has nothing blocked, and no figures before its first day" {
+  tab = open_tab("/")
+  expect tab.texts(css(".totals td")) == ["Whole plant", "–", "–"]
+}
+
+test "a row selects its leaf, and the page says who shaded it" {
+  tab = open_tab("/")
+  run_day(tab)
+  tab.click("Select leaf 2")
+  losses = day.run(levels.plot_for(:sprout, 1), seedling.huddle(4)).losses
+  expect readings(tab)[0] == "Leaf 2"
+  expect tab.texts(css(".thief")) == ["It lost most to leaf 4: {losses[1].to_leaves[3]} rays."]
+  tab.click("Select leaf 4")
+  expect tab.texts(css(".thief")) == ["Nothing shaded it all day."]
+}
