@@ -116,11 +116,20 @@ body { background: var(--paper) }
 .heart.from-behind { fill: #63885c }
 .seeds { stroke: #b9843c; stroke-width: 3.2 }
 
-.viewpoints { position: absolute; bottom: 12px; left: 12px }
-.legend {
+.overlay {
   position: absolute;
-  right: 12px;
-  bottom: 12px;
+  inset-inline: 12px;
+  display: flex;
+  align-items: center;
+  justify-content: space-between;
+  gap: 6px;
+  pointer-events: none;
+}
+.overlay > * { pointer-events: auto }
+.overlay.top { top: 12px }
+.overlay.bottom { bottom: 12px }
+.tools { display: flex; flex-flow: row; gap: 0; margin: 0; padding: 2px; border: 0; border-radius: var(--radius); background: var(--secondary) }
+.legend {
   display: flex;
   align-items: center;
   gap: 8px;
@@ -180,7 +189,6 @@ body { background: var(--paper) }
 .slider { display: grid; grid-template-columns: 2.2rem minmax(0, 1fr) 4.6rem; align-items: center; gap: 8px }
 .slider input { width: 100%; margin: 0 }
 .reading { font-variant-numeric: tabular-nums; text-align: right }
-.tools { display: flex; flex-flow: row wrap; align-items: center; gap: 0; margin: 0; padding: 0; border: 0 }
 .thief { margin: 2px 0 0; color: var(--muted-foreground); font-size: 0.85rem }
 
 .ledger table :is(td, th) { height: 27px; padding-block: 0; white-space: nowrap }

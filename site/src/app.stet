@@ -3,8 +3,8 @@ import icons { Icon }
 import widgets/tooltips { Tooltips }
 import ./rules/levels { Level }
 import ./state/garden
-import ./state/trial
-import ./views/controls { LeafControls, Tools }
+import ./state/play
+import ./views/controls { LeafControls }
 import ./views/ledger { Ledger }
 import ./views/scene { Scene }
 import ./views/scoreboard { Scoreboard }
@@ -28,7 +28,6 @@ view Page() {
         </hgroup>
         <Scoreboard/>
         <LeafControls/>
-        <Tools/>
         <Ledger/>
       </section>
     </main>
@@ -39,14 +38,9 @@ view Page() {
 view Plots() {
   <nav aria-label="Plots">
     for level in Level.all {
-      <button class="plain" aria-current={level == garden.level} on.click={open(level)}>
+      <button class="plain" aria-current={level == garden.level} on.click={play.open(level)}>
         {level.title}
       </button>
     }
   </nav>
-}
-
-fn open(level: Level) {
-  trial.finish()
-  garden.open(level)
 }

@@ -1,19 +1,29 @@
 // The plant that the page shows, and the light that it's known to have caught.
 import ../picture/tint
-import ../rules/day { Loss }
-import ../rules/sun
+import ../rules/day { Day, Loss }
 import ./garden
-import ./sky
+import ./rivals
 import ./trial
 
-pub live day = trial.current?.day
+pub table Plant | label: Str {
+  yours         | "Yours"
+  spiral        | "Spiral"
+  best          | "Page's best"
+}
 
-// The figures stay up after a leaf has moved, but they no longer describe the picture.
-pub live is_outdated = @day is some(known) and known.poses != garden.poses
+var chosen = Plant.yours
 
-// While a day plays, this is the light so far.
-pub live score = @day.map(known => known.score_by(@last_counted))
-pub live last_counted: sun.Hour = if trial.is_running { sky.hour } else { sun.last_hour }
+live rival: Day? = match @chosen {
+  :yours => none
+  :spiral => rivals.current?.spiral
+  :best => rivals.current?.best
+}
+
+pub live plant = if @rival is none { Plant.yours } else { @chosen }
+pub live poses = @rival?.poses else garden.poses
+pub live day = if @rival is none { trial.current?.day } else { @rival }
+pub live score = if @rival is none { trial.score } else { @rival?.score }
+pub live is_outdated = @rival is none and trial.is_outdated
 
 // Losses are only known for a whole day.
 pub live losses: List<Loss> = if trial.is_running { [] } else { @day?.losses else [] }
@@ -21,4 +31,10 @@ pub live losses: List<Loss> = if trial.is_running { [] } else { @day?.losses els
 pub live tints = @score.map(caught => tint.of_leaves(garden.plot, caught))
 pub live is_tinted = @day is not none and not @is_outdated
 
-pub live can_edit = not trial.is_running
+pub live can_edit = @plant == :yours and not trial.is_running
+
+pub fn choose(wanted: Plant) {
+  garden.settle()
+  trial.finish()
+  @chosen = wanted
+}

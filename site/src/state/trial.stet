@@ -2,7 +2,7 @@
 // back, so that the score doesn't depend on the screen's frames.
 import ../rules/day { Day }
 import ../rules/plot { Plot }
-import ../rules/sun { first_hour, last_hour }
+import ../rules/sun { Hour, first_hour, last_hour }
 import ./garden
 
 const milliseconds_an_hour = 450.0
@@ -19,6 +19,15 @@ pub live is_running = @time is not none
 
 // The day that's playing or was played last, if it was in this plot.
 pub live current = if @latest?.plot == garden.plot { @latest } else { none }
+
+// The figures stay up after a leaf has moved, but they no longer describe the plant.
+pub live is_outdated = @current is some(trial) and trial.day.poses != garden.poses
+
+// While a day plays, only the hours that have passed are counted.
+pub live last_counted: Hour =
+  (@time else F64(last_hour)).floor().to_int_clamped(first_hour, last_hour)
+
+pub live score = @current.map(trial => trial.day.score_by(@last_counted))
 
 pub fn start() {
   garden.settle()

@@ -1,4 +1,4 @@
-// The sliders for the selected leaf, and the buttons for the whole arrangement.
+// The sliders for the selected leaf.
 import icons { Icon }
 import ../rules/leaf { max_tilt }
 import ../state/garden
@@ -7,7 +7,7 @@ import ./words
 
 pub view LeafControls() {
   live leaf = garden.plot.leaves[garden.selected]
-  live pose = garden.poses[garden.selected]
+  live pose = shown.poses[garden.selected]
   live hint = match shown.losses.get(garden.selected) {
     some(loss) => words.worst_loss(loss)
     none => "A day will show what takes this leaf's light."
@@ -72,28 +72,4 @@ view Slider(label: Str, low: Int, high: Int, degrees: Int, reading: Str, on.slid
     />
     <span class="reading" aria-hidden="true">{reading}</span>
   </div>
-}
-
-pub view Tools() {
-  <fieldset class="tools" aria-label="Arrangement" disabled={not shown.can_edit}>
-    <button
-      class="ghost icon small"
-      aria-label="Undo"
-      data-tip="Undo"
-      disabled={not garden.can_undo}
-      on.click={garden.undo()}
-    >
-      <Icon name={icons.undo_2}/>
-    </button>
-    <button
-      class="ghost icon small"
-      aria-label="Redo"
-      data-tip="Redo"
-      disabled={not garden.can_redo}
-      on.click={garden.redo()}
-    >
-      <Icon name={icons.redo_2}/>
-    </button>
-    <button class="ghost small" on.click={garden.start_over()}>"Start over"</button>
-  </fieldset>
 }

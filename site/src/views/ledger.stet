@@ -75,7 +75,9 @@ view Totals() {
   live is_known = not shown.losses.is_empty()
 
   <tr class="totals">
-    <td>"Whole plant"</td>
+    <td>
+      if shown.plant == :yours { "Your plant" } else { "{shown.plant.label}" }
+    </td>
     <td>{figure(shown.score?.total)}</td>
     <td>
       {figure(if @is_known { shown.losses.sum(loss => loss.to_leaves.sum()) } else { none })}

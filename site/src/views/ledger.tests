@@ -22,7 +22,7 @@ test "the table has each leaf's figures, from the top leaf down, and their sums"
 
 test "an open plot has nothing blocked, and no figures before its first day" {
   tab = open_tab("/")
-  expect tab.texts(css(".totals td")) == ["Whole plant", "–", "–"]
+  expect tab.texts(css(".totals td")) == ["Your plant", "–", "–"]
 }
 
 test "a row selects its leaf, and the page says who shaded it" {

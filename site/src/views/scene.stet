@@ -2,22 +2,22 @@
 import ../picture/camera { height, width }
 import ../picture/layers
 import ../picture/shadows
-import ../picture/tint
 import ../state/garden
 import ../state/gesture
 import ../state/shown
 import ../state/sky
-import ../state/viewpoint { Viewpoint }
+import ../state/viewpoint
 import ./ground { Ground, GroundShadows }
 import ./handles { Handles }
+import ./overlay { Overlay }
 import ./plant { Plant }
 import ./scenery { Scenery }
 import ./sun { Sun }
 
 pub view Scene() {
   live eye = viewpoint.eye
-  live leaves = garden.plot.placed(garden.poses)
-  live surfaces = garden.plot.surfaces(garden.poses)
+  live leaves = garden.plot.placed(shown.poses)
+  live surfaces = garden.plot.surfaces(shown.poses)
   live stems =
     [layers.stem_ends(@leaves, @leaves.size).1] + garden.plot.neighbors.map(it => it.top())
   live toward_sun = sky.heading.frame().toward
@@ -52,29 +52,6 @@ pub view Scene() {
       <Scenery plot={garden.plot} is_in_front={true} toward_sun={@toward_sun} eye={@eye}/>
       if shown.can_edit { <Handles placed={@leaves[garden.selected]} eye={@eye}/> }
     </svg>
-    <Viewpoints/>
-    if shown.is_tinted { <Legend/> }
+    <Overlay/>
   </div>
-}
-
-view Viewpoints() {
-  <div class="segmented viewpoints" role="group" aria-label="Viewpoint">
-    for choice in Viewpoint.all {
-      <button aria-pressed={choice == viewpoint.chosen} on.click={viewpoint.choose(choice)}>
-        {choice.label}
-      </button>
-    }
-  </div>
-}
-
-view Legend() {
-  <p class="legend">
-    "Starved"
-    <span class="scale">
-      for tenth in 0..=10 {
-        <span style.background-color="{tint.of_share(F64(tenth) / 10.0)}"></span>
-      }
-    </span>
-    "Full sun"
-  </p>
 }

@@ -7,11 +7,13 @@ import ../state/trial
 import ./words
 
 pub view Scoreboard() {
-  live total = shown.score.map(score => score.total)
+  live total = trial.score.map(score => score.total)
 
-  <section class="scoreboard" class.outdated={shown.is_outdated} aria-label="Score">
+  <section class="scoreboard" class.outdated={trial.is_outdated} aria-label="Score">
     <header>
-      <p class="total"><strong>{@total.map(rays => rays.with_commas()) else "–"}</strong>" rays"</p>
+      <p class="total">
+        "Yours "<strong>{@total.map(rays => rays.with_commas()) else "–"}</strong>" rays"
+      </p>
       if not trial.is_running
           and @total is some(rays)
           and trial.current?.total_before is some(before) {
@@ -32,9 +34,17 @@ pub view Scoreboard() {
 }
 
 fn verdict() -> Text {
+  if shown.plant == :spiral {
+    return "Each of the spiral's leaves is 137.5° on from the last, as on a real sunflower."
+  }
+
+  if shown.plant == :best {
+    return "This is the best that the page found, in steps of 15°. Finer steps may beat it."
+  }
+
   if trial.is_running { return "The sun is crossing…" }
-  day = shown.day else return "Drag the leaves around the stem, then run the day."
-  if shown.is_outdated {
+  day = trial.current?.day else return "Drag the leaves around the stem, then run the day."
+  if trial.is_outdated {
     return "You've moved leaves since that day. Run another to see how they do."
   }
 

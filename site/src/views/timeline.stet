@@ -1,6 +1,7 @@
 // The bar under the garden, which moves the sun and runs the day.
 import icons { Icon }
 import ../rules/sun { first_hour, last_hour }
+import ../state/play
 import ../state/rivals
 import ../state/shown
 import ../state/sky
@@ -30,11 +31,7 @@ pub view Timeline() {
         <span>"Evening"</span>
       </p>
     </div>
-    <button
-      class="run"
-      disabled={rivals.current is none}
-      on.click={if trial.is_running { trial.finish() } else { trial.start() }}
-    >
+    <button class="run" disabled={not play.can_run} on.click={play.run_or_skip()}>
       if trial.is_running {
         <Icon name={icons.fast_forward}/>"Skip to evening"
       } else {
@@ -47,7 +44,7 @@ pub view Timeline() {
 // A bar for each hour's light, and a line across it for what the spiral catches then.
 view Chart() {
   live caught = shown.day.map(
-    day => day.hours[..shown.last_counted - first_hour + 1].map(hour => hour.total)
+    day => day.hours[..trial.last_counted - first_hour + 1].map(hour => hour.total)
   ) else []
   live spiral =
     rivals.current.map(challenge => challenge.spiral.hours.map(hour => hour.total)) else []

@@ -1,0 +1,83 @@
+// The buttons and notes that lie over the corners of the picture.
+import icons { Icon }
+import ../picture/tint
+import ../state/garden
+import ../state/play
+import ../state/rivals
+import ../state/shown { Plant }
+import ../state/viewpoint { Viewpoint }
+
+pub view Overlay() {
+  <div class="overlay top">
+    <Plants/>
+    match shown.plant {
+      :yours => <Tools/>
+      :spiral => <button on.click={play.copy_spiral()}>"Start from this spiral"</button>
+      :best => {}
+    }
+  </div>
+  <div class="overlay bottom">
+    <Viewpoints/>
+    if shown.is_tinted { <Legend/> }
+  </div>
+}
+
+view Plants() {
+  <div class="segmented" role="group" aria-label="Plant">
+    for plant in Plant.all {
+      <button
+        aria-pressed={plant == shown.plant}
+        disabled={plant != :yours and rivals.current is none}
+        on.click={shown.choose(plant)}
+      >
+        {plant.label}
+      </button>
+    }
+  </div>
+}
+
+view Tools() {
+  <fieldset class="tools" aria-label="Arrangement" disabled={not shown.can_edit}>
+    <button
+      class="ghost icon small"
+      aria-label="Undo"
+      data-tip="Undo"
+      disabled={not garden.can_undo}
+      on.click={garden.undo()}
+    >
+      <Icon name={icons.undo_2}/>
+    </button>
+    <button
+      class="ghost icon small"
+      aria-label="Redo"
+      data-tip="Redo"
+      disabled={not garden.can_redo}
+      on.click={garden.redo()}
+    >
+      <Icon name={icons.redo_2}/>
+    </button>
+    <button class="ghost small" on.click={garden.start_over()}>"Start over"</button>
+  </fieldset>
+}
+
+view Viewpoints() {
+  <div class="segmented" role="group" aria-label="Viewpoint">
+    for choice in Viewpoint.all {
+      <button aria-pressed={choice == viewpoint.chosen} on.click={viewpoint.choose(choice)}>
+        {choice.label}
+      </button>
+    }
+  </div>
+}
+
+view Legend() {
+  <p class="legend">
+    "Starved"
+    <span class="scale">
+      for tenth in 0..=10 {
+        <span style.background-color="{tint.of_share(F64(tenth) / 10.0)}"></span>
+      }
+    </span>
+    "Full sun"
+  </p>
+}
