@@ -32,6 +32,11 @@ body { background: var(--paper) }
 .game nav button { flex: none; padding: 4px 9px; border-radius: 8px; font-size: 0.82rem; text-align: center }
 .game nav button:hover { background: var(--accent) }
 .game nav button[aria-current="true"] { background: var(--primary); color: var(--primary-foreground) }
+.stars { display: flex; justify-content: center; gap: 1px }
+.stars span { display: flex; opacity: 0.4 }
+.stars svg { width: 11px; height: 11px }
+.stars .won { opacity: 1 }
+.stars .won svg { color: #c98a06; fill: #ffcb3d }
 
 .game > main { display: grid; grid-template: minmax(0, 1fr) / minmax(0, 1fr) 400px; gap: 18px }
 
@@ -47,8 +52,9 @@ body { background: var(--paper) }
 .notebook { display: flex; flex-direction: column; gap: 12px; padding: 0 4px; overflow-y: auto }
 .notebook > * { flex: none }
 .notebook h2 { margin: 0; font: bold 1.7rem var(--font-heading) }
-.notebook h2 small { margin-left: 10px; color: var(--muted-foreground); font: italic 1rem var(--font-heading) }
-.notebook hgroup p { margin: 2px 0 0; color: var(--muted-foreground) }
+.notebook h2 small { margin-left: 4px; color: var(--muted-foreground); font: italic 1rem var(--font-heading) }
+.notebook > header { display: flex; flex-wrap: wrap; align-items: center; justify-content: space-between }
+.notebook > header p { width: 100%; margin: 2px 0 0; color: var(--muted-foreground) }
 
 /* The garden keeps its daylight colors in dark mode. */
 
@@ -179,7 +185,10 @@ body { background: var(--paper) }
 .mark { grid-column: 1 / -1; color: var(--muted-foreground); font-size: 0.85rem; text-align: right; white-space: nowrap }
 .mark b { color: var(--foreground) }
 .searching { align-items: center; color: var(--muted-foreground) }
-.scoreboard .verdict { min-height: 2.9em; margin-top: 6px }
+.scoreboard .verdict { min-height: 2.9em; margin-top: 4px }
+.scoreboard footer { display: flex; align-items: center; gap: 6px; min-height: 28px; font-size: 0.85rem }
+.scoreboard footer .end { margin-left: auto }
+.record { color: var(--muted-foreground) }
 
 @keyframes pop { 40% { scale: 1.7; rotate: 20deg } }
 

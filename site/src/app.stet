@@ -1,11 +1,10 @@
 // Leaves Around a Stem: arrange a seedling's leaves so that they catch as much sun as they can.
 import icons { Icon }
+import widgets/dialog { ConfirmDialog }
 import widgets/tooltips { Tooltips }
-import ./rules/levels { Level }
-import ./state/garden
-import ./state/play
 import ./views/controls { LeafControls }
 import ./views/ledger { Ledger }
+import ./views/plots { PlotHeading, Plots }
 import ./views/scene { Scene }
 import ./views/scoreboard { Scoreboard }
 import ./views/timeline { Timeline }
@@ -22,25 +21,13 @@ view Page() {
         <Timeline/>
       </section>
       <section class="notebook" aria-label="Notebook">
-        <hgroup>
-          <h2>{garden.level.title} <small>{garden.plot.season.month}</small></h2>
-          <p>{garden.level.story}</p>
-        </hgroup>
+        <PlotHeading/>
         <Scoreboard/>
         <LeafControls/>
         <Ledger/>
       </section>
     </main>
+    <ConfirmDialog/>
     <Tooltips/>
   </div>
-}
-
-view Plots() {
-  <nav aria-label="Plots">
-    for level in Level.all {
-      <button class="plain" aria-current={level == garden.level} on.click={play.open(level)}>
-        {level.title}
-      </button>
-    }
-  </nav>
 }

@@ -1,5 +1,6 @@
 import test_tabs { BrowserTab, css, open_tab }
 import ./rules/day
+import ./rules/levels
 import ./rules/seedling
 
 with test_tabs

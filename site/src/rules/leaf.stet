@@ -1,4 +1,5 @@
 // A leaf, and where its blade is once it has been turned and tilted.
+import json { Json }
 import ./outline { Outline, Spot }
 import ./space { Frame, Heading, Surface, Vector }
 
@@ -12,6 +13,7 @@ pub type Tilt = Int where -max_tilt <= it <= max_tilt
 
 // All that a player can change about a leaf.
 pub data Pose { turn: Turn, tilt: Tilt = 0 }
+pub Pose is Json
 
 // Turns go on around the stem, and tilts stop at their limit.
 pub fn Pose.moved(self, turn: Int = 0, tilt: Int = 0) -> Pose {

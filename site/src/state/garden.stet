@@ -3,37 +3,57 @@ import extra/undo { History }
 import ../rules/leaf { Pose }
 import ../rules/levels { Level }
 import ../rules/seedling
+import ./saved
 
-pub var level = Level.sprout
+pub var level = saved.last_level
 
-// The leaf that the sliders and the keys move.
-pub var selected = 0
-
-var arranged = Map<Level, List<Pose>>()
+var chosen_leaf = 0
 var history = History<List<Pose>>.new()
 
 // The arrangement in the middle of a drag. It becomes one step of the history when the drag ends.
 var draft: List<Pose>? = none
 
-pub live plot = levels.plot_for(@level, 1)
-live settled = @arranged.get(@level) else seedling.huddle(@plot.leaves.size)
-pub live poses = @draft else @settled
+pub live plot = levels.plot_for(@level, saved.wild_seed)
+
+// The leaf that the sliders and the keys move. Past the top leaf comes the bottom one again.
+pub live selected = @chosen_leaf.floor_mod(@plot.leaves.size)
+
+live settled = if_it_fits(saved.arrangement(@level)) else seedling.huddle(@plot.leaves.size)
+pub live poses = if_it_fits(@draft) else @settled
+
+pub live record = if if_it_fits(saved.record(@level)?.poses) is none {
+  none
+} else {
+  saved.record(@level)
+}
+
 pub live is_trying = @draft is not none
 pub live can_undo = @history.can_undo() or @poses != @settled
 pub live can_redo = @history.can_redo() and @poses == @settled
+
+// What's saved may have come from another version of the page, with other seedlings.
+fn if_it_fits(take arrangement: List<Pose>?) -> List<Pose>? {
+  if arrangement?.size == @plot.leaves.size { arrangement } else { none }
+}
 
 pub fn open(chosen: Level) {
   settle()
   if chosen == @level { return }
   @level = chosen
-  @selected = 0
+  @chosen_leaf = 0
+  forget_history()
+  saved.visit(chosen)
+}
+
+// This is also for when another tab has saved something, which Undo would otherwise wipe out.
+pub fn forget_history() {
+  @draft = none
   @history.clear()
 }
 
-// Past the top leaf comes the bottom one again.
 pub fn select(leaf: Int) {
   settle()
-  @selected = leaf.floor_mod(@plot.leaves.size)
+  @chosen_leaf = leaf
 }
 
 // Moves the selected leaf for now, until `settle` or `abandon`.
@@ -49,7 +69,7 @@ pub fn settle() {
   moved = @draft.take() else return
   if moved == @settled { return }
   @history.record(@settled)
-  @arranged[@level] = moved
+  saved.set_arrangement(@level, moved)
 }
 
 pub fn nudge(turn: Int = 0, tilt: Int = 0) {
@@ -67,12 +87,12 @@ pub fn start_over() { rearrange(seedling.huddle(@plot.leaves.size)) }
 
 pub fn undo() {
   settle()
-  var restored = @settled
-  if @history.undo(edit restored) { @arranged[@level] = restored }
+  var restored = copy @settled
+  if @history.undo(edit restored) { saved.set_arrangement(@level, restored) }
 }
 
 pub fn redo() {
   settle()
-  var restored = @settled
-  if @history.redo(edit restored) { @arranged[@level] = restored }
+  var restored = copy @settled
+  if @history.redo(edit restored) { saved.set_arrangement(@level, restored) }
 }

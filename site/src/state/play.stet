@@ -1,7 +1,9 @@
 // The moves that reach across several parts of the state.
+import widgets/dialog
 import ../rules/levels { Level }
 import ./garden
 import ./rivals
+import ./saved
 import ./shown
 import ./trial
 
@@ -24,4 +26,28 @@ pub fn copy_spiral() {
   challenge = rivals.current else return
   shown.choose(:yours)
   garden.rearrange(challenge.spiral.poses)
+}
+
+pub fn restore_record() {
+  record = garden.record else return
+  shown.choose(:yours)
+  garden.rearrange(record.poses)
+}
+
+pub action sow_another() {
+  skip if running
+
+  shown.choose(:yours)
+  if saved.arrangement(:wild) is not none or saved.record(:wild) is not none {
+    is_sure = await dialog.confirm(
+      "Dig up this seedling?",
+      detail: "Its arrangement, your best day and its stars go with it.",
+      accept: "Dig it up",
+      is_destructive: true,
+    )
+    if not is_sure { return }
+  }
+
+  garden.forget_history()
+  saved.sow(Random.below(1_000_000_000))
 }

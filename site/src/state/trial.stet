@@ -2,8 +2,11 @@
 // back, so that the score doesn't depend on the screen's frames.
 import ../rules/day { Day }
 import ../rules/plot { Plot }
+import ../rules/progress { Record }
 import ../rules/sun { Hour, first_hour, last_hour }
 import ./garden
+import ./rivals
+import ./saved
 
 const milliseconds_an_hour = 450.0
 
@@ -36,7 +39,15 @@ pub fn start() {
   @time = F64(first_hour)
 }
 
-pub fn finish() { @time = none }
+pub fn finish() {
+  if @time.take() is none { return }
+
+  // Another tab may have sown a new seedling while the day played.
+  if @current is some(trial) and rivals.current is some(challenge) {
+    (poses, total) = (trial.day.poses, trial.day.score.total)
+    saved.offer_record(garden.level, Record { poses, total, stars: challenge.stars_for(total) })
+  }
+}
 
 task play {
   run while @is_running

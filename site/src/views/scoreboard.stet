@@ -1,6 +1,8 @@
 // The plant's score, beside the spiral's, the goal and the best that the page found.
 import icons { Icon }
 import ../rules/challenge { Challenge }
+import ../state/garden
+import ../state/play
 import ../state/rivals
 import ../state/shown
 import ../state/trial
@@ -30,7 +32,26 @@ pub view Scoreboard() {
       </p>
     }
     <p class="verdict" role="status">{verdict()}</p>
+    <NextSteps/>
   </section>
+}
+
+view NextSteps() {
+  <footer>
+    if garden.record is some(record) {
+      <p class="record">"Your best is {record.total.with_commas()}."</p>
+      if record.poses != garden.poses {
+        <button class="link" on.click={play.restore_record()}>"Go back to it"</button>
+      }
+      if record.stars >= 2 and garden.level.next() is some(next) {
+        <button class="primary small end" on.click={play.open(next)}>
+          "Next plot"<Icon name={icons.arrow_right}/>
+        </button>
+      }
+    } else {
+      <p class="record">"Each mark that you pass earns a star."</p>
+    }
+  </footer>
 }
 
 fn verdict() -> Text {

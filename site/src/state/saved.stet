@@ -1,0 +1,26 @@
+// The player's progress, which is saved in the browser and shared by its tabs.
+import storage
+import ../rules/leaf { Pose }
+import ../rules/levels { Level }
+import ../rules/progress { Progress, Record }
+import ./garden
+
+live slot = storage.slot("progress", Progress {}, on.outside_change: garden.forget_history())
+
+pub live last_level = Level.from_name(@slot.value.last_level) else Level.sprout
+pub live wild_seed = @slot.value.wild_seed
+
+pub fn arrangement(level: Level) -> List<Pose>? { @slot.value.arrangements.get(level.name) }
+pub fn record(level: Level) -> Record? { @slot.value.records.get(level.name) }
+
+pub fn visit(level: Level) { @slot.change(it => it.last_level = level.name) }
+
+pub fn set_arrangement(level: Level, poses: List<Pose>) {
+  @slot.change(it => it.arrangements[level.name] = poses)
+}
+
+pub fn offer_record(level: Level, day: Record) {
+  @slot.change(it => it.offer_record(level.name, day))
+}
+
+pub fn sow(seed: Int) { @slot.change(it => it.sow(seed)) }

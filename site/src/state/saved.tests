@@ -1,0 +1,101 @@
+import test_tabs { BrowserTab, css, open_tab, wait }
+import ../helpers { arrange, blade, readings, run_day, start_day }
+import ../rules/challenge { Challenge }
+
+with test_tabs
+
+fn stars(tab: BrowserTab, plot: Str) -> Int { tab.count(css("nav [aria-label='{plot}'] .won")) }
+
+test "the open plot and its arrangement outlast a reload" {
+  tab = open_tab("/")
+  tab.click("Open Bed")
+  tab.type("Turn", "77")
+  tab.reload()
+  expect tab.has_text(css("h2"), "Open Bed") and readings(tab)[1] == "77° E"
+}
+
+test "the best day is kept with its stars, and a worse one doesn't replace it" {
+  set_time_limit(120s)
+  tab = open_tab("/")
+  arrange(tab, Challenge(levels.plot_for(:sprout, 1)).best.poses)
+  best = readings(tab)
+  start_day(tab)
+  expect stars(tab, "First Leaves") == 0 and not tab.is_visible("Next plot")
+  tab.click("Skip to evening")
+  expect stars(tab, "First Leaves") == 3 and not tab.is_visible("Go back to it")
+
+  tab.click("Start over")
+  run_day(tab)
+  tab.reload()
+  expect stars(tab, "First Leaves") == 3 and tab.is_visible("Your best is 4,527.")
+  tab.click("Go back to it")
+  expect readings(tab) == best
+  tab.click("Next plot")
+  expect tab.has_text(css("h2"), "Open Bed") and stars(tab, "Open Bed") == 0
+}
+
+test "a day that's left for another plot counts for the plot that it ran in" {
+  tab = open_tab("/")
+  start_day(tab)
+  tab.click("Open Bed")
+  expect not tab.has_text(css(".record"), "Your best")
+  tab.click("First Leaves")
+  expect tab.has_text(css(".record"), "Your best")
+}
+
+test "another tab's move shows here, and Undo can't wipe it out" {
+  (first, second) = (open_tab("/"), open_tab("/"))
+  first.type("Turn", "10")
+  wait(100ms)
+  second.type("Tilt", "30")
+  wait(100ms)
+  expect readings(first) == ["Leaf 1", "10° N", "30° up"] and first.is_disabled("Undo")
+}
+
+test "a saved arrangement that doesn't fit the seedling is set aside" {
+  tab = open_tab("/")
+  tab.store(
+    :local,
+    "progress",
+    each(
+      `{"arrangements":{"sprout":[{"turn":5}]},"records":{"sprout":{"poses":[],"total":9,"stars":1}}}`,
+      `{"arrangements":{"sprout":[{"turn":999},{"turn":1},{"turn":1},{"turn":1}]}}`,
+      "not JSON",
+    ),
+  )
+  tab.reload()
+  expect readings(tab)[1] == "290° W" and not tab.is_visible("Go back to it")
+}
+
+test "sowing another wild seedling asks first only if there's work to lose" {
+  set_time_limit(120s)
+  tab = open_tab("/")
+  tab.click("Wild Patch")
+  first = blade(tab, 1)
+  tab.click("Sow another")
+  expect blade(tab, 1) != first
+
+  tab.type("Turn", "10")
+  run_day(tab)
+  tab.click("Sow another")
+  tab.click("Cancel")
+  expect readings(tab)[1] == "10° N" and tab.has_text(css(".record"), "Your best")
+
+  tab.click("Sow another")
+  tab.click("Dig it up")
+  expect readings(tab)[1] == "290° W" and tab.is_disabled("Undo")
+  expect tab.texts(css(".total strong")) == ["–"] and not tab.has_text(css(".record"), "Your best")
+}
+
+test "a seedling that another tab digs up in the middle of a day leaves no record" {
+  set_time_limit(120s)
+  first = open_tab("/")
+  first.click("Wild Patch")
+  second = open_tab("/")
+  first.click("Next leaf down")
+  start_day(first)
+  second.click("Sow another")
+  wait(100ms)
+  first.click("Skip to evening")
+  expect blade(first, 1) == blade(second, 1) and not first.has_text(css(".record"), "Your best")
+}

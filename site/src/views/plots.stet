@@ -1,0 +1,40 @@
+// The bar of plots, and the heading for the one that's open.
+import icons { Icon }
+import ../rules/levels { Level }
+import ../state/garden
+import ../state/play
+import ../state/saved
+
+pub view Plots() {
+  <nav aria-label="Plots">
+    for level in Level.all {
+      stars = saved.record(level)?.stars else 0
+      <button
+        class="plain"
+        aria-label={level.title}
+        aria-description="{stars} of 3 stars"
+        aria-current={level == garden.level}
+        on.click={play.open(level)}
+      >
+        {level.title}
+        <span class="stars">
+          for star in 1..=3 {
+            <span class.won={star <= stars}><Icon name={icons.star}/></span>
+          }
+        </span>
+      </button>
+    }
+  </nav>
+}
+
+pub view PlotHeading() {
+  <header>
+    <h2>{garden.level.title} " " <small>{garden.plot.season.month}</small></h2>
+    if garden.level == :wild {
+      <button class="small" on.click={play.sow_another()}>
+        <Icon name={icons.dices}/>"Sow another"
+      </button>
+    }
+    <p>{garden.level.story}</p>
+  </header>
+}
