@@ -67,6 +67,7 @@ body { background: var(--paper) }
 }
 
 .scene { position: absolute; inset: 0; width: 100%; height: 100%; user-select: none; touch-action: none }
+.scene:focus-visible { border-radius: 15px 15px 0 0; outline-offset: -2px }
 .scene path { stroke-linecap: round; stroke-linejoin: round }
 .scene text { text-anchor: middle; dominant-baseline: central }
 
@@ -210,3 +211,9 @@ body { background: var(--paper) }
 .swatch { width: 14px; height: 14px; border: 1px solid #1f4423; border-radius: 2px 11px }
 .ledger th:first-child { text-align: start }
 .ledger th:first-child button { flex-direction: row; justify-content: start }
+
+.help { width: min(52rem, 94vw); max-width: none }
+.help header { display: flex; align-items: center; justify-content: space-between }
+.help :is(h2, h3) { font-family: var(--font-heading) }
+.help h3 { margin: 0 0 2px; font-size: 1.1rem }
+.help p { margin: 0 0 14px }

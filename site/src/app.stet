@@ -2,7 +2,9 @@
 import icons { Icon }
 import widgets/dialog { ConfirmDialog }
 import widgets/tooltips { Tooltips }
+import ./state/keys
 import ./views/controls { LeafControls }
+import ./views/help { Help }
 import ./views/ledger { Ledger }
 import ./views/plots { PlotHeading, Plots }
 import ./views/scene { Scene }
@@ -10,10 +12,11 @@ import ./views/scoreboard { Scoreboard }
 import ./views/timeline { Timeline }
 
 view Page() {
-  <div class="game">
+  <div class="game" on.keydown={keys.press(event, keys.anywhere)}>
     <header>
       <h1><Icon name={icons.sprout}/>"Leaves Around a Stem"</h1>
       <Plots/>
+      <Help/>
     </header>
     <main>
       <section class="stage" aria-label="Garden">

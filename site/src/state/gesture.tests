@@ -75,3 +75,19 @@ test "dragging the ground walks around the plant, and Garden goes back" {
   tab.click("Garden")
   expect blade(tab, 1) == at_first
 }
+
+test "a key in the middle of a drag ends it, and no other leaf follows the pointer" {
+  (key, leaf, turn) = each(
+    ("escape", "Leaf 2", "180° S"),
+    ("control+z", "Leaf 2", "180° S"),
+    ("w", "Leaf 3", "40° NE"),
+  )
+  tab = open_from_above()
+  tab.point_at(scene, 0.0, -120.0)
+  tab.pointer_down()
+  tab.point_at(scene, -200.0, 0.0)
+  tab.press(key)
+  tab.point_at(scene, 200.0, 0.0)
+  tab.pointer_up()
+  expect readings(tab) == [leaf, turn, "flat"]
+}

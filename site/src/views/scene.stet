@@ -4,6 +4,7 @@ import ../picture/layers
 import ../picture/shadows
 import ../state/garden
 import ../state/gesture
+import ../state/keys
 import ../state/shown
 import ../state/sky
 import ../state/viewpoint
@@ -29,8 +30,11 @@ pub view Scene() {
     <svg
       class="scene"
       viewBox="{-width / 2.0} {-height / 2.0} {width} {height}"
-      role="group"
+      role="application"
       aria-label="The garden"
+      aria-description="The arrow keys turn and tilt the selected leaf."
+      tabindex="0"
+      on.keydown={keys.press(event, keys.in_picture)}
       class.tinted={shown.is_tinted}
       class.dragging={gesture.is_dragging}
       on.pointerdown={gesture.begin(event)}

@@ -1,0 +1,48 @@
+// The keyboard's shortcuts.
+import widgets/shortcuts { Command, Listener }
+import ./garden
+import ./gesture
+import ./play
+import ./shown
+import ./sky
+import ./trial
+
+const step = 5
+
+pub type Move = turn(Int) | tilt(Int) | select(Int) | hour(Int) | run | undo | redo | drop
+
+// The arrows only work while the picture has the focus, since sliders and scrolling need them too.
+pub const in_picture: List<Command<Move>> = [
+  Command { id: :turn(step), label: "Turn the leaf clockwise", keys: "right" },
+  Command { id: :turn(-step), label: "Turn it counterclockwise", keys: "left" },
+  Command { id: :tilt(step), label: "Tilt it up", keys: "up" },
+  Command { id: :tilt(-step), label: "Tilt it down", keys: "down" },
+]
+
+pub const anywhere: List<Command<Move>> = [
+  Command { id: :select(1), label: "Select the next leaf up", keys: "w" },
+  Command { id: :select(-1), label: "Select the next leaf down", keys: "s" },
+  Command { id: :hour(-1), label: "An hour earlier", keys: "a" },
+  Command { id: :hour(1), label: "An hour later", keys: "d" },
+  Command { id: :run, label: "Run the day, or skip to evening", keys: "r" },
+  Command { id: :undo, label: "Undo", keys: "mod+z" },
+  Command { id: :redo, label: "Redo", keys: "mod+shift+z" },
+  Command { id: :drop, label: "Cancel a drag", keys: "escape" },
+]
+
+var listener = Listener()
+
+pub fn press(event: KeyEvent, commands: [Command<Move>]) {
+  move = @listener.press(event, commands) else return
+  match move {
+    :select(by) => garden.select(garden.selected + by)
+    :hour(by) => if not trial.is_running { sky.set_hour(sky.hour + by) }
+    :run => if not event.repeat { play.run_or_skip() }
+    :drop => gesture.cancel()
+    _ if not shown.can_edit => return
+    :turn(degrees) => garden.nudge(turn: degrees)
+    :tilt(degrees) => garden.nudge(tilt: degrees)
+    :undo => garden.undo()
+    :redo => garden.redo()
+  }
+}
