@@ -84,8 +84,12 @@ body { background: var(--paper) }
 .compass { fill: #6d4b2b; font: bold 20px var(--font-heading) }
 
 .stem { stroke: #6f9f3f }
-.bud path { fill: #7db548; stroke: #3c6b2a; stroke-width: 0.7 }
+.bud > * { transition: scale 0.9s cubic-bezier(0.3, 1.5, 0.5, 1), fill 0.9s }
+.bud-petals { fill: #ffc61f; stroke: #b8740a; stroke-width: 0.8; scale: 0.2 }
+.sepals { fill: #7db548; stroke: #3c6b2a; stroke-width: 0.7 }
 .bud circle { fill: #f2c230; stroke: #3c6b2a; stroke-width: 0.7 }
+.bud.open .bud-petals { scale: 1 }
+.bud.open circle { fill: #59381c; scale: 1.7 }
 .stalk { stroke: #6f9f3f; stroke-width: 4.5 }
 .blade { stroke: #1f4423; stroke-width: 1.2; transition: fill 0.45s linear }
 .fold { fill: #0b2a10; opacity: 0.08 }

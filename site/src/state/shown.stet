@@ -31,6 +31,11 @@ pub live losses: List<Loss> = if trial.is_running { [] } else { @day?.losses els
 pub live tints = @score.map(caught => tint.of_leaves(garden.plot, caught))
 pub live is_tinted = @day is not none and not @is_outdated
 
+pub live has_reached_goal = @is_tinted
+  and @score is some(caught)
+  and rivals.current is some(challenge)
+  and caught.total >= challenge.goal
+
 pub live can_edit = @plant == :yours and not trial.is_running
 
 pub fn choose(wanted: Plant) {

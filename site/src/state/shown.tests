@@ -51,3 +51,13 @@ test "a player can start from the spiral, which ties with it, and can undo that"
   tab.click("Undo")
   expect readings(tab)[1] == "290° W"
 }
+
+test "the bud opens only on a plant that has reached the goal" {
+  tab = open_tab("/")
+  run_day(tab)
+  expect tab.count(css(".bud.open")) == 0
+  tab.click("Spiral")
+  expect tab.count(css(".bud.open")) == 0
+  tab.click("Page's best")
+  expect tab.count(css(".bud.open")) == 1
+}

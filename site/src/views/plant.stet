@@ -53,11 +53,23 @@ view Stem(leaves: List<Placed>, index: Int, camera: Camera) {
 
   <path class="stem" d={camera.line([bottom, top])} stroke-width={thickness}/>
   if index == leaves.size {
-    <g class="bud" transform="translate({camera.project(top).text()}) scale({camera.zoom})">
+    <g transform="translate({camera.project(top).text()}) scale({camera.zoom})"><Bud/></g>
+  }
+}
+
+// The bud opens on a plant that has reached the goal.
+view Bud() {
+  <g class="bud" class.open={shown.has_reached_goal}>
+    <g class="bud-petals">
+      for angle in 0..360 by 24 {
+        <path d="M0 -6Q-8 -19 0 -31Q8 -19 0 -6Z" transform="rotate({angle})"/>
+      }
+    </g>
+    <g class="sepals">
       for angle in 0..360 by 40 {
         <path d="M-4.5 -5Q-3 -11 0 -15Q3 -11 4.5 -5Z" transform="rotate({angle})"/>
       }
-      <circle r="7"/>
     </g>
-  }
+    <circle r="7"/>
+  </g>
 }
