@@ -221,3 +221,41 @@ body { background: var(--paper) }
 .help :is(h2, h3) { font-family: var(--font-heading) }
 .help h3 { margin: 0 0 2px; font-size: 1.1rem }
 .help p { margin: 0 0 14px }
+
+@media (max-width: 1150px) {
+  .game > main { grid-template-columns: minmax(0, 1fr) 350px }
+  .run { min-width: 10rem }
+  .clock { width: 6.5rem }
+}
+
+/* On a narrow screen it's all one column, with the plot's heading above the picture. */
+@media (max-width: 940px) {
+  .game { display: block; height: auto; max-width: 720px; padding: 6px 10px 24px }
+  .game > header { flex-wrap: wrap; justify-content: space-between; gap: 0; margin-bottom: 6px }
+  .game h1 { font-size: 1.25rem }
+  .game nav { order: 1; width: 100% }
+  .game > main { display: flex; flex-direction: column; gap: 10px }
+  .notebook { display: contents }
+  .notebook > header { order: -1 }
+  .notebook h2 { font-size: 1.35rem }
+  .sky { height: min(100vw, 70dvh); min-height: 300px }
+}
+
+@media (max-width: 560px) {
+  .overlay { inset-inline: 6px }
+  .overlay.top { top: 6px }
+  .overlay.bottom { bottom: 6px }
+  .overlay button { flex: none; min-width: 0; min-height: 30px; height: 30px; padding-inline: 6px; font-size: 0.75rem }
+  .overlay button.icon { width: 30px }
+  .legend { gap: 4px; padding: 6px; font-size: 0.7rem }
+  .scale span { width: 3px }
+  .knobs > g { scale: 1.6 }
+  .tag > * { scale: 1.5 }
+  .timeline { flex-wrap: wrap; justify-content: space-between; padding: 10px 12px }
+  .clock { width: auto }
+  .hours { flex-basis: 100%; order: 1 }
+}
+
+@media (prefers-reduced-motion: reduce) {
+  .game * { transition: none; animation: none }
+}

@@ -1,4 +1,5 @@
 import test_tabs { BrowserTab, css, open_tab }
+import ./helpers { run_day }
 import ./rules/day
 import ./rules/levels
 import ./rules/seedling
@@ -61,4 +62,22 @@ test "from the sun's eye, a fence is in front of the plant only while it's on th
   expect tab.count(css(".in-front .fence")) == 1 and tab.count(css(".sun")) == 0
   tab.type("Hour", "16")
   expect tab.count(css(".in-front .fence")) == 0 and tab.count(css(".fence")) == 1
+}
+
+test "the page fits a phone" {
+  set_time_limit(120s)
+  tab = open_tab("/")
+  tab.resize(360, 740)
+  tab.click("Morning Fence")
+  run_day(tab)
+  for part in ["html", ".overlay", ".segmented", ".scoreboard", ".leaf-controls", ".timeline"] {
+    expect not tab.overflows_horizontally(css(part))
+  }
+}
+
+test "nothing that someone does at random breaks the page" {
+  set_time_limit(300s)
+  tab = open_tab("/")
+  tab.set_frame_rate(4)
+  tab.run_random_steps(60)
 }
