@@ -138,7 +138,7 @@ body { background: var(--paper) }
 }
 .overlay > * { pointer-events: auto }
 .overlay.top { top: 12px }
-.overlay.bottom { bottom: 12px }
+.overlay.bottom { bottom: 12px; flex-wrap: wrap-reverse }
 .tools { display: flex; flex-flow: row; gap: 0; margin: 0; padding: 2px; border: 0; border-radius: var(--radius); background: var(--secondary) }
 .legend {
   display: flex;
@@ -163,11 +163,11 @@ body { background: var(--paper) }
 .chart li { position: relative; flex: 1; margin: 0 }
 .chart span { position: absolute; inset: auto 18% 0 }
 .caught { border-radius: 3px 3px 0 0; background: var(--sunlight); transition: height 0.3s }
-.rival { height: 2px; background: var(--muted-foreground) }
+.rival { border-top: 2px solid var(--muted-foreground); background: #8882 }
 .outdated .caught, .outdated .total, .outdated .bar span { opacity: 0.45 }
 .key { display: flex; justify-content: space-between; margin: -2px 0 0; color: var(--muted-foreground); font-size: 0.78rem }
 .key .caught, .key .rival { display: inline-block; width: 12px; margin: 0 5px 0 12px; vertical-align: middle }
-.key .caught { height: 9px }
+.key span span { height: 9px }
 .clock { width: 7.5rem; margin: 0; color: var(--muted-foreground); font-size: 0.85rem }
 .clock strong { display: block; color: var(--foreground); font: bold 1.5rem var(--font-heading) }
 .run { min-width: 11rem; min-height: 46px; border-color: #cf9410; background: #ffcb3d; color: #3a2a00; font-size: 1rem; font-weight: 600 }
@@ -175,10 +175,11 @@ body { background: var(--paper) }
 
 /* The notebook. */
 
-.scoreboard, .leaf-controls { padding: 8px 14px 10px; border: 1px solid var(--border); border-radius: 12px; background: var(--card) }
+.scoreboard, .leaf-controls, .ledger { padding: 8px 14px 10px; border: 1px solid var(--border); border-radius: 12px; background: var(--card) }
 .scoreboard p { margin: 0 }
-.scoreboard header { display: flex; align-items: baseline; justify-content: space-between; gap: 8px }
+.scoreboard header { display: flex; min-height: 42px; align-items: center; justify-content: space-between; gap: 8px }
 .total { color: var(--muted-foreground); white-space: nowrap }
+.total.none { font: italic 1.4rem var(--font-heading) }
 .total strong { color: var(--foreground); font: bold 2.2rem var(--font-heading); font-variant-numeric: lining-nums tabular-nums }
 .change { font-size: 0.85rem; text-align: right }
 .marks { display: flex; gap: 6px; height: 44px; margin: 0; padding: 0; list-style: none }
@@ -205,16 +206,21 @@ body { background: var(--paper) }
 .reading { font-variant-numeric: tabular-nums; text-align: right }
 .thief { margin: 2px 0 0; color: var(--muted-foreground); font-size: 0.85rem }
 
+.notebook > .ledger { display: flex; flex: 0 1 auto; flex-direction: column; min-height: 170px; padding-top: 2px; background: var(--background) }
+.ledger > div { min-height: 0 }
+.ledger .totals td { position: sticky; bottom: 0; z-index: 1; background: var(--background) }
 .ledger table :is(td, th) { height: 27px; padding-block: 0; white-space: nowrap }
 .ledger .row-link { display: flex; align-items: center; gap: 6px; min-height: 0; padding: 0 }
+.ledger th:first-child { text-align: start }
+.ledger th:first-child button { flex-direction: row; justify-content: start }
 .ledger small { color: var(--muted-foreground) }
 .ledger > p { margin: 6px 2px 0; color: var(--muted-foreground); font-size: 0.8rem }
 .ledger .totals td { border-top: 2px solid var(--input); font-weight: bold; font-variant-numeric: tabular-nums }
 .ledger .totals td + td { text-align: end }
 .ledger.outdated td + td, .outdated .swatch, .outdated .thief { opacity: 0.55 }
 .swatch { width: 14px; height: 14px; border: 1px solid #1f4423; border-radius: 2px 11px }
-.ledger th:first-child { text-align: start }
-.ledger th:first-child button { flex-direction: row; justify-content: start }
+
+/* The help. */
 
 .help { width: min(52rem, 94vw); max-width: none }
 .help header { display: flex; align-items: center; justify-content: space-between }
@@ -224,6 +230,9 @@ body { background: var(--paper) }
 
 @media (max-width: 1150px) {
   .game > main { grid-template-columns: minmax(0, 1fr) 350px }
+  .game > header { column-gap: 6px }
+  .game h1 { font-size: 1.2rem }
+  .game nav button { padding-inline: 5px; font-size: 0.78rem }
   .run { min-width: 10rem }
   .clock { width: 6.5rem }
 }
@@ -232,8 +241,8 @@ body { background: var(--paper) }
 @media (max-width: 940px) {
   .game { display: block; height: auto; max-width: 720px; padding: 6px 10px 24px }
   .game > header { flex-wrap: wrap; justify-content: space-between; gap: 0; margin-bottom: 6px }
-  .game h1 { font-size: 1.25rem }
   .game nav { order: 1; width: 100% }
+  .game nav button { padding-inline: 8px }
   .game > main { display: flex; flex-direction: column; gap: 10px }
   .notebook { display: contents }
   .notebook > header { order: -1 }

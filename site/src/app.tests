@@ -36,7 +36,7 @@ fn sun_x(tab: BrowserTab) -> F64 {
 
 test "the sun crosses from left to right, and the shadows follow it" {
   tab = open_tab("/")
-  tab.click("From above")
+  tab.click("Above")
   tab.type("Hour", "7")
   morning_shade = tab.attribute(css("[data-leaf='1'] .shade"), "d")
   expect sun_x(tab) < -250.0

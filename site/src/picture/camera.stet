@@ -26,10 +26,10 @@ pub const home = Heading { bearing: 340.0, rise: 34.0 }
 // There's no perspective, so what a camera sees from the sun is just what the sun lights.
 pub data Camera { frame: Frame, focus: Vector, zoom: F64 }
 
-const close_zoom = 1.45
+const usual_zoom = 1.45
 
-pub fn close_up(from: Heading) -> Camera {
-  Camera { frame: from.frame(), focus: Vector { z: 180.0 }, zoom: close_zoom }
+pub fn close_up(from: Heading, zoom: F64 = usual_zoom) -> Camera {
+  Camera { frame: from.frame(), focus: Vector { z: 180.0 }, zoom }
 }
 
 // This stands back far enough to take in the neighbors and the fences. The foot of
@@ -38,7 +38,7 @@ pub fn wide_shot(plot: Plot, bearing: F64) -> Camera {
   frame = Heading { ..home, bearing }.frame()
   tops =
     plot.fences.map(fence => fence.height + 140.0) + plot.neighbors.map(it => it.height + 240.0)
-  zoom = min(close_zoom, 510.0 / ((tops.max() else 1.0) * frame.up.z))
+  zoom = min(usual_zoom, 510.0 / ((tops.max() else 1.0) * frame.up.z))
   Camera { frame, focus: Vector { z: 205.0 / (zoom * frame.up.z) }, zoom }
 }
 

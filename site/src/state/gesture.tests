@@ -9,7 +9,7 @@ const scene = css(".scene")
 // Leaf 2 points south, by itself, and leaf 1 is selected.
 fn open_from_above() -> BrowserTab {
   tab = open_tab("/")
-  tab.click("From above")
+  tab.click("Above")
   tab.click("Next leaf up")
   tab.type("Turn", "180")
   tab.click("Next leaf down")

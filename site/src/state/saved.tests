@@ -84,7 +84,7 @@ test "sowing another wild seedling asks first only if there's work to lose" {
   tab.click("Sow another")
   tab.click("Dig it up")
   expect readings(tab)[1] == "290° W" and tab.is_disabled("Undo")
-  expect tab.texts(css(".total strong")) == ["–"] and not tab.has_text(css(".record"), "Your best")
+  expect tab.is_visible("No day run yet") and not tab.has_text(css(".record"), "Your best")
 }
 
 test "a seedling that another tab digs up in the middle of a day leaves no record" {
@@ -98,4 +98,12 @@ test "a seedling that another tab digs up in the middle of a day leaves no recor
   wait(100ms)
   first.click("Skip to evening")
   expect blade(first, 1) == blade(second, 1) and not first.has_text(css(".record"), "Your best")
+}
+
+test "the game can be played in a browser that won't save it" {
+  tab = open_tab("/")
+  tab.set_storage_full(true)
+  tab.type("Turn", "77")
+  tab.type("Tilt", "10")
+  expect readings(tab) == ["Leaf 1", "77° E", "10° up"]
 }

@@ -6,7 +6,8 @@ import ./sky
 
 pub table Viewpoint | label: Str {
   beside            | "Garden"
-  above             | "From above"
+  close             | "Close"
+  above             | "Above"
   sun               | "Sun's eye"
 }
 
@@ -17,6 +18,7 @@ pub var bearing = camera.home.bearing
 
 pub live eye = match @chosen {
   :beside => camera.wide_shot(garden.plot, @bearing)
+  :close => camera.close_up(Heading { ..camera.home, bearing: @bearing }, zoom: 1.9)
   :above => camera.close_up(Heading { bearing: 0.0, rise: 90.0 })
   :sun => camera.close_up(sky.heading)
 }
@@ -28,5 +30,5 @@ pub fn choose(viewpoint: Viewpoint) {
 
 // The other two viewpoints are fixed.
 pub fn walk_to(degrees: F64) {
-  if @chosen == :beside { @bearing = degrees }
+  if @chosen is :beside | :close { @bearing = degrees }
 }

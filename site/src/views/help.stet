@@ -7,14 +7,21 @@ import ../state/keys
 pub view Help() {
   var is_open = false
 
-  <button class="ghost icon" aria-label="How to play" data-tip="How to play" on.click={@is_open = true}>
+  <button
+    class="ghost icon"
+    aria-label="How to play"
+    data-tip="How to play"
+    on.click={@is_open = true}
+  >
     <Icon name={icons.circle_question_mark}/>
   </button>
   if @is_open {
     <Dialog class="help" aria-label="How to play" on.close={@is_open = false}>
       <header>
         <h2>"How to play"</h2>
-        <button class="ghost icon" aria-label="Close" on.click={@is_open = false}><Icon name={icons.x}/></button>
+        <button class="ghost icon" aria-label="Close" on.click={@is_open = false}>
+          <Icon name={icons.x}/>
+        </button>
       </header>
       <div class="columns">
         <div><Rules/></div>

@@ -13,9 +13,11 @@ pub view Scoreboard() {
 
   <section class="scoreboard" class.outdated={trial.is_outdated} aria-label="Score">
     <header>
-      <p class="total">
-        "Yours "<strong>{@total.map(rays => rays.with_commas()) else "–"}</strong>" rays"
-      </p>
+      if @total is some(rays) {
+        <p class="total">"Yours "<strong>{rays.with_commas()}</strong>" rays"</p>
+      } else {
+        <p class="total none">"No day run yet"</p>
+      }
       if not trial.is_running
           and @total is some(rays)
           and trial.current?.total_before is some(before) {

@@ -25,7 +25,7 @@ test "the marks are the plot's own, and no day starts before they're found" {
 
 test "a first day is scored, and compared with the spiral and the goal" {
   tab = open_tab("/")
-  expect total(tab) == "–"
+  expect tab.is_visible("No day run yet")
   run_day(tab)
   rays = day.run(levels.plot_for(:sprout, 1), seedling.huddle(4)).score.total
   expect total(tab) == rays.with_commas() and tab.count(css(".earned, .change")) == 0
@@ -71,5 +71,5 @@ test "the score and the chart count only the hours that have passed" {
   expect tab.attribute(css(".chart li:nth-child(2) .caught"), "style")
     == "height: {100 * ours[1].total / tallest}%;"
   expect tab.attribute(css(".chart li:nth-child(2) .rival"), "style")
-    == "bottom: {100 * spiral[1].total / tallest}%;"
+    == "height: {100 * spiral[1].total / tallest}%;"
 }

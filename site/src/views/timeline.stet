@@ -56,7 +56,7 @@ view Chart() {
       <li data-tip={words.hour(hour, ours, theirs)} aria-label={words.hour(hour, ours, theirs)}>
         <span class="caught" style.height="{100 * (ours else 0) / @most}%"></span>
         if theirs is some(rays) {
-          <span class="rival" style.bottom="{100 * rays / @most}%"></span>
+          <span class="rival" style.height="{100 * rays / @most}%"></span>
         }
       </li>
     }
