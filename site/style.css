@@ -25,13 +25,29 @@ body { background: var(--paper) }
 }
 
 .game > header { display: flex; align-items: center; gap: 4px 20px }
-.game h1 { display: flex; align-items: center; gap: 8px; margin: 0; font-size: 1.45rem; white-space: nowrap }
+.game h1 {
+  display: flex;
+  align-items: center;
+  gap: 8px;
+  margin: 0;
+  font-size: 1.45rem;
+  white-space: nowrap;
+}
 .game h1 svg { color: var(--primary-text) }
 
 .game nav { display: flex; gap: 2px; margin-left: auto; padding: 3px; overflow-x: auto }
-.game nav button { flex: none; padding: 4px 9px; border-radius: 8px; font-size: 0.82rem; text-align: center }
+.game nav button {
+  flex: none;
+  padding: 4px 9px;
+  border-radius: 8px;
+  font-size: 0.82rem;
+  text-align: center;
+}
 .game nav button:hover { background: var(--accent) }
-.game nav button[aria-current="true"] { background: var(--primary); color: var(--primary-foreground) }
+.game nav button[aria-current="true"] {
+  background: var(--primary);
+  color: var(--primary-foreground);
+}
 .stars { display: flex; justify-content: center; gap: 1px }
 .stars span { display: flex; opacity: 0.4 }
 .stars svg { width: 11px; height: 11px }
@@ -52,8 +68,17 @@ body { background: var(--paper) }
 .notebook { display: flex; flex-direction: column; gap: 12px; padding: 0 4px; overflow-y: auto }
 .notebook > * { flex: none }
 .notebook h2 { margin: 0; font: bold 1.7rem var(--font-heading) }
-.notebook h2 small { margin-left: 4px; color: var(--muted-foreground); font: italic 1rem var(--font-heading) }
-.notebook > header { display: flex; flex-wrap: wrap; align-items: center; justify-content: space-between }
+.notebook h2 small {
+  margin-left: 4px;
+  color: var(--muted-foreground);
+  font: italic 1rem var(--font-heading);
+}
+.notebook > header {
+  display: flex;
+  flex-wrap: wrap;
+  align-items: center;
+  justify-content: space-between;
+}
 .notebook > header p { width: 100%; margin: 2px 0 0; color: var(--muted-foreground) }
 
 /* The garden keeps its daylight colors in dark mode. */
@@ -66,7 +91,14 @@ body { background: var(--paper) }
   );
 }
 
-.scene { position: absolute; inset: 0; width: 100%; height: 100%; user-select: none; touch-action: none }
+.scene {
+  position: absolute;
+  inset: 0;
+  width: 100%;
+  height: 100%;
+  user-select: none;
+  touch-action: none;
+}
 .scene:focus-visible { border-radius: 15px 15px 0 0; outline-offset: -2px }
 .scene path { stroke-linecap: round; stroke-linejoin: round }
 .scene text { text-anchor: middle; dominant-baseline: central }
@@ -139,7 +171,16 @@ body { background: var(--paper) }
 .overlay > * { pointer-events: auto }
 .overlay.top { top: 12px }
 .overlay.bottom { bottom: 12px; flex-wrap: wrap-reverse }
-.tools { display: flex; flex-flow: row; gap: 0; margin: 0; padding: 2px; border: 0; border-radius: var(--radius); background: var(--secondary) }
+.tools {
+  display: flex;
+  flex-flow: row;
+  gap: 0;
+  margin: 0;
+  padding: 2px;
+  border: 0;
+  border-radius: var(--radius);
+  background: var(--secondary);
+}
 .legend {
   display: flex;
   align-items: center;
@@ -165,34 +206,92 @@ body { background: var(--paper) }
 .caught { border-radius: 3px 3px 0 0; background: var(--sunlight); transition: height 0.3s }
 .rival { border-top: 2px solid var(--muted-foreground); background: #8882 }
 .outdated .caught, .outdated .total, .outdated .bar span { opacity: 0.45 }
-.key { display: flex; justify-content: space-between; margin: -2px 0 0; color: var(--muted-foreground); font-size: 0.78rem }
-.key .caught, .key .rival { display: inline-block; width: 12px; margin: 0 5px 0 12px; vertical-align: middle }
+.key {
+  display: flex;
+  justify-content: space-between;
+  margin: -2px 0 0;
+  color: var(--muted-foreground);
+  font-size: 0.78rem;
+}
+.key .caught, .key .rival {
+  display: inline-block;
+  width: 12px;
+  margin: 0 5px 0 12px;
+  vertical-align: middle;
+}
 .key span span { height: 9px }
 .clock { width: 7.5rem; margin: 0; color: var(--muted-foreground); font-size: 0.85rem }
 .clock strong { display: block; color: var(--foreground); font: bold 1.5rem var(--font-heading) }
-.run { min-width: 11rem; min-height: 46px; border-color: #cf9410; background: #ffcb3d; color: #3a2a00; font-size: 1rem; font-weight: 600 }
+.run {
+  min-width: 11rem;
+  min-height: 46px;
+  border-color: #cf9410;
+  background: #ffcb3d;
+  color: #3a2a00;
+  font-size: 1rem;
+  font-weight: 600;
+}
 .run:hover { background: #ffd866 }
 
 /* The notebook. */
 
-.scoreboard, .leaf-controls, .ledger { padding: 8px 14px 10px; border: 1px solid var(--border); border-radius: 12px; background: var(--card) }
+.scoreboard, .leaf-controls, .ledger {
+  padding: 8px 14px 10px;
+  border: 1px solid var(--border);
+  border-radius: 12px;
+  background: var(--card);
+}
 .scoreboard p { margin: 0 }
-.scoreboard header { display: flex; min-height: 42px; align-items: center; justify-content: space-between; gap: 8px }
+.scoreboard header {
+  display: flex;
+  min-height: 42px;
+  align-items: center;
+  justify-content: space-between;
+  gap: 8px;
+}
 .total { color: var(--muted-foreground); white-space: nowrap }
 .total.none { font: italic 1.4rem var(--font-heading) }
-.total strong { color: var(--foreground); font: bold 2.2rem var(--font-heading); font-variant-numeric: lining-nums tabular-nums }
+.total strong {
+  color: var(--foreground);
+  font: bold 2.2rem var(--font-heading);
+  font-variant-numeric: lining-nums tabular-nums;
+}
 .change { font-size: 0.85rem; text-align: right }
 .marks { display: flex; gap: 6px; height: 44px; margin: 0; padding: 0; list-style: none }
-.marks li { display: grid; flex: 1 1 auto; grid-template: 22px auto / 1fr auto; align-items: center; gap: 0 3px; margin: 0 }
+.marks li {
+  display: grid;
+  flex: 1 1 auto;
+  grid-template: 22px auto / 1fr auto;
+  align-items: center;
+  gap: 0 3px;
+  margin: 0;
+}
 .marks svg { width: 20px; height: 20px; color: var(--input) }
 .marks .earned svg { color: #c98a06; fill: #ffcb3d; animation: pop 0.5s }
 .bar { height: 9px; overflow: hidden; border-radius: 5px; background: var(--accent) }
-.bar span { display: block; height: 100%; background: var(--sunlight); transition: width 0.3s linear }
-.mark { grid-column: 1 / -1; color: var(--muted-foreground); font-size: 0.85rem; text-align: right; white-space: nowrap }
+.bar span {
+  display: block;
+  height: 100%;
+  background: var(--sunlight);
+  transition: width 0.3s linear;
+}
+.mark {
+  grid-column: 1 / -1;
+  color: var(--muted-foreground);
+  font-size: 0.85rem;
+  text-align: right;
+  white-space: nowrap;
+}
 .mark b { color: var(--foreground) }
 .searching { align-items: center; color: var(--muted-foreground) }
 .scoreboard .verdict { min-height: 2.9em; margin-top: 4px }
-.scoreboard footer { display: flex; align-items: center; gap: 6px; min-height: 28px; font-size: 0.85rem }
+.scoreboard footer {
+  display: flex;
+  align-items: center;
+  gap: 6px;
+  min-height: 28px;
+  font-size: 0.85rem;
+}
 .scoreboard footer .end { margin-left: auto }
 .record { color: var(--muted-foreground) }
 
@@ -201,12 +300,24 @@ body { background: var(--paper) }
 .leaf-controls header { display: flex; align-items: center; gap: 2px }
 .leaf-controls h3 { margin: 0 8px 0 0; font: bold 1.1rem var(--font-heading) }
 .leaf-controls header p { flex: 1; margin: 0; color: var(--muted-foreground); font-size: 0.85rem }
-.slider { display: grid; grid-template-columns: 2.2rem minmax(0, 1fr) 4.6rem; align-items: center; gap: 8px }
+.slider {
+  display: grid;
+  grid-template-columns: 2.2rem minmax(0, 1fr) 4.6rem;
+  align-items: center;
+  gap: 8px;
+}
 .slider input { width: 100%; margin: 0 }
 .reading { font-variant-numeric: tabular-nums; text-align: right }
 .thief { margin: 2px 0 0; color: var(--muted-foreground); font-size: 0.85rem }
 
-.notebook > .ledger { display: flex; flex: 0 1 auto; flex-direction: column; min-height: 170px; padding-top: 2px; background: var(--background) }
+.notebook > .ledger {
+  display: flex;
+  flex: 0 1 auto;
+  flex-direction: column;
+  min-height: 170px;
+  padding-top: 2px;
+  background: var(--background);
+}
 .ledger > div { min-height: 0 }
 .ledger .totals td { position: sticky; bottom: 0; z-index: 1; background: var(--background) }
 .ledger table :is(td, th) { height: 27px; padding-block: 0; white-space: nowrap }
@@ -215,7 +326,11 @@ body { background: var(--paper) }
 .ledger th:first-child button { flex-direction: row; justify-content: start }
 .ledger small { color: var(--muted-foreground) }
 .ledger > p { margin: 6px 2px 0; color: var(--muted-foreground); font-size: 0.8rem }
-.ledger .totals td { border-top: 2px solid var(--input); font-weight: bold; font-variant-numeric: tabular-nums }
+.ledger .totals td {
+  border-top: 2px solid var(--input);
+  font-weight: bold;
+  font-variant-numeric: tabular-nums;
+}
 .ledger .totals td + td { text-align: end }
 .ledger.outdated td + td, .outdated .swatch, .outdated .thief { opacity: 0.55 }
 .swatch { width: 14px; height: 14px; border: 1px solid #1f4423; border-radius: 2px 11px }

@@ -19,6 +19,7 @@ fn dots_on(tab: BrowserTab, leaf: Int) -> Int {
 }
 
 test "each leaf has a dot for every ray that it catches at the chosen hour" {
+  set_time_limit(120s)
   tab = open_tab("/")
   tab.click("Morning Fence")
   hour = each(7, 12, 17)

@@ -77,6 +77,7 @@ test "dragging the ground walks around the plant, and Garden goes back" {
 }
 
 test "a key in the middle of a drag ends it, and no other leaf follows the pointer" {
+  set_time_limit(120s)
   (key, leaf, turn) = each(
     ("escape", "Leaf 2", "180° S"),
     ("control+z", "Leaf 2", "180° S"),

@@ -30,6 +30,8 @@ pub const anywhere: List<Command<Move>> = [
   Command { id: :drop, label: "Cancel a drag", keys: "escape" },
 ]
 
+pub const all = in_picture + anywhere
+
 var listener = Listener()
 
 pub fn press(event: KeyEvent, commands: [Command<Move>]) {

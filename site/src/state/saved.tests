@@ -84,7 +84,7 @@ test "sowing another wild seedling asks first only if there's work to lose" {
   tab.click("Sow another")
   tab.click("Dig it up")
   expect readings(tab)[1] == "290° W" and tab.is_disabled("Undo")
-  expect tab.is_visible("No day run yet") and not tab.has_text(css(".record"), "Your best")
+  expect tab.is_visible("Ready for a day") and not tab.has_text(css(".record"), "Your best")
 }
 
 test "a seedling that another tab digs up in the middle of a day leaves no record" {

@@ -20,7 +20,7 @@ test "a rival is shown with its own poses, colors and figures, and can't be move
   expect blade(tab, 1) != own and tab.is_disabled("Turn")
 
   // None of that is the player's.
-  expect tab.is_visible("No day run yet") and tab.count(css(".earned")) == 0
+  expect tab.is_visible("Ready for a day") and tab.count(css(".earned")) == 0
   tab.click("Yours")
   expect blade(tab, 1) == own and column(tab, 2).is_empty()
 }

@@ -28,7 +28,7 @@ pub view Help() {
         <div>
           <h3>"Keys"</h3>
           <p>"The arrows work once you've clicked the picture, or tabbed to it."</p>
-          <shortcuts.Sheet commands={keys.in_picture + keys.anywhere}/>
+          <shortcuts.Sheet commands={keys.all}/>
         </div>
       </div>
     </Dialog>
@@ -38,8 +38,9 @@ pub view Help() {
 view Rules() {
   <h3>"Arrange, then run a day"</h3>
   <p>
-    "Drag a leaf to turn it around the stem, and drag its ↕ knob to tilt it. Drag the ground to walk "
-    "around. Slide the sun to see where the shadows fall, or borrow its eye: what it can see, it lights."
+    "Drag a leaf to turn it around the stem, and drag its ↕ knob to tilt it. In the first two views, "
+    "drag the ground to walk around. Move the slider to see where each hour's shadows fall, or "
+    "borrow the sun's eye: what it can see, it lights."
   </p>
   <h3>"Every ray counts once"</h3>
   <p>

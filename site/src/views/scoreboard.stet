@@ -16,7 +16,7 @@ pub view Scoreboard() {
       if @total is some(rays) {
         <p class="total">"Yours "<strong>{rays.with_commas()}</strong>" rays"</p>
       } else {
-        <p class="total none">"No day run yet"</p>
+        <p class="total none">"Ready for a day"</p>
       }
       if not trial.is_running
           and @total is some(rays)

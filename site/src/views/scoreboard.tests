@@ -25,7 +25,7 @@ test "the marks are the plot's own, and no day starts before they're found" {
 
 test "a first day is scored, and compared with the spiral and the goal" {
   tab = open_tab("/")
-  expect tab.is_visible("No day run yet")
+  expect tab.is_visible("Ready for a day")
   run_day(tab)
   rays = day.run(levels.plot_for(:sprout, 1), seedling.huddle(4)).score.total
   expect total(tab) == rays.with_commas() and tab.count(css(".earned, .change")) == 0

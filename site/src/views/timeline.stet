@@ -1,5 +1,6 @@
 // The bar under the garden, which moves the sun and runs the day.
 import icons { Icon }
+import ../rules/day { Day }
 import ../rules/sun { first_hour, last_hour }
 import ../state/play
 import ../state/rivals
@@ -41,18 +42,21 @@ pub view Timeline() {
   </div>
 }
 
+fn hourly_totals(day: read Day?) -> List<Int> {
+  known = day else return []
+  known.hours.map(hour => hour.total)
+}
+
 // A bar for each hour's light, and a line across it for what the spiral catches then.
 view Chart() {
-  live caught = shown.day.map(
-    day => day.hours[..trial.last_counted - first_hour + 1].map(hour => hour.total)
-  ) else []
-  live spiral =
-    rivals.current.map(challenge => challenge.spiral.hours.map(hour => hour.total)) else []
-  live most = max(((shown.day?.hours else []).map(hour => hour.total) + @spiral).max() else 1, 1)
+  live caught = hourly_totals(shown.day)
+  live spiral = hourly_totals(rivals.current?.spiral)
+  live most = max(@caught.max() else 1, @spiral.max() else 1)
 
   <ol class="chart" class.outdated={shown.is_outdated} aria-label="Light in each hour">
     for hour in first_hour..=last_hour {
-      (ours, theirs) = (@caught.get(hour - first_hour), @spiral.get(hour - first_hour))
+      ours = if hour <= trial.last_counted { @caught.get(hour - first_hour) } else { none }
+      theirs = @spiral.get(hour - first_hour)
       <li data-tip={words.hour(hour, ours, theirs)} aria-label={words.hour(hour, ours, theirs)}>
         <span class="caught" style.height="{100 * (ours else 0) / @most}%"></span>
         if theirs is some(rays) {
