@@ -1,5 +1,5 @@
 import test_tabs { BrowserTab, css, open_tab }
-import ./helpers { run_day }
+import ./helpers { run_day, sun_x }
 import ./rules/day
 import ./rules/levels
 import ./rules/seedling
@@ -27,12 +27,6 @@ test "each leaf has a dot for every ray that it catches at the chosen hour" {
   score = day.expose(levels.plot_for(:fence, 1), seedling.huddle(7), hour).score
   expect List.filled_by(7, i => dots_on(tab, i + 1)) == score.by_leaf
   expect tab.texts(css(".clock > *")) == ["{hour}:00", "{score.total} rays caught"]
-}
-
-fn sun_x(tab: BrowserTab) -> F64 {
-  transform = tab.attribute(css(".sun"), "transform") else panic("the sun has no place")
-  transform["translate(".size..].cut(' ').0.to_float()
-    else panic("the sun's place has another form")
 }
 
 test "the sun crosses from left to right, and the shadows follow it" {

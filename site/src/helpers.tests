@@ -47,3 +47,10 @@ pub fn fills(tab: BrowserTab) -> List<Color> {
 pub fn column(tab: BrowserTab, place: Int) -> List<Int> {
   tab.texts(css(".ledger td:nth-child({place})")).filter_map(cell => cell.replace(",", "").to_int())
 }
+
+// How far the sun is drawn to the right of the middle.
+pub fn sun_x(tab: BrowserTab) -> F64 {
+  transform = tab.attribute(css(".sun"), "transform") else panic("the sun has no place")
+  transform["translate(".size..].cut(' ').0.to_float()
+    else panic("the sun's place has another form")
+}

@@ -93,3 +93,15 @@ test "an hour's scores are those of following each ray by itself" {
   hour = first_hour + rng.below(hour_count)
   expect expose(plot, poses, hour).score.by_leaf == follow_each_ray(plot, poses, hour)
 }
+
+test "a neighbor's leaves and flower stop light, and its shadow passes at midday" {
+  neighbor = Neighbor { foot: Vector { y: -255.0 }, height: 520.0, turn: 180 }
+  plot = Plot { leaves: [low], season: :autumn, neighbors: [neighbor] }
+  expect plot.obstacles() == neighbor.leaves().map(placed => placed.blade()) + [neighbor.bloom()]
+
+  (shaded, open) = (run(plot, [north]), run(Plot { ..plot, neighbors: [] }, [north]))
+
+  // At noon this leaf's rays pass the neighbor above its leaves, and the flower takes some.
+  expect shaded.hours[5].total < open.hours[5].total * 3 / 4
+  expect shaded.hours[0] == open.hours[0] and shaded.hours[10] == open.hours[10]
+}

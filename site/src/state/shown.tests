@@ -17,6 +17,7 @@ test "a rival is shown with its own poses, colors and figures, and can't be move
     == ["Leaf 1", words.turn(known.poses[0].turn), words.tilt(known.poses[0].tilt)]
   expect column(tab, 2) == known.score.by_leaf.reversed() + [known.score.total]
   expect fills(tab) == tint.of_leaves(challenge.plot, known.score)
+  expect tab.texts(css(".clock span")) == ["{known.hours[3].total} rays caught"]
   expect blade(tab, 1) != own and tab.is_disabled("Turn")
 
   // None of that is the player's.

@@ -1,6 +1,6 @@
 import colors { Color }
 import test_tabs { css, open_tab, wait }
-import ../helpers { fills, run_day, start_day }
+import ../helpers { fills, run_day, start_day, sun_x }
 import ../picture/tint
 import ../rules/levels
 import ../rules/seedling
@@ -19,10 +19,12 @@ test "a day goes from seven to five, and the leaves take on color as it does" {
   tab.set_frame_rate(10)
   expect fills(tab) == green
   start_day(tab)
-  expect tab.texts(css(".clock strong")) == ["7:00"]
+  expect tab.texts(css(".clock strong")) == ["7:00"] and sun_x(tab) < -250.0
   wait(2500ms)
   expect tab.texts(css(".clock strong")) == ["12:00"] and fills(tab) == first_tints(12)
-  wait(3s)
+  wait(2s)
+  expect sun_x(tab) > 250.0
+  wait(1s)
   expect tab.is_visible("Run the day") and fills(tab) == first_tints(17)
   expect tab.texts(css(".clock strong")) == ["10:00"]
 }

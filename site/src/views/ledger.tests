@@ -1,5 +1,6 @@
+import colors
 import test_tabs { css, open_tab }
-import ../helpers { column, readings, run_day }
+import ../helpers { column, fills, readings, run_day }
 import ../rules/day
 import ../rules/levels
 import ../rules/seedling
@@ -34,4 +35,13 @@ test "a row selects its leaf, and the page says who shaded it" {
   expect tab.texts(css(".thief")) == ["It lost most to leaf 4: {losses[1].to_leaves[3]} rays."]
   tab.click("Select leaf 4")
   expect tab.texts(css(".thief")) == ["Nothing shaded it all day."]
+}
+
+test "a row's swatch has its leaf's color" {
+  tab = open_tab("/")
+  run_day(tab)
+  for i, fill in fills(tab) {
+    style = tab.attribute(css("[aria-label='Select leaf {i + 1}'] .swatch"), "style") else ""
+    expect colors.parse(style.replace("background-color: ", "").replace(";", "")) == fill
+  }
 }

@@ -73,3 +73,21 @@ test "the score and the chart count only the hours that have passed" {
   expect tab.attribute(css(".chart li:nth-child(2) .rival"), "style")
     == "height: {100 * spiral[1].total / tallest}%;"
 }
+
+test "a score between the spiral and the goal fills its share of the second bar, for one star" {
+  set_time_limit(120s)
+  tab = open_tab("/")
+  plot = levels.plot_for(:sprout, 1)
+  var poses = Challenge(plot).best.poses
+  poses[0] = poses[0].moved(turn: 45)
+  rays = day.run(plot, poses).score.total
+  expect 4270 < rays < 4442
+
+  arrange(tab, poses)
+  run_day(tab)
+  widths =
+    [1, 2, 3].map(i => tab.attribute(css(".marks li:nth-child({i}) .bar span"), "style") else "")
+  expect widths == ["width: 100%;", "width: {100 * (rays - 4270) / 172}%;", "width: 0%;"]
+  expect tab.count(css(".earned")) == 1 and tab.count(css("nav .won")) == 1
+  expect not tab.is_visible("Next plot")
+}
