@@ -27,6 +27,13 @@ test "an upper leaf shades the one below it, and loses nothing itself" {
   expect stacked.score.by_leaf[0] + stacked.losses[0].to_leaves[1] == alone.score.total
 }
 
+test "of two leaves in the very same place, the one that's listed first takes every ray" {
+  (twins, alone) =
+    (run(Plot { leaves: [low, low] }, [north, north]), run(Plot { leaves: [low] }, [north]))
+  expect alone.score.total > 0 and twins.score.by_leaf == [alone.score.total, 0]
+  expect twins.losses == [Loss { to_leaves: [0, 0] }, Loss { to_leaves: [alone.score.total, 0] }]
+}
+
 test "a fence to the east takes the morning, and leaves the afternoon" {
   open = run(Plot { leaves: [low] }, [north])
   fenced = run(Plot { leaves: [low], fences: [east_fence] }, [north])

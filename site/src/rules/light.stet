@@ -7,8 +7,8 @@ pub data Hit { surface: Size, distance: Int }
 
 // Whether each ray ends on the first surface that it meets, and nowhere if it meets none.
 pub spec fn are_first_hits(hits: [Hit?], crossings: [List<Crossing>]) -> Bool {
-  hits.size == ray_count and are_real(hits, crossings) and every met in crossings {
-    every crossing in met { is_stopped_by(hits, crossing) }
+  hits.size == ray_count and are_real(hits, crossings) and every surface, met in crossings {
+    every crossing in met { is_stopped_by(hits, surface, crossing) }
   }
 }
 
@@ -23,12 +23,13 @@ spec fn are_real(hits: [Hit?], crossings: [List<Crossing>]) -> Bool {
   }
 }
 
-// The crossing's ray ends there, or sooner.
-spec fn is_stopped_by(hits: [Hit?], crossing: Crossing) -> Bool {
+// The crossing's ray ends there, or sooner. In a dead heat, the surface that's listed first wins.
+spec fn is_stopped_by(hits: [Hit?], surface: Int, crossing: Crossing) -> Bool {
   hits[crossing.ray] is some(hit) and hit.distance <= crossing.distance
+    and if hit.distance == crossing.distance { hit.surface <= surface }
 }
 
-// `crossings` has a list for each surface. In a dead heat, the surface that's listed first wins.
+// `crossings` has a list for each surface.
 pub fn first_hits(crossings: [List<Crossing>]) -> List<Hit?> {
   claim are_first_hits(result, crossings)
 
