@@ -83,6 +83,14 @@ pub fn run(plot: Plot, take poses: List<Pose>) -> Day {
 
 // The light that has been caught by the end of an hour.
 pub fn Day.score_by(self, hour: Hour) -> Score {
+  spec passed = @hours[..hour - first_hour + 1]
+  claim result.by_leaf.size == @score.by_leaf.size and result.total == passed.sum(it => it.total)
+  claim every leaf, points in result.by_leaf { points == passed.sum(it => it.by_leaf[leaf]) }
+
+  // The player is never shown light that the day won't give, and by evening is shown all of it.
+  claim result.total <= @score.total
+  claim if hour == last_hour { result == @score }
+
   var score = Score.zero(@score.by_leaf.size)
   for earlier in @hours[..hour - first_hour + 1] { score = score.plus(earlier) }
   score
