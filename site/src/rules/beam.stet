@@ -24,6 +24,8 @@ pub data Beam { frame: Frame, spacing: F64, middle: F64 = 47.5 }
 // Every ray is worth the same, so a dimmer sun has its rays further apart. The grid shifts a little
 // from hour to hour, so that no sliver of a leaf slips between the rays all day.
 pub fn at_hour(season: Season, hour: Hour) -> Beam {
+  claim identical(result.frame, season.sun_at(F64(hour)).frame())
+
   heading = season.sun_at(F64(hour))
   Beam {
     frame: heading.frame(),

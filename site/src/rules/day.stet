@@ -14,7 +14,13 @@ pub type Exposure {
   claim light.are_first_hits(@hits, @crossings)
   claim light.is_score_of(@score, @hits)
 
+// Where the rays of this plot's sun, at this hour, cross each thing that stands in it.
+spec fn crossings_in(plot: Plot, poses: [Pose], hour: Hour) -> [List<Crossing>] {
+  plot.surfaces(poses).map(surface => beam.at_hour(plot.season, hour).crossings(surface))
+}
+
 pub fn expose(plot: Plot, poses: [Pose], hour: Hour) -> Exposure {
+  claim result.crossings == crossings_in(plot, poses, hour)
   claim result.score.by_leaf.size == plot.leaves.size
 
   rays = beam.at_hour(plot.season, hour)

@@ -25,7 +25,8 @@ spec fn are_real(hits: [Hit?], crossings: [List<Crossing>]) -> Bool {
 
 // The crossing's ray ends there, or sooner. In a dead heat, the surface that's listed first wins.
 spec fn is_stopped_by(hits: [Hit?], surface: Int, crossing: Crossing) -> Bool {
-  hits[crossing.ray] is some(hit) and hit.distance <= crossing.distance
+  hits[crossing.ray] is some(hit)
+    and hit.distance <= crossing.distance
     and if hit.distance == crossing.distance { hit.surface <= surface }
 }
 
