@@ -19,13 +19,27 @@ spec fn crossings_in(plot: Plot, poses: [Pose], hour: Hour) -> [List<Crossing>] 
   plot.surfaces(poses).map(surface => beam.at_hour(plot.season, hour).crossings(surface))
 }
 
+// Whether each leaf scores the rays that end on it, in this plot and at this hour.
+spec fn is_score_in(score: Score, plot: Plot, poses: [Pose], hour: Hour) -> Bool {
+  score.by_leaf.size == plot.leaves.size and every leaf, points in score.by_leaf {
+    points == light.rays_caught(crossings_in(plot, poses, hour), leaf)
+  }
+}
+
 pub fn expose(plot: Plot, poses: [Pose], hour: Hour) -> Exposure {
   claim result.crossings == crossings_in(plot, poses, hour)
-  claim result.score.by_leaf.size == plot.leaves.size
+  claim is_score_in(result.score, plot, poses, hour)
 
   rays = beam.at_hour(plot.season, hour)
   crossings = plot.surfaces(poses).map(surface => rays.crossings(surface))
   hits = light.first_hits(crossings)
+  prove every leaf in 0..plot.leaves.size {
+    light.rays_caught(crossings, leaf)
+      == hits.count(end => end is some(hit) and hit.surface == leaf)
+  } by {
+    light.hits_follow_the_rule(hits, crossings, leaf)
+  }
+
   Exposure { score: Score.of(hits, plot.leaves.size), crossings, hits }
 }
 
@@ -67,7 +81,7 @@ pub type Day {
 // Whether each hour of a day has the score that this plot's sun gives to its arrangement.
 pub spec fn is_day_in(day: Day, plot: Plot) -> Bool {
   every hour in first_hour..=last_hour {
-    day.hours[hour - first_hour] == expose(plot, day.poses, hour).score
+    is_score_in(day.hours[hour - first_hour], plot, day.poses, hour)
   }
 }
 

@@ -5,6 +5,26 @@ import ./beam { Crossing, ray_count }
 // Where a ray ends.
 pub data Hit { surface: Size, distance: Int }
 
+// The rule itself, which doesn't mention hits. A ray ends on a surface if it meets no other sooner,
+// and meets none that's listed earlier in the same place.
+pub spec fn ends_on(crossings: [List<Crossing>], ray: Int, surface: Int) -> Bool {
+  0 <= surface < crossings.size and any crossing in crossings[surface] {
+    crossing.ray == ray and every other, met in crossings {
+      every rival in met {
+        if rival.ray == ray { (crossing.distance, surface) <= (rival.distance, other) }
+      }
+    }
+  }
+}
+
+pub spec fn rays_caught(crossings: [List<Crossing>], leaf: Int) -> Int {
+  range_list(0, ray_count).count(ray => ends_on(crossings, ray, leaf))
+}
+
+pub proof fn no_ray_feeds_two_leaves(crossings: [List<Crossing>], ray: Int, one: Int, other: Int) {
+  claim if ends_on(crossings, ray, one) and ends_on(crossings, ray, other) { one == other }
+}
+
 // Whether each ray ends on the first surface that it meets, and nowhere if it meets none.
 pub spec fn are_first_hits(hits: [Hit?], crossings: [List<Crossing>]) -> Bool {
   hits.size == ray_count and are_real(hits, crossings) and every surface, met in crossings {
@@ -43,6 +63,16 @@ pub fn first_hits(crossings: [List<Crossing>]) -> List<Hit?> {
   }
 
   hits
+}
+
+pub proof fn hits_follow_the_rule(hits: [Hit?], crossings: [List<Crossing>], surface: Int) {
+  require are_first_hits(hits, crossings)
+  claim every ray, end in hits {
+    ends_on(crossings, ray, surface) == (end is some(hit) and hit.surface == surface)
+  }
+
+  claim rays_caught(crossings, surface)
+    == hits.count(end => end is some(hit) and hit.surface == surface)
 }
 
 // The light that a plant caught, at one point for each ray.
