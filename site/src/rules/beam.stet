@@ -49,8 +49,17 @@ fn Beam.cell_of(self, point: Vector) -> Cell {
   Cell { column: offset.dot(@frame.right) + @middle, row: offset.dot(@frame.up) + @middle }
 }
 
+// Whether some crossings go by their rays' numbers, and so have no ray twice.
+pub spec fn are_in_order(met: [Crossing]) -> Bool {
+  every later in 0..met.size {
+    every earlier in 0..later { met[earlier].ray < met[later].ray }
+  }
+}
+
 // Every ray that passes through a surface, from either side.
 pub fn Beam.crossings(self, surface: Surface) -> List<Crossing> {
+  claim are_in_order(result)
+
   var found = List<Crossing>()
   facing = surface.normal.dot(@frame.toward)
   if facing.abs() < 0.000001 { return found }
@@ -63,9 +72,17 @@ pub fn Beam.crossings(self, surface: Surface) -> List<Crossing> {
   // Along a row, the outline is entered and left by turns.
   cuts = cuts_by_rows(surface.corners.map(corner => @cell_of(corner)))
   for i in 0..cuts.size by 2 {
+    invariant are_in_order(found)
+    invariant if i < cuts.size {
+      every crossing in found { crossing.ray < cuts[i].row * side + cuts[i].column }
+    }
+
     row = cuts[i].row
     at_row = at_aim + per_row * (F64(row) - @middle)
-    for column in next_line(cuts[i].column)..next_line(cuts[i + 1].column) {
+    for column in cuts[i].column..cuts[i + 1].column {
+      invariant are_in_order(found)
+      invariant every crossing in found { crossing.ray < row * side + column }
+
       distance = at_row + per_column * (F64(column) - @middle)
       found.push(Crossing {
         ray: row * side + column,
@@ -77,23 +94,33 @@ pub fn Beam.crossings(self, surface: Surface) -> List<Crossing> {
   found
 }
 
-data Cut { row: Int, column: F64 }
+// A row or a column of the grid, or the edge that's past the last.
+type Line = Int where 0 <= it <= side
+
+// `column` is the first that's at or after the cut.
+data Cut { row: Line, column: Line }
 
 // Where an outline cuts the grid's rows, in reading order. Each row is cut an even number of times.
 fn cuts_by_rows(outline: [Cell]) -> List<Cut> {
+  claim every later in 0..result.size {
+    every earlier in 0..later {
+      (result[earlier].row, result[earlier].column) <= (result[later].row, result[later].column)
+    }
+  }
+
   var cuts = List<Cut>(), from = outline[outline.size - 1]
   for to in outline {
     for row in next_line(min(from.row, to.row))..next_line(max(from.row, to.row)) {
       share = (F64(row) - from.row) / (to.row - from.row)
-      cuts.push(Cut { row, column: from.column + share * (to.column - from.column) })
+      cuts.push(Cut { row, column: next_line(from.column + share * (to.column - from.column)) })
     }
 
     from = to
   }
 
-  cuts.sort_with((a, b) => a.row < b.row or (a.row == b.row and a.column < b.column))
+  cuts.sort_by(cut => (cut.row, cut.column))
   cuts
 }
 
 // The first row or column of the grid that's at or after a place.
-fn next_line(place: F64) -> Int { place.ceil().to_int_clamped(0, side) }
+fn next_line(place: F64) -> Line { place.ceil().to_int_clamped(0, side) }
