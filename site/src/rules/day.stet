@@ -13,6 +13,7 @@ pub type Exposure {
 }
   claim light.are_first_hits(@hits, @crossings)
   claim light.is_score_of(@score, @hits)
+  claim every met in @crossings { beam.are_in_order(met) }
 
 // Where the rays of this plot's sun, at this hour, cross each thing that stands in it.
 spec fn crossings_in(plot: Plot, poses: [Pose], hour: Hour) -> [List<Crossing>] {
@@ -45,6 +46,11 @@ pub fn expose(plot: Plot, poses: [Pose], hour: Hour) -> Exposure {
 
 // Where the rays that a leaf caught met it.
 pub fn Exposure.caught_by(self, leaf: Size) -> List<Crossing> {
+  claim if leaf < @score.by_leaf.size { result.size == @score.by_leaf[leaf] } by {
+    light.hits_follow_the_rule(@hits, @crossings, leaf)
+    light.caught_among_crossings(@crossings, leaf)
+  }
+
   @crossings[leaf].filter(crossing => @hits[crossing.ray]?.surface == leaf)
 }
 
@@ -52,17 +58,52 @@ pub fn Exposure.caught_by(self, leaf: Size) -> List<Crossing> {
 // other leaves took, and `to_scenery` those that ended on a fence or a neighbor.
 pub data Loss { to_leaves: List<Int>, to_scenery: Int = 0 }
 
-fn Exposure.add_losses(self, edit losses: [Loss]) {
-  for leaf in 0..losses.size {
-    for crossing in @crossings[leaf] {
-      hit = @hits[crossing.ray] else panic("a ray went through a leaf")
-      if hit.surface >= losses.size {
-        losses[leaf].to_scenery += 1
-      } else if hit.surface != leaf {
-        losses[leaf].to_leaves[hit.surface] += 1
-      }
+spec fn Loss.total(self) -> Int { @to_leaves.sum() + @to_scenery }
+
+// How many of the rays that are headed for a leaf end on another.
+spec fn rays_stolen(crossings: [List<Crossing>], leaf: Int, thief: Int) -> Int {
+  if thief == leaf { return 0 }
+  crossings[leaf].count(crossing => light.ends_on(crossings, crossing.ray, thief))
+}
+
+// Each ray that's headed for the leaf is either caught by it, or added to its loss.
+fn Exposure.add_loss(self, leaf: Size, edit loss: Loss) {
+  proved require leaf < @score.by_leaf.size and loss.to_leaves.size == @score.by_leaf.size
+  claim loss.to_leaves.size == @score.by_leaf.size
+  claim @score.by_leaf[leaf] + loss.total() - (old loss).total() == @crossings[leaf].size
+  claim every thief, rays in loss.to_leaves {
+    rays == (old loss).to_leaves[thief] + rays_stolen(@crossings, leaf, thief)
+  }
+
+  for at, crossing in @crossings[leaf] {
+    invariant loss.to_leaves.size == @score.by_leaf.size
+    invariant loss.total() - (old loss).total() == at - @ends_among(leaf, at, leaf)
+    invariant every thief, rays in loss.to_leaves {
+      rays - (old loss).to_leaves[thief]
+        == if thief == leaf { 0 } else { @ends_among(leaf, at, thief) }
+    }
+
+    hit = @hits[crossing.ray] else panic("a ray went through a leaf")
+    prove every surface: Int {
+      light.ends_on(@crossings, crossing.ray, surface) == (hit.surface == surface)
+    } by {
+      light.hits_follow_the_rule(@hits, @crossings, surface)
+    }
+
+    if hit.surface >= loss.to_leaves.size {
+      loss.to_scenery += 1
+    } else if hit.surface != leaf {
+      loss.to_leaves[hit.surface] += 1
     }
   }
+
+  proof light.hits_follow_the_rule(@hits, @crossings, leaf)
+  proof light.caught_among_crossings(@crossings, leaf)
+}
+
+// How many of the first few rays that are headed for a leaf end on a surface.
+spec fn Exposure.ends_among(self, leaf: Int, few: Int, surface: Int) -> Int {
+  @crossings[leaf][..few].count(crossing => light.ends_on(@crossings, crossing.ray, surface))
 }
 
 // An arrangement of leaves, and how it did from morning to evening.
@@ -85,16 +126,58 @@ pub spec fn is_day_in(day: Day, plot: Plot) -> Bool {
   }
 }
 
+// Whether a leaf's books balance for the hours before `end`. The rays that it caught, that were
+// stolen and that were blocked are all that were headed for it, and each thief is charged its own.
+spec fn is_balanced(
+  plot: Plot,
+  poses: [Pose],
+  end: Int,
+  leaf: Int,
+  caught: Int,
+  loss: Loss,
+) -> Bool {
+  hours = range_list(first_hour, end)
+  caught + loss.total() == hours.sum(hour => crossings_in(plot, poses, hour)[leaf].size)
+    and loss.to_leaves.size == plot.leaves.size
+    and every thief, rays in loss.to_leaves {
+      rays == hours.sum(hour => rays_stolen(crossings_in(plot, poses, hour), leaf, thief))
+    }
+}
+
+spec fn are_losses_in(day: Day, plot: Plot) -> Bool {
+  day.losses.size == plot.leaves.size and every leaf, loss in day.losses {
+    is_balanced(plot, day.poses, last_hour + 1, leaf, day.score.by_leaf[leaf], loss)
+  }
+}
+
 pub fn run(plot: Plot, take poses: List<Pose>) -> Day {
-  claim result.poses == poses and is_day_in(result, plot)
+  claim result.poses == poses and is_day_in(result, plot) and are_losses_in(result, plot)
 
   count = plot.leaves.size
   var hours = List<Score>(), score = Score.zero(count)
   var losses = List.filled(count, Loss { to_leaves: List.filled(count, 0) })
-  for hour in first_hour..=last_hour {
+  for hour in first_hour..last_hour + 1 {
+    invariant losses.size == count and score.by_leaf.size == count
+    invariant every leaf, loss in losses {
+      is_balanced(plot, poses, hour, leaf, score.by_leaf[leaf], loss)
+    }
+
     exposure = expose(plot, poses, hour)
-    exposure.add_losses(edit losses)
+    spec before = score
     score = score.plus(exposure.score)
+    for leaf in 0..count {
+      invariant losses.size == count
+      invariant every done in 0..leaf {
+        is_balanced(plot, poses, hour + 1, done, score.by_leaf[done], losses[done])
+      }
+
+      invariant every left in leaf..count {
+        is_balanced(plot, poses, hour, left, before.by_leaf[left], losses[left])
+      }
+
+      exposure.add_loss(leaf, edit losses[leaf])
+    }
+
     hours.push(exposure.score)
   }
 

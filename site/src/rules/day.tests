@@ -1,5 +1,6 @@
 import random
 import ./leaf { Leaf }
+import ./levels
 import ./outline { Outline }
 import ./scenery { Fence, Neighbor }
 import ./space { Surface, Vector }
@@ -40,6 +41,18 @@ test "a fence to the east takes the morning, and leaves the afternoon" {
   expect fenced.hours[1].total < open.hours[1].total / 3
   expect fenced.hours[5..] == open.hours[5..]
   expect fenced.losses[0].to_scenery == open.score.total - fenced.score.total
+}
+
+test "what a leaf caught, had stolen and had blocked is what it would catch alone in the open" (
+  poses: [Pose; 12],
+) {
+  set_time_limit(120s)
+  plot = levels.plot_for(:corner, 1)
+  day = run(plot, poses.map(pose => pose))
+  for i, loss in day.losses {
+    alone = run(Plot { leaves: [plot.leaves[i]], season: plot.season }, [poses[i]])
+    expect day.score.by_leaf[i] + loss.to_leaves.sum() + loss.to_scenery == alone.score.total
+  }
 }
 
 test "the running score starts with the first hour, and ends as the day's" {

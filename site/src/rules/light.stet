@@ -75,6 +75,31 @@ pub proof fn hits_follow_the_rule(hits: [Hit?], crossings: [List<Crossing>], sur
     == hits.count(end => end is some(hit) and hit.surface == surface)
 }
 
+// The rays that a leaf catches can be counted among its own crossings, since none is there twice.
+pub proof fn caught_among_crossings(crossings: [List<Crossing>], leaf: Int) {
+  require 0 <= leaf < crossings.size and beam.are_in_order(crossings[leaf])
+  claim rays_caught(crossings, leaf)
+    == crossings[leaf].count(it => ends_on(crossings, it.ray, leaf))
+
+  count_by_ray(crossings[leaf], ray => ends_on(crossings, ray, leaf))
+}
+
+proof fn count_by_ray(met: [Crossing], is_counted: fn(Int) -> Bool) {
+  require beam.are_in_order(met)
+  claim met.count(it => is_counted(it.ray))
+    == range_list(0, ray_count).count(ray => is_counted(ray) and met.any(it => it.ray == ray))
+
+  last = met.last() else return
+  rest = met[..met.size - 1]
+  count_by_ray(rest, is_counted)
+  count_differs_at(
+    range_list(0, ray_count),
+    last.ray,
+    ray => is_counted(ray) and met.any(it => it.ray == ray),
+    ray => is_counted(ray) and rest.any(it => it.ray == ray),
+  )
+}
+
 // The light that a plant caught, at one point for each ray.
 pub type Score { pub readonly by_leaf: List<Int>, pub readonly total: Int }
   // The leaves' scores add up exactly to the plant's.
