@@ -18,23 +18,16 @@ pub live plot = levels.plot_for(@level, saved.wild_seed)
 // The leaf that the sliders and the keys move. Past the top leaf comes the bottom one again.
 pub live selected = @chosen_leaf.floor_mod(@plot.leaves.size)
 
-live settled = if_it_fits(saved.arrangement(@level)) else seedling.huddle(@plot.leaves.size)
-pub live poses = if_it_fits(@draft) else @settled
+live settled = saved.arrangement(@level) else seedling.huddle(@plot.leaves.size)
 
-pub live record = if if_it_fits(saved.record(@level)?.poses) is none {
-  none
-} else {
-  saved.record(@level)
-}
+// Another tab can sow a new seedling in the middle of a drag.
+pub live poses = if @draft is some(draft) and draft.size == @settled.size { draft } else { @settled }
+
+pub live record = saved.record(@level)
 
 pub live is_trying = @draft is not none
 pub live can_undo = @history.can_undo() or @poses != @settled
 pub live can_redo = @history.can_redo() and @poses == @settled
-
-// What's saved may have come from another version of the page, with other seedlings.
-fn if_it_fits(take arrangement: List<Pose>?) -> List<Pose>? {
-  if arrangement?.size == @plot.leaves.size { arrangement } else { none }
-}
 
 pub fn open(chosen: Level) {
   settle()

@@ -10,8 +10,8 @@ live slot = storage.slot("progress", Progress {}, on.outside_change: garden.forg
 pub live last_level = Level.from_name(@slot.value.last_level) else Level.sprout
 pub live wild_seed = @slot.value.wild_seed
 
-pub fn arrangement(level: Level) -> List<Pose>? { @slot.value.arrangements.get(level.name) }
-pub fn record(level: Level) -> Record? { @slot.value.records.get(level.name) }
+pub fn arrangement(level: Level) -> List<Pose>? { @slot.value.arrangement(level) }
+pub fn record(level: Level) -> Record? { @slot.value.record(level) }
 
 pub fn visit(level: Level) { @slot.change(it => it.last_level = level.name) }
 
@@ -19,8 +19,6 @@ pub fn set_arrangement(level: Level, poses: List<Pose>) {
   @slot.change(it => it.arrangements[level.name] = poses)
 }
 
-pub fn offer_record(level: Level, day: Record) {
-  @slot.change(it => it.offer_record(level.name, day))
-}
+pub fn offer_record(level: Level, day: Record) { @slot.change(it => it.offer_record(level, day)) }
 
 pub fn sow(seed: Int) { @slot.change(it => it.sow(seed)) }

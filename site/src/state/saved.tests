@@ -1,6 +1,8 @@
+import json
 import test_tabs { BrowserTab, css, open_tab, wait }
 import ../helpers { arrange, blade, readings, run_day, start_day }
 import ../rules/challenge { Challenge }
+import ../rules/seedling
 
 with test_tabs
 
@@ -65,6 +67,31 @@ test "a saved arrangement that doesn't fit the seedling is set aside" {
   )
   tab.reload()
   expect readings(tab)[1] == "290° W" and not tab.is_visible("Go back to it")
+}
+
+test "a saved record that doesn't fit the seedling has no stars, and a real day takes its place" {
+  set_time_limit(120s)
+  tab = open_tab("/")
+  tab.store(:local, "progress", `{"records":{"sprout":{"poses":[],"total":9999,"stars":1}}}`)
+  tab.reload()
+  expect stars(tab, "First Leaves") == 0 and not tab.has_text(css(".record"), "Your best")
+
+  run_day(tab)
+  tab.reload()
+  expect stars(tab, "First Leaves") == 0 and tab.is_visible("Your best is 3,546.")
+}
+
+test "a plot that isn't open shows its record's stars only if that fits its own seedling" {
+  tab = open_tab("/")
+  four = Record { poses: seedling.huddle(4), total: 9999, stars: 2 }
+  seven = Record { ..four, poses: seedling.huddle(7) }
+  tab.store(
+    :local,
+    "progress",
+    json.fill(`{"records":{"open_bed":?,"fence":?,"wild":?}}`, four, seven, four),
+  )
+  tab.reload()
+  expect ["Open Bed", "Morning Fence", "Wild Patch"].map(plot => stars(tab, plot)) == [0, 2, 0]
 }
 
 test "sowing another wild seedling asks first only if there's work to lose" {
