@@ -1,5 +1,5 @@
 // What's kept between visits.
-import json { Json }
+import json { Json, RawJson }
 import ./challenge { Stars }
 import ./leaf { Pose }
 import ./levels { Level }
@@ -18,6 +18,67 @@ pub data Progress {
 
 pub Progress is Json
 
+// Saved progress whose parts haven't been read yet, so that a bad one can't spoil the rest.
+data Parts { last_level: RawJson?, wild_seed: RawJson?, arrangements: RawJson?, records: RawJson? }
+Parts is Json
+
+// Reads what was saved, and leaves out only the values that can't be read.
+pub fn from_text(text: Str) -> Progress? {
+  claim match json.try_decode<Progress>(text) {
+    some(whole) => identical(result, some(whole))
+    none => if json.try_decode<Parts>(text) is some(parts) {
+      identical(result, some(salvage(parts)))
+    }
+  }
+
+  if json.try_decode<Progress>(text) is some(whole) { return whole }
+  salvage(try json.try_decode<Parts>(text))
+}
+
+fn salvage(parts: Parts) -> Progress {
+  // Whatever else is damaged, each arrangement and record that can be read is kept.
+  claim every level: Level {
+    if level != :wild or parts.wild_seed is none or value_of<Int>(parts.wild_seed) is not none {
+      result.arrangements.get(level.name)
+          == value_of<List<Pose>>(members(parts.arrangements).get(level.name))
+        and result.records.get(level.name)
+          == value_of<Record>(members(parts.records).get(level.name))
+    }
+  }
+
+  var kept = Progress {
+    arrangements: readable<List<Pose>>(parts.arrangements),
+    records: readable<Record>(parts.records),
+  }
+
+  if value_of<Text>(parts.last_level) is some(name) { kept.last_level = name }
+  if value_of<Int>(parts.wild_seed) is some(seed) {
+    kept.wild_seed = seed
+  } else if parts.wild_seed is not none {
+    // The wild seedling can't be grown again without its seed.
+    kept.sow(kept.wild_seed)
+  }
+
+  kept
+}
+
+fn value_of<T: Json + Owned>(part: RawJson?) -> T? { json.try_decode<T>((try part).text()) }
+
+fn members(part: RawJson?) -> Map<Text, RawJson> { value_of<Map<Text, RawJson>>(part) else Map() }
+
+fn readable<T: Json + Owned>(part: RawJson?) -> Map<Text, T> {
+  claim every name: Text {
+    identical(result.get(name), value_of<T>(members(part).get(name)))
+  }
+
+  var values = Map<Text, T>()
+  for name, member in members(part) {
+    if value_of<T>(member) is some(value) { values[name] = value }
+  }
+
+  values
+}
+
 // What's saved may have come from another version of the page, with other seedlings. Unless it has
 // a pose for each leaf, it's treated as if it weren't there.
 fn leaf_count(level: Level, seed: Int) -> Size { levels.plot_for(level, seed).leaves.size }
@@ -34,7 +95,8 @@ pub fn Progress.arrangement(self, level: Level) -> List<Pose>? {
 
 pub fn Progress.record(self, level: Level) -> Record? {
   claim match @records.get(level.name) {
-    some(kept) if kept.poses.size == levels.plot_for(level, @wild_seed).leaves.size => result == kept
+    some(kept) if kept.poses.size == levels.plot_for(level, @wild_seed).leaves.size =>
+      result == kept
     else => result is none
   }
 

@@ -94,6 +94,46 @@ test "a plot that isn't open shows its record's stars only if that fits its own 
   expect ["Open Bed", "Morning Fence", "Wild Patch"].map(plot => stars(tab, plot)) == [0, 2, 0]
 }
 
+test "one plot's bad arrangement loses nothing else, even once the page has saved again" {
+  tab = open_tab("/")
+  damaged = json.fill(
+    `{"arrangements":{"sprout":[{"turn":999},{"turn":1},{"turn":1},{"turn":1}],"fence":?},"records":{"sprout":?,"fence":?}}`,
+    List.filled(7, Pose { turn: 77 }),
+    Record { poses: seedling.huddle(4), total: 4300, stars: 1 },
+    Record { poses: seedling.huddle(7), total: 5000, stars: 2 },
+  )
+  tab.store(:local, "progress", damaged)
+  tab.reload()
+  expect readings(tab)[1] == "290° W" and tab.is_visible("Your best is 4,300.")
+
+  tab.click("Morning Fence")
+  tab.reload()
+  expect readings(tab)[1] == "77° E" and tab.is_visible("Your best is 5,000.")
+  expect stars(tab, "First Leaves") == 1 and stars(tab, "Morning Fence") == 2
+  expect tab.stored(:local, "progress.replaced") == damaged
+}
+
+test "the largest and smallest numbers that could be saved don't break the page" {
+  set_time_limit(120s)
+  tab = open_tab("/")
+  extreme = each(Int.max_value(), Int.min_value())
+  tab.store(
+    :local,
+    "progress",
+    json.fill(
+      `{"last_level":"wild","wild_seed":?,"records":{"sprout":{"poses":?,"total":?,"stars":1},"fence":?}}`,
+      extreme,
+      seedling.huddle(4),
+      extreme,
+      Record { poses: seedling.huddle(7), total: 5000, stars: 2 },
+    ),
+  )
+  tab.reload()
+  expect tab.has_text(css("h2"), "Wild Patch") and readings(tab)[1] == "290° W"
+  tab.click("First Leaves")
+  expect tab.count(css(".record")) == 1 and stars(tab, "Morning Fence") == 2
+}
+
 test "sowing another wild seedling asks first only if there's work to lose" {
   set_time_limit(120s)
   tab = open_tab("/")
