@@ -104,18 +104,30 @@ pub fn Progress.record(self, level: Level) -> Record? {
   if kept.poses.size == leaf_count(level, @wild_seed) { kept } else { none }
 }
 
-pub fn Progress.offer_record(edit self, level: Level, record: Record) {
+// Here and below, `seed` is the wild seed that the player saw. Another tab may have sown since.
+fn Progress.has_dug_up(self, level: Level, seed: Int) -> Bool { level == :wild and seed != @wild_seed }
+
+pub fn Progress.arrange(edit self, level: Level, seed: Int, poses: List<Pose>) {
+  claim if level == :wild and seed != old @wild_seed { identical(self, old self) } else { @arrangements.get(level.name) == poses }
+  claim every other: Text { other == level.name or @arrangements.get(other) == (old @arrangements).get(other) }
+  claim identical(self, Progress { ..old self, arrangements: @arrangements })
+
+  if not @has_dug_up(level, seed) { @arrangements[level.name] = poses }
+}
+
+pub fn Progress.offer_record(edit self, level: Level, seed: Int, record: Record) {
   // A worse day never replaces a better one, and only a record that's shown can keep a day out.
   claim match (old self).record(level) {
+    _ if level == :wild and seed != old @wild_seed => identical(self, old self)
     some(before) if before.total >= record.total => identical(self, old self)
     else => @records.get(level.name) == record
   }
 
   // No other plot's record is touched, and nor is anything else.
-  claim every other, before in old @records { other == level.name or @records.get(other) == before }
-  claim every other, _ in @records { other == level.name or (old @records).has(other) }
+  claim every other: Text { other == level.name or @records.get(other) == (old @records).get(other) }
   claim identical(self, Progress { ..old self, records: @records })
 
+  if @has_dug_up(level, seed) { return }
   if @record(level) is some(best) and best.total >= record.total { return }
   @records[level.name] = record
 }

@@ -5,8 +5,8 @@ fn full() -> Progress {
   var progress = Progress { last_level: "alley", wild_seed: 7 }
   for i, level in Level.all {
     poses = List.filled(leaf_count(level, 7), Pose { turn: i, tilt: -i })
-    progress.arrangements[level.name] = poses
-    progress.offer_record(level, Record { poses, total: 1000 + i, stars: i % 4 })
+    progress.arrange(level, 7, poses)
+    progress.offer_record(level, 7, Record { poses, total: 1000 + i, stars: i % 4 })
   }
 
   progress
@@ -59,9 +59,9 @@ expect from_text(each("", "not JSON", "[]", `{"records":{`)) is none
 test "a tie keeps the first record, and one more ray replaces it" {
   first = Record { poses: seedling.huddle(4), total: 4000, stars: 0 }
   var progress = Progress {}
-  progress.offer_record(:sprout, first)
-  progress.offer_record(:sprout, Record { ..first, poses: first.poses.reversed() })
+  progress.offer_record(:sprout, 1, first)
+  progress.offer_record(:sprout, 1, Record { ..first, poses: first.poses.reversed() })
   expect progress.record(:sprout) == first
-  progress.offer_record(:sprout, Record { ..first, total: 4001 })
+  progress.offer_record(:sprout, 1, Record { ..first, total: 4001 })
   expect progress.record(:sprout)?.total == 4001
 }

@@ -21,9 +21,13 @@ pub fn record(level: Level) -> Record? { @slot.value.record(level) }
 pub fn visit(level: Level) { @slot.change(it => it.last_level = level.name) }
 
 pub fn set_arrangement(level: Level, poses: List<Pose>) {
-  @slot.change(it => it.arrangements[level.name] = poses)
+  seed = @wild_seed
+  @slot.change(it => it.arrange(level, seed, poses))
 }
 
-pub fn offer_record(level: Level, day: Record) { @slot.change(it => it.offer_record(level, day)) }
+pub fn offer_record(level: Level, day: Record) {
+  seed = @wild_seed
+  @slot.change(it => it.offer_record(level, seed, day))
+}
 
 pub fn sow(seed: Int) { @slot.change(it => it.sow(seed)) }

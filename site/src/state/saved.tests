@@ -167,6 +167,27 @@ test "a seedling that another tab digs up in the middle of a day leaves no recor
   expect blade(first, 1) == blade(second, 1) and not first.has_text(css(".record"), "Your best")
 }
 
+// A tab that's frozen doesn't hear what the others save.
+test "a tab that missed a sowing saves neither its day nor its move over the new seedling's" {
+  set_time_limit(120s)
+  tab = open_tab("/")
+  tab.click("Wild Patch")
+  tab.type("Turn", "10")
+  start_day(tab)
+  is_moving = each(false, true)
+  if is_moving { tab.click("Skip to evening") }
+
+  poses = List.filled(levels.plot_for(:wild, 2).leaves.size, Pose { turn: 77 })
+  var sown = Progress { last_level: "wild", wild_seed: 2 }
+  sown.arrangements["wild"] = poses
+  sown.records["wild"] = Record { poses, total: 5, stars: 0 }
+  tab.store(:local, "progress", json.encode(sown), is_heard: false)
+
+  if is_moving { tab.click("Start over") } else { tab.click("Skip to evening") }
+  expect json.try_decode<Progress>(tab.stored(:local, "progress") else "") == sown
+  expect readings(tab)[1] == "77° E" and tab.is_visible("Your best is 5.")
+}
+
 test "the game can be played in a browser that won't save it" {
   tab = open_tab("/")
   tab.set_storage_full(true)
