@@ -38,6 +38,7 @@ pub action sow_another() {
   skip if running
 
   shown.choose(:yours)
+  saved.catch_up()
   if saved.arrangement(:wild) is not none or saved.record(:wild) is not none {
     is_sure = await dialog.confirm(
       "Dig up this seedling?",

@@ -18,6 +18,9 @@ pub live wild_seed = @slot.value.wild_seed
 pub fn arrangement(level: Level) -> List<Pose>? { @slot.value.arrangement(level) }
 pub fn record(level: Level) -> Record? { @slot.value.record(level) }
 
+// A tab that was frozen may not have heard what the others saved.
+pub fn catch_up() { @slot.read_again() }
+
 pub fn visit(level: Level) { @slot.change(it => it.last_level = level.name) }
 
 pub fn set_arrangement(level: Level, poses: List<Pose>) {

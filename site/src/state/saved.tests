@@ -188,6 +188,18 @@ test "a tab that missed a sowing saves neither its day nor its move over the new
   expect readings(tab)[1] == "77° E" and tab.is_visible("Your best is 5.")
 }
 
+test "a tab that missed another's work on the wild seedling still asks before digging it up" {
+  tab = open_tab("/")
+  tab.click("Wild Patch")
+  var worked = Progress { last_level: "wild" }
+  worked.arrangements["wild"] =
+    List.filled(levels.plot_for(:wild, 1).leaves.size, Pose { turn: 77 })
+  tab.store(:local, "progress", json.encode(worked), is_heard: false)
+  tab.click("Sow another")
+  tab.click("Cancel")
+  expect readings(tab)[1] == "77° E"
+}
+
 test "the game can be played in a browser that won't save it" {
   tab = open_tab("/")
   tab.set_storage_full(true)
