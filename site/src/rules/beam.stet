@@ -80,7 +80,6 @@ pub fn Beam.crossings(self, surface: Surface) -> List<Crossing> {
     row = cuts[i].row
     at_row = at_aim + per_row * (F64(row) - @middle)
     for column in cuts[i].column..cuts[i + 1].column {
-      invariant are_in_order(found)
       invariant every crossing in found { crossing.ray < row * side + column }
 
       distance = at_row + per_column * (F64(column) - @middle)

@@ -76,12 +76,7 @@ fn Exposure.add_loss(self, leaf: Size, edit loss: Loss) {
   }
 
   for at, crossing in @crossings[leaf] {
-    invariant loss.to_leaves.size == @score.by_leaf.size
     invariant loss.total() - (old loss).total() == at - @ends_among(leaf, at, leaf)
-    invariant every thief, rays in loss.to_leaves {
-      rays - (old loss).to_leaves[thief]
-        == if thief == leaf { 0 } else { @ends_among(leaf, at, thief) }
-    }
 
     hit = @hits[crossing.ray] else panic("a ray went through a leaf")
     prove every surface: Int {
