@@ -105,11 +105,21 @@ pub fn Progress.record(self, level: Level) -> Record? {
 }
 
 // Here and below, `seed` is the wild seed that the player saw. Another tab may have sown since.
-fn Progress.has_dug_up(self, level: Level, seed: Int) -> Bool { level == :wild and seed != @wild_seed }
+fn Progress.has_dug_up(self, level: Level, seed: Int) -> Bool {
+  level == :wild and seed != @wild_seed
+}
 
 pub fn Progress.arrange(edit self, level: Level, seed: Int, poses: List<Pose>) {
-  claim if level == :wild and seed != old @wild_seed { identical(self, old self) } else { @arrangements.get(level.name) == poses }
-  claim every other: Text { other == level.name or @arrangements.get(other) == (old @arrangements).get(other) }
+  claim if level == :wild and seed != old @wild_seed {
+    identical(self, old self)
+  } else {
+    @arrangements.get(level.name) == poses
+  }
+
+  claim every other: Text {
+    other == level.name or @arrangements.get(other) == (old @arrangements).get(other)
+  }
+
   claim identical(self, Progress { ..old self, arrangements: @arrangements })
 
   if not @has_dug_up(level, seed) { @arrangements[level.name] = poses }
@@ -124,7 +134,10 @@ pub fn Progress.offer_record(edit self, level: Level, seed: Int, record: Record)
   }
 
   // No other plot's record is touched, and nor is anything else.
-  claim every other: Text { other == level.name or @records.get(other) == (old @records).get(other) }
+  claim every other: Text {
+    other == level.name or @records.get(other) == (old @records).get(other)
+  }
+
   claim identical(self, Progress { ..old self, records: @records })
 
   if @has_dug_up(level, seed) { return }

@@ -21,7 +21,11 @@ pub live selected = @chosen_leaf.floor_mod(@plot.leaves.size)
 live settled = saved.arrangement(@level) else seedling.huddle(@plot.leaves.size)
 
 // Another tab can sow a new seedling in the middle of a drag.
-pub live poses = if @draft is some(draft) and draft.size == @settled.size { draft } else { @settled }
+pub live poses = if @draft is some(draft) and draft.size == @settled.size {
+  draft
+} else {
+  @settled
+}
 
 pub live record = saved.record(@level)
 

@@ -167,6 +167,16 @@ test "a seedling that another tab digs up in the middle of a day leaves no recor
   expect blade(first, 1) == blade(second, 1) and not first.has_text(css(".record"), "Your best")
 }
 
+test "a move that's under way is dropped when another tab sows a seedling of another size" {
+  tab = open_tab("/")
+  tab.click("Wild Patch")
+  tab.type("Turn", "10")
+  expect tab.count(css(".scene .leaf")) == 8
+  tab.store(:local, "progress", `{"last_level":"wild","wild_seed":2}`)
+  wait(100ms)
+  expect tab.count(css(".scene .leaf")) == 10 and readings(tab)[1] == "290° W"
+}
+
 // A tab that's frozen doesn't hear what the others save.
 test "a tab that missed a sowing saves neither its day nor its move over the new seedling's" {
   set_time_limit(120s)

@@ -16,6 +16,8 @@ test "a rival is shown with its own poses, colors and figures, and can't be move
   expect readings(tab)
     == ["Leaf 1", words.turn(known.poses[0].turn), words.tilt(known.poses[0].tilt)]
   expect column(tab, 2) == known.score.by_leaf.reversed() + [known.score.total]
+  stolen = known.losses.map(loss => loss.to_leaves.sum())
+  expect column(tab, 3) == stolen.reversed() + [stolen.sum()]
   expect fills(tab) == tint.of_leaves(challenge.plot, known.score)
   expect tab.texts(css(".clock span")) == ["{known.hours[3].total} rays caught"]
   expect blade(tab, 1) != own and tab.is_disabled("Turn")

@@ -1,6 +1,6 @@
 import colors
-import test_tabs { css, open_tab }
-import ../helpers { column, fills, readings, run_day }
+import test_tabs { css, open_tab, wait }
+import ../helpers { column, fills, readings, run_day, start_day }
 import ../rules/day
 import ../rules/levels
 import ../rules/seedling
@@ -19,6 +19,17 @@ test "the table has each leaf's figures, from the top leaf down, and their sums"
   expect column(tab, 3) == stolen.reversed() + [stolen.sum()]
   expect column(tab, 4) == blocked.reversed() + [blocked.sum()]
   expect tab.texts(css(".total strong")) == [known.score.by_leaf.sum().with_commas()]
+}
+
+test "in the middle of a day the leaves add up to the score so far, and no losses are given" {
+  tab = open_tab("/")
+  tab.set_frame_rate(10)
+  hours = day.run(levels.plot_for(:sprout, 1), seedling.huddle(4)).hours
+  so_far = List.filled_by(4, i => hours[0].by_leaf[i] + hours[1].by_leaf[i])
+  start_day(tab)
+  wait(700ms)
+  expect column(tab, 2) == so_far.reversed() + [so_far.sum()] and column(tab, 3).is_empty()
+  expect tab.texts(css(".total strong")) == [so_far.sum().with_commas()]
 }
 
 test "an open plot has nothing blocked, and no figures before its first day" {

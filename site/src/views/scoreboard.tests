@@ -91,3 +91,16 @@ test "a score between the spiral and the goal fills its share of the second bar,
   expect tab.count(css(".earned")) == 1 and tab.count(css("nav .won")) == 1
   expect not tab.is_visible("Next plot")
 }
+
+test "the goal itself earns two stars, opens the bud and offers the next plot, and a ray less doesn't" {
+  set_time_limit(120s)
+  tab = open_tab("/")
+  (leaf, turn, rays, stars) = each((0, -35, "4,442", 2), (1, 22, "4,441", 1))
+  var poses = Challenge(levels.plot_for(:sprout, 1)).best.poses
+  poses[leaf] = poses[leaf].moved(turn: turn)
+  arrange(tab, poses)
+  run_day(tab)
+  expect total(tab) == rays and marks(tab)[1] == "Goal 4,442"
+  expect tab.count(css(".earned")) == stars and tab.count(css("nav .won")) == stars
+  expect tab.count(css(".bud.open")) == stars - 1 and tab.is_visible("Next plot") == (stars == 2)
+}
