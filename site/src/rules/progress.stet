@@ -46,6 +46,13 @@ fn salvage(parts: Parts) -> Progress {
     }
   }
 
+  // A wild record is never kept for another seedling than its own.
+  claim match value_of<Int>(parts.wild_seed) {
+    some(seed) => result.wild_seed == seed
+    none => parts.wild_seed is none
+      or (result.record(:wild) is none and result.arrangement(:wild) is none)
+  }
+
   var kept = Progress {
     arrangements: readable<List<Pose>>(parts.arrangements),
     records: readable<Record>(parts.records),
