@@ -27,26 +27,35 @@ Your arrangements and best days are saved in the browser.
 The brief left the rest open, so these are this page's own choices.
 
 - The sun is that of 40° north. It's sampled on the hour from 7:00 to 17:00, as a grid of parallel rays about 7 mm apart, or further when it's low. A ray is worth one point, on either side of a leaf.
-- Leaves are flat, tilt up to 45° either way, and may pass through each other. In a dead heat, the leaf that's lower on the stem gets the ray. Stems, stalks and the seedling's bud stop no light.
+- Leaves are flat, tilt up to 45° either way, and may pass through each other. In a dead heat, the leaf that's lower on the stem gets the ray, and any leaf beats a fence or a neighbor. Stems, stalks and the seedling's bud stop no light.
 - A leaf's tint goes by its light for its size. Gold is what it would catch lying flat in the open.
 - The spiral steps by 137.5°, to the nearest degree, with one tilt for all its leaves. It's the best of 84 starting turns and tilts for the plot.
 - The page searches when a plot is opened, in steps of 15°, so its best can be beaten. The goal is two thirds of the way from the spiral's score to that best, rounded up.
+- A saved arrangement or record counts only if it has a pose for each of its seedling's leaves. Otherwise it isn't shown, has no stars, and is replaced by the next move or day.
+- A saved value that can't be read is dropped, and the rest are kept. The wild patch's arrangement and record go with its seed. If the text isn't a JSON object at all, the page starts afresh.
+- A move or a day on a wild seedling isn't saved if another tab has dug that seedling up.
 
 ## What's proved
 
 These hold for every plot and arrangement, whenever the code returns an answer. The claims are in site/src/rules.
 
-- **First leaf only** (light.stet). Given the places where rays cross surfaces, each ray ends at its nearest crossing, and nowhere if it has none. A leaf scores exactly the rays that end on it. Finding those crossings is only tested.
-- **The scores add up** (light.stet, day.stet). The leaves' scores sum to the plant's, for an hour, for part of a day and for a whole one. A day's scores are the sums of its eleven hours', leaf by leaf.
-- **The goal is real** (challenge.stet). The spiral's and the best arrangement's scores are what that plot's sun gives them, hour by hour, by the function that scores the player. The spiral steps by 137° or 138°, at one tilt. The goal is two thirds of the way between the two, and never above the best. Stars are given at just those marks.
-- **A worse day never replaces a plot's record** (progress.stet).
+- **The right sun, on the whole plot** (day.stet, plot.stet, beam.stet). Each hour is scored with the rays of that hour and the plot's season. They're tried against every leaf in its own pose, every fence's boards, and every neighbor's leaves and flower, and against nothing else. No ray crosses one surface twice. Where the sun and those shapes are, and finding the places where rays cross them, is only tested.
+- **First leaf only** (light.stet, day.stet). Given those crossings, each ray ends at its nearest one, and nowhere if it has none. A leaf scores exactly the rays that end on it, so no ray feeds two. A dead heat goes to the leaf that's listed first, and to a leaf before a fence or a neighbor. That a seedling lists its leaves from the lowest up is only tested.
+- **The scores add up** (light.stet, day.stet). The leaves' scores sum to the plant's, for an hour, for part of a day and for a whole one. A day's scores are the sums of its eleven hours', leaf by leaf. The running score, which gives the "Yours" total and the table's Caught column, is the sum of the hours up to a given one. It's never above the day's score, and equals it at evening.
+- **No ray goes missing** (day.stet). Over a day, a leaf's caught, stolen and blocked rays add up to those that were headed for it. Each other leaf is charged just the ones that end on it, which leaves the rest as blocked.
+- **The goal is real** (challenge.stet, spiral.stet). The spiral's and the best arrangement's scores are what that plot's sun gives them, hour by hour, by the same rules as the player's. Each of the spiral's leaves is within half a degree of where steps of 137.5° from the lowest would put it, and all have one tilt. The goal is two thirds of the way between the two scores, and never above the best. Stars are given at just those marks.
+- **Your best day is kept** (progress.stet). A saved record or arrangement is used if, and only if, it has a pose for each leaf. A day becomes the plot's record unless such a record is at least as good, or its wild seedling has been dug up. Saving a day or a move, or sowing, changes no other plot's record or arrangement.
+- **One bad value spoils no other plot** (progress.stet). Every arrangement and record that Stet's JSON reader can read by itself is kept, except the wild patch's when its seed can't be read. That the reader can take damaged text apart into those values is only tested.
 
 ## What's only tested
 
-- The geometry: the sun's path, the leaves' shapes, and where rays cross them. Hourly scores are compared with a slow model that follows each ray by itself, and the drawn shadows with the rays that are stopped.
-- That the search finds good arrangements. Its best isn't known to be the best there is.
-- The stolen and blocked counts, the tints, and the rule for a dead heat.
-- The page itself: that it shows these figures and draws these poses, and its dragging, keys, undo and saving. Saved records are trusted, and aren't scored again.
+- The geometry: the sun's path, the rays' spacing, the shapes of leaves, fences and neighbors, and where rays cross them. Hourly scores are compared with a slow model that follows each ray by itself, and the drawn shadows with the rays that are stopped.
+- That the search finds good arrangements, and that the spiral gets its best start. The page's best isn't known to be the best there is.
+- The tints.
+- That nothing panics. Indexes, sums and the number of poses are checked at run time wherever they aren't proved.
+- The page itself: that it gives the rules the open plot, its poses and the hour, that it shows their figures and draws those poses, and its dragging, keys, undo, saving and sharing between tabs.
+
+A saved record that has a pose for each leaf is trusted. Its total and stars aren't scored again, so one that was edited by hand is believed.
 
 SVG paints one whole leaf over another, so where two cut through each other the picture is a little wrong. The score isn't affected.
 
@@ -54,7 +63,7 @@ SVG paints one whole leaf over another, so where two cut through each other the 
 
 | In site/src | What it has |
 |-|-|
-| rules/ | Leaves, sun, rays, scores, plots and the search, with no vars or views |
+| rules/ | Leaves, sun, rays, scores, plots, the search and saved progress, with no vars or views |
 | picture/ | The camera, the order of painting, shadows and tints, also as plain functions |
 | state/ | The page's vars, and the moves that change them |
 | views/ | The markup |
