@@ -217,3 +217,13 @@ test "the game can be played in a browser that won't save it" {
   tab.type("Tilt", "10")
   expect readings(tab) == ["Leaf 1", "77° E", "10° up"]
 }
+
+test "a tab that missed another's arrangement doesn't save its own old one over it" {
+  tab = open_tab("/")
+  var worked = Progress {}
+  worked.arrangements["sprout"] = List.filled(4, Pose { turn: 77, tilt: 20 })
+  tab.store(:local, "progress", json.encode(worked), is_heard: false)
+  tab.press_in("The garden", "right")
+  expect json.try_decode<Progress>(tab.stored(:local, "progress") else "") == worked
+  expect readings(tab) == ["Leaf 1", "77° E", "20° up"]
+}
