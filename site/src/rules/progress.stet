@@ -116,11 +116,13 @@ fn Progress.has_dug_up(self, level: Level, seed: Int) -> Bool {
   level == :wild and seed != @wild_seed
 }
 
-pub fn Progress.arrange(edit self, level: Level, seed: Int, poses: List<Pose>) {
-  claim if level == :wild and seed != old @wild_seed {
-    identical(self, old self)
-  } else {
-    @arrangements.get(level.name) == poses
+// `seen` is the saved arrangement that the player moved from. Another tab may have moved since.
+pub fn Progress.arrange(edit self, level: Level, seed: Int, seen: List<Pose>?, poses: List<Pose>) {
+  // Work that the player hasn't seen is never replaced, and any other move is saved.
+  claim match (old self).arrangement(level) {
+    _ if level == :wild and seed != old @wild_seed => identical(self, old self)
+    some(work) if seen != work => identical(self, old self)
+    else => @arrangements.get(level.name) == poses
   }
 
   claim every other: Text {

@@ -5,7 +5,7 @@ fn full() -> Progress {
   var progress = Progress { last_level: "alley", wild_seed: 7 }
   for i, level in Level.all {
     poses = List.filled(leaf_count(level, 7), Pose { turn: i, tilt: -i })
-    progress.arrange(level, 7, poses)
+    progress.arrange(level, 7, none, poses)
     progress.offer_record(level, 7, Record { poses, total: 1000 + i, stars: i % 4 })
   }
 

@@ -24,8 +24,8 @@ pub fn catch_up() { @slot.read_again() }
 pub fn visit(level: Level) { @slot.change(it => it.last_level = level.name) }
 
 pub fn set_arrangement(level: Level, poses: List<Pose>) {
-  seed = @wild_seed
-  @slot.change(it => it.arrange(level, seed, poses))
+  (seed, seen) = (@wild_seed, arrangement(level))
+  @slot.change(it => it.arrange(level, seed, seen, poses))
 }
 
 pub fn offer_record(level: Level, day: Record) {
