@@ -131,7 +131,9 @@ pub fn Progress.arrange(edit self, level: Level, seed: Int, seen: List<Pose>?, p
 
   claim identical(self, Progress { ..old self, arrangements: @arrangements })
 
-  if not @has_dug_up(level, seed) { @arrangements[level.name] = poses }
+  if @has_dug_up(level, seed) { return }
+  if @arrangement(level) is some(work) and seen != work { return }
+  @arrangements[level.name] = poses
 }
 
 pub fn Progress.offer_record(edit self, level: Level, seed: Int, record: Record) {
