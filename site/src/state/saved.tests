@@ -227,3 +227,23 @@ test "a tab that missed another's arrangement doesn't save its own old one over 
   expect json.try_decode<Progress>(tab.stored(:local, "progress") else "") == worked
   expect readings(tab) == ["Leaf 1", "77° E", "20° up"]
 }
+
+test "agreeing to dig up one seedling doesn't dig up the next, which another tab has worked on" {
+  set_time_limit(120s)
+  first = open_tab("/")
+  first.click("Wild Patch")
+  first.type("Turn", "10")
+  first.click("Sow another")
+
+  second = open_tab("/")
+  second.click("Sow another")
+  second.click("Dig it up")
+  second.type("Turn", "77")
+  run_day(second)
+  wait(100ms)
+
+  first.click("Dig it up")
+  wait(100ms)
+  expect readings(second)[1] == "77° E" and second.has_text(css(".record"), "Your best")
+  expect blade(first, 1) == blade(second, 1)
+}
