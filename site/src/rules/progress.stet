@@ -63,7 +63,7 @@ fn salvage(parts: Parts) -> Progress {
     kept.wild_seed = seed
   } else if parts.wild_seed is not none {
     // The wild seedling can't be grown again without its seed.
-    kept.sow(kept.wild_seed)
+    kept.sow(kept.wild_seed, kept.wild_seed)
   }
 
   kept
@@ -157,8 +157,14 @@ pub fn Progress.offer_record(edit self, level: Level, seed: Int, record: Record)
 }
 
 // What was done with the old seedling would mean nothing on the new one.
-pub fn Progress.sow(edit self, seed: Int) {
-  claim @wild_seed == seed and @arrangement(:wild) is none and @record(:wild) is none
+pub fn Progress.sow(edit self, seed: Int, next_seed: Int) {
+  // Only the seedling that the player chose to dig up is ever dug up.
+  claim if seed == old @wild_seed {
+    @wild_seed == next_seed and @arrangement(:wild) is none and @record(:wild) is none
+  } else {
+    identical(self, old self)
+  }
+
   claim every level: Level {
     if level != :wild {
       @arrangements.get(level.name) == (old @arrangements).get(level.name)
@@ -166,7 +172,7 @@ pub fn Progress.sow(edit self, seed: Int) {
     }
   }
 
-  @wild_seed = seed
+  @wild_seed = next_seed
   _ = @arrangements.swap_remove(Level.wild.name)
   _ = @records.swap_remove(Level.wild.name)
 }

@@ -39,6 +39,9 @@ pub action sow_another() {
 
   shown.choose(:yours)
   saved.catch_up()
+
+  // Another tab may sow while the question is open.
+  seed = saved.wild_seed
   if saved.arrangement(:wild) is not none or saved.record(:wild) is not none {
     is_sure = await dialog.confirm(
       "Dig up this seedling?",
@@ -50,5 +53,5 @@ pub action sow_another() {
   }
 
   garden.forget_history()
-  saved.sow(Random.below(1_000_000_000))
+  saved.sow(seed, Random.below(1_000_000_000))
 }

@@ -33,4 +33,4 @@ pub fn offer_record(level: Level, day: Record) {
   @slot.change(it => it.offer_record(level, seed, day))
 }
 
-pub fn sow(seed: Int) { @slot.change(it => it.sow(seed)) }
+pub fn sow(seed: Int, next_seed: Int) { @slot.change(it => it.sow(seed, next_seed)) }
