@@ -33,7 +33,7 @@ The brief left the rest open, so these are this page's own choices.
 - The page searches when a plot is opened, in steps of 15°, so its best can be beaten. The goal is two thirds of the way from the spiral's score to that best, rounded up.
 - A saved arrangement or record counts only if it has a pose for each of its seedling's leaves. Otherwise it isn't shown, has no stars, and is replaced by the next move or day.
 - A saved value that can't be read is dropped, and the rest are kept. The wild patch's arrangement and record go with its seed. If the text isn't a JSON object at all, the page starts afresh.
-- A move or a day on a wild seedling isn't saved if another tab has dug that seedling up.
+- A move or a day on a wild seedling isn't saved if another tab has dug that seedling up. "Dig it up" then does nothing.
 - A tab that has missed another's moves in a plot drops its own next move there, and shows theirs.
 
 ## What's proved
@@ -46,7 +46,7 @@ These hold for every plot and arrangement, whenever the code returns an answer. 
 - **No ray goes missing** (day.stet). Over a day, a leaf's caught, stolen and blocked rays add up to those that were headed for it. Each other leaf is charged just the ones that end on it, which leaves the rest as blocked.
 - **The goal is real** (challenge.stet, spiral.stet). The spiral's and the best arrangement's scores are what that plot's sun gives them, hour by hour, by the same rules as the player's. Each of the spiral's leaves is within half a degree of where steps of 137.5° from the lowest would put it, and all have one tilt. The goal is two thirds of the way between the two scores, and never above the best. Stars are given at just those marks.
 - **Your best day is kept** (progress.stet). A saved record or arrangement is used if, and only if, it has a pose for each leaf. A day becomes the plot's record unless such a record is at least as good, or its wild seedling has been dug up. Saving a day or a move, or sowing, changes no other plot's record or arrangement.
-- **Another tab's work is kept** (progress.stet). A move is saved unless its wild seedling has been dug up, or it would replace an arrangement that the player hadn't seen. That the page says truly what the player saw is only tested.
+- **Another tab's work is kept** (progress.stet). A move is saved unless its wild seedling has been dug up, or it would replace an arrangement that the player hadn't seen. Sowing digs up only the seedling that the player chose. That the page says truly what the player saw is only tested.
 - **One bad value spoils no other plot** (progress.stet). Every arrangement and record that Stet's JSON reader can read by itself is kept, except the wild patch's when its seed can't be read. That the reader can take damaged text apart into those values is only tested.
 
 ## What's only tested

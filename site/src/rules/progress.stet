@@ -172,6 +172,7 @@ pub fn Progress.sow(edit self, seed: Int, next_seed: Int) {
     }
   }
 
+  if @has_dug_up(:wild, seed) { return }
   @wild_seed = next_seed
   _ = @arrangements.swap_remove(Level.wild.name)
   _ = @records.swap_remove(Level.wild.name)
