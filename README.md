@@ -34,6 +34,7 @@ The brief left the rest open, so these are this page's own choices.
 - A saved arrangement or record counts only if it has a pose for each of its seedling's leaves. Otherwise it isn't shown, has no stars, and is replaced by the next move or day.
 - A saved value that can't be read is dropped, and the rest are kept. The wild patch's arrangement and record go with its seed. If the text isn't a JSON object at all, the page starts afresh.
 - A move or a day on a wild seedling isn't saved if another tab has dug that seedling up. "Dig it up" then does nothing.
+- Each plot has its own Undo, which lasts until the page is reloaded. It's off once another tab has moved that plot's leaves or dug it up.
 - A tab that has missed another's moves in a plot drops its own next move there, and shows theirs.
 
 ## What's proved

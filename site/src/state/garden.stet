@@ -2,16 +2,25 @@
 import extra/undo { History }
 import ../rules/leaf { Pose }
 import ../rules/levels { Level }
+import ../rules/plot { Plot }
 import ../rules/seedling
 import ./saved
+
+// How a plot stood at some moment. Another tab can move its leaves or dig it up at any time, so a
+// drag or a history only counts while the plot matches its snapshot.
+data Snapshot { plot: Plot, poses: List<Pose> }
+
+// The arrangement in the middle of a drag. It becomes one step of the history when the drag ends.
+data Draft { start: Snapshot, poses: List<Pose> }
+
+// This tab's moves in one plot, and how they left it.
+data Trail { history: History<List<Pose>>, end: Snapshot }
 
 pub var level = saved.last_level
 
 var chosen_leaf = 0
-var history = History<List<Pose>>.new()
-
-// The arrangement in the middle of a drag. It becomes one step of the history when the drag ends.
-var draft: List<Pose>? = none
+var draft: Draft? = none
+var trails = Map<Level, Trail>()
 
 pub live plot = levels.plot_for(@level, saved.wild_seed)
 
@@ -19,17 +28,20 @@ pub live plot = levels.plot_for(@level, saved.wild_seed)
 pub live selected = @chosen_leaf.floor_mod(@plot.leaves.size)
 
 live settled = saved.arrangement(@level) else seedling.huddle(@plot.leaves.size)
+live snapshot = Snapshot { plot: @plot, poses: @settled }
 
-// Another tab can sow a new seedling in the middle of a drag.
-pub live poses = if @draft is some(draft) and draft.size == @settled.size {
-  draft
+live tried = if @draft?.start == @snapshot { @draft?.poses } else { none }
+pub live poses = @tried else @settled
+
+live history = if @trails.get(@level) is some(trail) and trail.end == @snapshot {
+  trail.history
 } else {
-  @settled
+  History<List<Pose>>.new()
 }
 
 pub live record = saved.record(@level)
 
-pub live is_trying = @draft is not none
+pub live is_trying = @tried is not none
 pub live can_undo = @history.can_undo() or @poses != @settled
 pub live can_redo = @history.can_redo() and @poses == @settled
 
@@ -38,14 +50,7 @@ pub fn open(chosen: Level) {
   if chosen == @level { return }
   @level = chosen
   @chosen_leaf = 0
-  forget_history()
   saved.visit(chosen)
-}
-
-// This is also for when another tab has saved something, which Undo would otherwise wipe out.
-pub fn forget_history() {
-  @draft = none
-  @history.clear()
 }
 
 pub fn select(leaf: Int) {
@@ -57,15 +62,22 @@ pub fn select(leaf: Int) {
 pub fn try_pose(pose: Pose) {
   var moved = @poses
   moved[@selected] = pose
-  @draft = moved
+  @draft = Draft { start: @snapshot, poses: moved }
 }
 
 pub fn abandon() { @draft = none }
 
 pub fn settle() {
-  moved = @draft.take() else return
+  moved = copy @poses
+  @draft = none
   if moved == @settled { return }
-  @history.record(@settled)
+  var steps = copy @history
+  steps.record(@settled)
+  save(moved, steps)
+}
+
+fn save(moved: List<Pose>, take steps: History<List<Pose>>) {
+  @trails[@level] = Trail { history: steps, end: Snapshot { plot: @plot, poses: moved } }
   saved.set_arrangement(@level, moved)
 }
 
@@ -76,7 +88,7 @@ pub fn nudge(turn: Int = 0, tilt: Int = 0) {
 
 pub fn rearrange(take all: List<Pose>) {
   settle()
-  @draft = all
+  @draft = Draft { start: @snapshot, poses: all }
   settle()
 }
 
@@ -84,12 +96,12 @@ pub fn start_over() { rearrange(seedling.huddle(@plot.leaves.size)) }
 
 pub fn undo() {
   settle()
-  var restored = copy @settled
-  if @history.undo(edit restored) { saved.set_arrangement(@level, restored) }
+  var restored = copy @settled, steps = copy @history
+  if steps.undo(edit restored) { save(restored, steps) }
 }
 
 pub fn redo() {
   settle()
-  var restored = copy @settled
-  if @history.redo(edit restored) { saved.set_arrangement(@level, restored) }
+  var restored = copy @settled, steps = copy @history
+  if steps.redo(edit restored) { save(restored, steps) }
 }

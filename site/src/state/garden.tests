@@ -69,3 +69,21 @@ test "each tab can undo and redo all its moves in a plot, whenever that's as the
 fn Versions.followed_by(self, turn: Int) -> Versions {
   Versions { turns: @turns[..@at + 1] + [turn], at: @at + 1 }
 }
+
+// Both seedlings have as many leaves, and both are huddled, so the poses can't tell them apart.
+test "neither Undo nor a move that's under way carries over to a seedling that another tab sows" {
+  set_time_limit(120s)
+  size = levels.plot_for(:wild, 1).leaves.size
+  seed = (List
+      .filled_by(50, i => i + 2)
+      .first_where(it => levels.plot_for(:wild, it).leaves.size == size))
+    else panic("there's no such seedling")
+  tab = open_tab("/")
+  tab.click("Wild Patch")
+  tab.type("Turn", "10")
+  tab.click("Start over")
+  tab.type("Turn", "20")
+  tab.store(:local, "progress", "\{\"wild_seed\":{seed}\}")
+  wait(100ms)
+  expect readings(tab)[1] == "290° W" and tab.is_disabled("Undo")
+}

@@ -52,6 +52,5 @@ pub action sow_another() {
     if not is_sure { return }
   }
 
-  garden.forget_history()
   saved.sow(seed, Random.below(1_000_000_000))
 }

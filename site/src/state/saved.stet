@@ -3,14 +3,8 @@ import storage
 import ../rules/leaf { Pose }
 import ../rules/levels { Level }
 import ../rules/progress { Progress, Record }
-import ./garden
 
-live slot = storage.slot(
-  "progress",
-  Progress {},
-  from_text: progress.from_text,
-  on.outside_change: garden.forget_history(),
-)
+live slot = storage.slot("progress", Progress {}, from_text: progress.from_text)
 
 pub live last_level = Level.from_name(@slot.value.last_level) else Level.sprout
 pub live wild_seed = @slot.value.wild_seed
