@@ -1,5 +1,6 @@
 import test_tabs { BrowserTab, css, open_tab }
 import ../helpers { blade, readings }
+import ../rules/levels
 
 with test_tabs
 
@@ -91,4 +92,25 @@ test "a key in the middle of a drag ends it, and no other leaf follows the point
   tab.point_at(scene, 200.0, 0.0)
   tab.pointer_up()
   expect readings(tab) == [leaf, turn, "flat"]
+}
+
+// Poses the top leaf, which is selected, and drags a spot on it to where a turn would take that.
+fn drag_top_leaf(tab: BrowserTab, pose: Pose, spot: Spot, turn: Int) {
+  tab.type("Turn", "{pose.turn}")
+  tab.type("Tilt", "{pose.tilt}")
+  plot = levels.plot_for(:sprout, 1)
+  eye = camera.wide_shot(plot, camera.home.bearing)
+  from = eye.project(plot.leaves[3].placed(pose).point_at(spot))
+  to = eye.project(plot.leaves[3].placed(pose.moved(turn: turn)).point_at(spot))
+  tab.point_at(scene, from.x, from.y)
+  tab.pointer_down()
+  tab.point_at(scene, to.x, to.y)
+  tab.pointer_up()
+}
+
+test "a raised leaf that's held near its base turns the way that it's dragged" {
+  tab = open_tab("/")
+  tab.click("Next leaf down")
+  drag_top_leaf(tab, Pose { turn: 160, tilt: 45 }, Spot { along: 0.05, across: 0.0 }, 20)
+  expect readings(tab) == ["Leaf 4", "180° S", "45° up"]
 }
