@@ -1,5 +1,5 @@
 import test_tabs { BrowserTab, css, open_tab }
-import ../helpers { blade, readings }
+import ../helpers { arrange, blade, readings }
 import ../rules/levels
 
 with test_tabs
@@ -113,4 +113,20 @@ test "a raised leaf that's held near its base turns the way that it's dragged" {
   tab.click("Next leaf down")
   drag_top_leaf(tab, Pose { turn: 160, tilt: 45 }, Spot { along: 0.05, across: 0.0 }, 20)
   expect readings(tab) == ["Leaf 4", "180° S", "45° up"]
+}
+
+test "wherever a leaf is held, and however it's posed, that spot stays under the pointer" {
+  set_time_limit(120s)
+  tab = open_tab("/")
+
+  // The lower leaves droop, so that they never hide the top one.
+  arrange(tab, List.filled(3, Pose { turn: 340, tilt: -45 }))
+  tilt = each(-45, -15, 20, 45)
+  for turn in [0, 90, 160, 230] {
+    for (along, across, by) in [(0.1, 0.0, 30), (0.4, 0.6, -70), (0.8, -0.2, 150)] {
+      pose = Pose { turn, tilt }
+      drag_top_leaf(tab, pose, Spot { along, across }, by)
+      expect tab.value("Turn") == "{pose.moved(turn: by).turn}"
+    }
+  }
 }
