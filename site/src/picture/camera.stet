@@ -1,4 +1,5 @@
 // Turns places in the garden into places in the picture, and back.
+import ../rules/leaf { Placed }
 import ../rules/plot { Plot }
 import ../rules/space { Frame, Heading, Vector }
 
@@ -47,9 +48,28 @@ pub fn Camera.project(self, place: Vector) -> Point {
   Point { x: offset.dot(@frame.right), y: -offset.dot(@frame.up) }
 }
 
+// One of the places that are drawn at this point. The rest are in line with it and the eye.
+fn Camera.place_at(self, point: Point) -> Vector {
+  @focus + (@frame.right * point.x - @frame.up * point.y) / @zoom
+}
+
+// The height of the spot on a leaf that's drawn at this point.
+pub fn Camera.level_on(self, leaf: Placed, point: Point) -> F64 {
+  (base, tip) = (leaf.joint.z, leaf.tip().z)
+
+  // A leaf that's seen edge on has many spots at each point.
+  facing = leaf.frame.up.dot(@frame.toward)
+  if facing.abs() < 0.000001 { return (base + tip) / 2.0 }
+
+  // Its number and its outline are drawn a little past its edge.
+  seen = @place_at(point)
+  level = seen.z - @frame.toward.z * leaf.blade().height_of(seen) / facing
+  level.clamp(min(base, tip), max(base, tip))
+}
+
 // The compass bearing from the stem to the place at some height that's drawn at this point.
 pub fn Camera.bearing_at(self, point: Point, level: F64) -> F64 {
-  seen = @focus + (@frame.right * point.x - @frame.up * point.y) / @zoom
+  seen = @place_at(point)
   place = seen + @frame.toward * ((level - seen.z) / @frame.toward.z)
   place.x.atan2(place.y).to_degrees().floor_mod(360.0)
 }

@@ -1,7 +1,6 @@
 // Dragging in the picture, to turn a leaf, to tilt it or to walk around the plant.
 import ../picture/camera { Point }
 import ../rules/leaf { Pose }
-import ../rules/outline { Spot }
 import ./garden
 import ./shown
 import ./viewpoint
@@ -11,7 +10,7 @@ const walk_per_unit = 0.4
 
 pub type Target = blade(Int) | turn_knob | tilt_knob | ground
 
-// A leaf turns with the pointer, as if both were on a level table at that height.
+// A leaf turns with the pointer, as if both were on a level table at the height where it's held.
 type Motion = turning(level: F64) | tilting | walking
 
 // One pointer's drag, and how things stood when it began.
@@ -39,7 +38,7 @@ pub fn begin(event: PointerEvent) {
   placed = garden.plot.leaves[garden.selected].placed(pose)
   motion: Motion = match target {
     _ if not shown.can_edit => :walking
-    :blade(_) => :turning(placed.point_at(Spot { along: 0.5, across: 0.0 }).z)
+    :blade(_) => :turning(viewpoint.eye.level_on(placed, point_of(event)))
     :turn_knob => :turning(placed.tip().z)
     :tilt_knob => :tilting
     :ground => :walking

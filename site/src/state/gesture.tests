@@ -1,6 +1,7 @@
 import test_tabs { BrowserTab, css, open_tab }
 import ../helpers { arrange, blade, readings }
 import ../rules/levels
+import ../rules/outline { Spot }
 
 with test_tabs
 
