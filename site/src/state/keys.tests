@@ -1,4 +1,4 @@
-import test_tabs { css, open_tab }
+import test_tabs { BrowserTab, css, open_tab }
 import ../helpers { readings, wait_for_goal }
 
 with test_tabs
@@ -46,4 +46,19 @@ test "the help lists the keys, and closes" {
   expect tab.is_visible("Turn the leaf clockwise")
   tab.press("escape")
   expect not tab.is_visible("Turn the leaf clockwise")
+}
+
+fn north(tab: BrowserTab) -> Text {
+  tab.attribute(css(".compass", text: "N"), "x") else panic("the compass isn't drawn")
+}
+
+test "the keys can walk around the plant and back, even around a rival" {
+  tab = open_tab("/")
+  wait_for_goal(tab)
+  tab.click(each("Yours", "Spiral"))
+  (at_first, poses) = (north(tab), readings(tab))
+  tab.press("q")
+  expect north(tab) != at_first and readings(tab) == poses
+  tab.press("e")
+  expect north(tab) == at_first
 }
