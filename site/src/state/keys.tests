@@ -62,3 +62,43 @@ test "the keys can walk around the plant and back, even around a rival" {
   tab.press("e")
   expect north(tab) == at_first
 }
+
+// What a drag or a key might change.
+fn scene_state(tab: BrowserTab) -> List<Text> { readings(tab) + [north(tab)] }
+
+fn changes_since(before: [Text], tab: BrowserTab) -> List<Bool> {
+  after = scene_state(tab)
+  List.filled_by(before.size, i => after[i] != before[i])
+}
+
+// A new kind of target has to be given a row here.
+table drawn_as(target: gesture.Target) -> Text {
+  :blade(_)  => "[data-leaf='4'] .tag"
+  :turn_knob => ".knob.turn"
+  :tilt_knob => ".knob.tilt"
+  :ground    => ".sun .disc"
+}
+
+test "whatever a drag in the picture can change, one of the listed keys changes too" {
+  set_time_limit(120s)
+  tab = open_tab("/")
+  tab.click("Next leaf down")
+  var by_drags = List<List<Bool>>(), by_keys = List<List<Bool>>()
+  for target in [gesture.Target.blade(3), :turn_knob, :tilt_knob, :ground] {
+    before = scene_state(tab)
+    tab.hover(css(drawn_as(target)))
+    tab.pointer_down()
+    tab.point_at(css(".scene"), -150.0, 100.0)
+    tab.pointer_up()
+    by_drags.push(changes_since(before, tab))
+  }
+
+  // A day that's running would block the other keys.
+  for command in all.filter(command => command.id != :run) {
+    before = scene_state(tab)
+    tab.press_in("The garden", command.keys.replace("mod", "control"))
+    by_keys.push(changes_since(before, tab))
+  }
+
+  for changes in by_drags { expect changes.has(true) and by_keys.has(changes) }
+}
