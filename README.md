@@ -12,6 +12,7 @@ It's a web page of HTML and SVG, written in Stet. Stet's pages are experimental,
 ## How to play
 
 - **Drag a leaf** to turn it around the stem, and drag its ↕ knob to tilt it. The sliders and the keys do the same, and the ? button lists the keys.
+- **Walk around the plant** by dragging the ground, or with Q and E, in the Garden and Close views.
 - **Move the sun** with the slider under the picture. Each dot on a leaf is a ray that it catches at that hour.
 - **Run the day.** The table then shows what each leaf caught, and what it lost to other leaves and to its surroundings.
 - **Earn stars** by beating the spiral, reaching the goal, and matching the best arrangement that the page found. You can look at both of those plants, and start from the spiral.

@@ -6,10 +6,21 @@ import ./play
 import ./shown
 import ./sky
 import ./trial
+import ./viewpoint
 
 const step = 5
+const stride = 15
 
-pub type Move = turn(Int) | tilt(Int) | select(Int) | hour(Int) | run | undo | redo | drop
+pub type Move =
+  | turn(Int)
+  | tilt(Int)
+  | select(Int)
+  | hour(Int)
+  | walk(Int)
+  | run
+  | undo
+  | redo
+  | drop
 
 // The arrows only work while the picture has the focus, since sliders and scrolling need them too.
 pub const in_picture: List<Command<Move>> = [
@@ -24,6 +35,8 @@ pub const anywhere: List<Command<Move>> = [
   Command { id: :select(-1), label: "Select the next leaf down", keys: "s" },
   Command { id: :hour(-1), label: "An hour earlier", keys: "a" },
   Command { id: :hour(1), label: "An hour later", keys: "d" },
+  Command { id: :walk(stride), label: "Walk around to the left", keys: "q" },
+  Command { id: :walk(-stride), label: "Walk around to the right", keys: "e" },
   Command { id: :run, label: "Run the day, or skip to evening", keys: "r" },
   Command { id: :undo, label: "Undo", keys: "mod+z" },
   Command { id: :redo, label: "Redo", keys: "mod+shift+z" },
@@ -39,6 +52,7 @@ pub fn press(event: KeyEvent, commands: [Command<Move>]) {
   match move {
     :select(by) => garden.select(garden.selected + by)
     :hour(by) => if not trial.is_running { sky.set_hour(sky.hour + by) }
+    :walk(degrees) => viewpoint.walk_to(viewpoint.bearing + F64(degrees))
     :run => if not event.repeat { play.run_or_skip() }
     :drop => gesture.cancel()
     _ if not shown.can_edit => return
