@@ -9,6 +9,13 @@ It's a web page of HTML and SVG, written in Stet. Stet's pages are experimental,
     stet prove          # proves the claims
     stet release        # writes the site to site/dist
 
+## Open questions for the owner
+
+1. **Should a saved record be scored again?** One that has a pose for each leaf is trusted. If its total is too high, as after a hand edit or a release that changes a plot, no real day can replace it, and a three-star day there adds no stars. Scoring it again when its plot is opened would mend that, but could take away stars that were fairly earned in an older release.
+2. **Should a day count as soon as it starts?** It's saved at evening, or when it's skipped or left for another plot or plant. A reload before then loses the day, even if its stars have lit up. The arrangement is kept, so it can be run again.
+3. **Should Undo outlast a reload?** It doesn't, and Start over doesn't ask. So a reload after Start over loses the arrangement, unless that was the best day's.
+4. **Should leaves that cut through each other be painted in pieces?** SVG paints one whole leaf over another, so part of the wrong one is then on top. From the sun's eye, in random arrangements of the first two plots, that was 2% of the plant on average and 23% at worst. The score isn't affected.
+
 ## How to play
 
 - **Drag a leaf** to turn it around the stem, and drag its ↕ knob to tilt it. The sliders and the keys do the same, and the ? button lists the keys.
@@ -47,7 +54,7 @@ These hold for every plot and arrangement, whenever the code returns an answer. 
 - **The scores add up** (light.stet, day.stet). The leaves' scores sum to the plant's, for an hour, for part of a day and for a whole one. A day's scores are the sums of its eleven hours', leaf by leaf. The running score, which gives the "Yours" total and the table's Caught column, is the sum of the hours up to a given one. It's never above the day's score, and equals it at evening.
 - **No ray goes missing** (day.stet). Over a day, a leaf's caught, stolen and blocked rays add up to those that were headed for it. Each other leaf is charged just the ones that end on it, which leaves the rest as blocked.
 - **The goal is real** (challenge.stet, spiral.stet). The spiral's and the best arrangement's scores are what that plot's sun gives them, hour by hour, by the same rules as the player's. Each of the spiral's leaves is within half a degree of where steps of 137.5° from the lowest would put it, and all have one tilt. The goal is two thirds of the way between the two scores, and never above the best. Stars are given at just those marks.
-- **Your best day is kept** (progress.stet). A saved record or arrangement is used if, and only if, it has a pose for each leaf. A day becomes the plot's record unless such a record is at least as good, or its wild seedling has been dug up. Saving a day or a move, or sowing, changes no other plot's record or arrangement.
+- **Your best day is kept** (progress.stet). A saved record or arrangement is used if, and only if, it has a pose for each leaf. A day becomes the plot's record unless such a record is at least as good, or its wild seedling has been dug up. Saving a day or a move, or sowing, changes no other plot's record or arrangement. That a saved record's total and stars are true isn't checked.
 - **Another tab's work is kept** (progress.stet). A move is saved unless its wild seedling has been dug up, or it would replace an arrangement that the player hadn't seen. Sowing digs up only the seedling that the player chose. That the page says truly what the player saw is only tested.
 - **One bad value spoils no other plot** (progress.stet). Every arrangement and record that Stet's JSON reader can read by itself is kept, except the wild patch's when its seed can't be read. That the reader can take damaged text apart into those values is only tested.
 
@@ -58,10 +65,6 @@ These hold for every plot and arrangement, whenever the code returns an answer. 
 - The tints.
 - That nothing panics. Indexes, sums and the number of poses are checked at run time wherever they aren't proved.
 - The page itself: that it gives the rules the open plot, its poses and the hour, that it shows their figures and draws those poses, and its dragging, keys, undo, saving and sharing between tabs.
-
-A saved record that has a pose for each leaf is trusted. Its total and stars aren't scored again, so one that was edited by hand is believed.
-
-SVG paints one whole leaf over another, so where two cut through each other the picture is a little wrong. The score isn't affected.
 
 ## The code
 
