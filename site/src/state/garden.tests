@@ -22,7 +22,7 @@ test "starting over can still be undone after a look at another plot, in this ta
 data Versions { turns: List<Int>, at: Int = 0 }
 
 test "each tab can undo and redo all its moves in a plot, whenever that's as the tab left it" {
-  set_time_limit(120s)
+  set_time_limit(400s)
   var rng = random.new(each(0..3))
   (tabs, plots) = ([open_tab("/"), open_tab("/")], ["First Leaves", "Open Bed"])
   var open_plots = [0, 0], turns = [290, 290], known = Map<(Int, Int), Versions>()

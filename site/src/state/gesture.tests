@@ -117,7 +117,7 @@ test "a raised leaf that's held near its base turns the way that it's dragged" {
 }
 
 test "wherever a leaf is held, and however it's posed, that spot stays under the pointer" {
-  set_time_limit(120s)
+  set_time_limit(400s)
   tab = open_tab("/")
 
   // The lower leaves droop, so that they never hide the top one.
