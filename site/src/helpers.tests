@@ -3,6 +3,12 @@ import colors { Color }
 import test_tabs { BrowserTab, becomes_true, css }
 import ./rules/leaf { Pose }
 
+pub fn posed(angles: [(Int, Int)]) -> List<Pose> { angles.map(((turn, tilt)) => Pose { turn, tilt }) }
+
+// In First Leaves, these score 4,204 for no stars, and 4,527 for three.
+pub const cross = posed([(0, 0), (90, 0), (180, 0), (270, 0)])
+pub const top = posed([(150, 0), (255, -15), (45, 15), (300, 0)])
+
 // Poses every leaf with the sliders. The lowest has to be selected, and is again afterward.
 pub fn arrange(tab: BrowserTab, poses: [Pose]) {
   for pose in poses {
@@ -14,6 +20,9 @@ pub fn arrange(tab: BrowserTab, poses: [Pose]) {
 
 // The selected leaf, its turn and its tilt.
 pub fn readings(tab: BrowserTab) -> List<Text> { tab.texts(css(".leaf-controls h3, .reading")) }
+
+// The stars that a plot has in the bar.
+pub fn stars(tab: BrowserTab, plot: Str) -> Int { tab.count(css("nav [aria-label='{plot}'] .won")) }
 
 // The outline that's drawn for a leaf, counting from 1.
 pub fn blade(tab: BrowserTab, leaf: Int) -> Text {

@@ -1,12 +1,10 @@
 import json
-import test_tabs { BrowserTab, css, open_tab, wait }
-import ../helpers { arrange, blade, readings, run_day, start_day }
+import test_tabs { css, open_tab, wait }
+import ../helpers { arrange, blade, readings, run_day, stars, start_day }
 import ../rules/challenge { Challenge }
 import ../rules/seedling
 
 with test_tabs
-
-fn stars(tab: BrowserTab, plot: Str) -> Int { tab.count(css("nav [aria-label='{plot}'] .won")) }
 
 test "the open plot and its arrangement outlast a reload" {
   tab = open_tab("/")
