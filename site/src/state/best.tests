@@ -43,3 +43,50 @@ test "a new best isn't given away before evening, and the old one isn't offered"
   reload(tab)
   expect best(tab) == ("Your best is 4,527.", 3)
 }
+
+type Ending = evening | skip | rival | other_plot | reload | close
+
+// Ends the day that's playing, and gives a tab that has First Leaves open.
+fn end_day(tab: BrowserTab, ending: Ending) -> BrowserTab {
+  match ending {
+    :evening => wait(6s)
+    :skip => tab.click("Skip to evening")
+    :rival => tab.click("Spiral")
+    :other_plot => for plot in ["Open Bed", "First Leaves"] { tab.click(plot) }
+    :reload => tab.reload()
+    :close => {
+      tab.close()
+      return open_tab("/")
+    }
+  }
+
+  tab
+}
+
+test "however a day ends, the best is that of all the days that were started" {
+  set_time_limit(300s)
+  ending = each(Ending.all)
+  var tab = open_tab("/")
+  other = open_tab("/")
+  var before = ("Each mark that you pass earns a star.", 0)
+  for (poses, after) in [
+    (cross, ("Your best is 4,204.", 0)),
+    (top, ("Your best is 4,527.", 3)),
+    (cross, ("Your best is 4,527.", 3)),
+  ] {
+    tab.set_frame_rate(4)
+    arrange(tab, poses)
+    start_day(tab)
+    wait(100ms)
+
+    // Only the tab that plays the day keeps the player in suspense.
+    expect best(other) == after
+    expect best(tab) == before and not tab.is_visible("Go back to it")
+
+    tab = end_day(tab, ending)
+    wait_for_goal(tab)
+    expect best(tab) == after and best(other) == after
+    expect tab.is_visible("Go back to it") == (poses == cross and after.1 == 3)
+    before = after
+  }
+}
