@@ -12,9 +12,7 @@ It's a web page of HTML and SVG, written in Stet. Stet's pages are experimental,
 ## Open questions for the owner
 
 1. **Should a saved record be scored again?** One that has a pose for each leaf is trusted. If its total is too high, as after a hand edit or a release that changes a plot, no real day can replace it, and a three-star day there adds no stars. Scoring it again when its plot is opened would mend that, but could take away stars that were fairly earned in an older release.
-2. **Should a day count as soon as it starts?** It's saved at evening, or when it's skipped or left for another plot or plant. A reload before then loses the day, even if its stars have lit up. The arrangement is kept, so it can be run again.
-3. **Should Undo outlast a reload?** It doesn't, and Start over doesn't ask. So a reload after Start over loses the arrangement, unless that was the best day's.
-4. **Should leaves that cut through each other be painted in pieces?** SVG paints one whole leaf over another, so part of the wrong one is then on top. From the sun's eye, in random arrangements of the first two plots, that was 2% of the plant on average and 23% at worst. The score isn't affected.
+2. **Should leaves that cut through each other be painted in pieces?** SVG paints one whole leaf over another, so part of the wrong one is then on top. From the sun's eye, in random arrangements of the first two plots, that was 2% of the plant on average and 23% at worst. The score isn't affected.
 
 ## How to play
 
@@ -39,10 +37,11 @@ The brief left the rest open, so these are this page's own choices.
 - A leaf's tint goes by its light for its size. Gold is what it would catch lying flat in the open.
 - The spiral steps by 137.5°, to the nearest degree, with one tilt for all its leaves. It's the best of 84 starting turns and tilts for the plot.
 - The page searches when a plot is opened, in steps of 15°, so its best can be beaten. The goal is two thirds of the way from the spiral's score to that best, rounded up.
+- A day counts as soon as it starts, so a reload can't lose it. The tab that plays it shows the new best, and the new stars in the bar, only once the day ends or is left. "Go back to it" isn't offered while a day plays.
 - A saved arrangement or record counts only if it has a pose for each of its seedling's leaves. Otherwise it isn't shown, has no stars, and is replaced by the next move or day.
 - A saved value that can't be read is dropped, and the rest are kept. The wild patch's arrangement and record go with its seed. If the text isn't a JSON object at all, the page starts afresh.
 - A move or a day on a wild seedling isn't saved if another tab has dug that seedling up. "Dig it up" then does nothing.
-- Each plot has its own Undo, which lasts until the page is reloaded. It's off once another tab has moved that plot's leaves or dug it up.
+- Each plot has its own Undo, which lasts until the page is reloaded, and no longer. It's off once another tab has moved that plot's leaves or dug it up.
 - A tab that has missed another's moves in a plot drops its own next move there, and shows theirs.
 
 ## What's proved

@@ -51,7 +51,7 @@ fn end_day(tab: BrowserTab, ending: Ending) -> BrowserTab {
   match ending {
     :evening => wait(6s)
     :skip => tab.click("Skip to evening")
-    :rival => tab.click("Spiral")
+    :rival => for plant in ["Spiral", "Yours"] { tab.click(plant) }
     :other_plot => for plot in ["Open Bed", "First Leaves"] { tab.click(plot) }
     :reload => tab.reload()
     :close => {

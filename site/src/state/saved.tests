@@ -1,6 +1,6 @@
 import json
 import test_tabs { css, open_tab, wait }
-import ../helpers { arrange, blade, readings, run_day, stars, start_day }
+import ../helpers { arrange, blade, readings, run_day, stars, start_day, wait_for_goal }
 import ../rules/challenge { Challenge }
 import ../rules/seedling
 
@@ -160,6 +160,7 @@ test "a seedling that another tab digs up in the middle of a day leaves no recor
   first.click("Next leaf down")
   start_day(first)
   second.click("Sow another")
+  second.click("Dig it up")
   wait(100ms)
   first.click("Skip to evening")
   expect blade(first, 1) == blade(second, 1) and not first.has_text(css(".record"), "Your best")
@@ -181,9 +182,9 @@ test "a tab that missed a sowing saves neither its day nor its move over the new
   tab = open_tab("/")
   tab.click("Wild Patch")
   tab.type("Turn", "10")
-  start_day(tab)
+  wait_for_goal(tab)
   is_moving = each(false, true)
-  if is_moving { tab.click("Skip to evening") }
+  if is_moving { run_day(tab) }
 
   poses = List.filled(levels.plot_for(:wild, 2).leaves.size, Pose { turn: 77 })
   var sown = Progress { last_level: "wild", wild_seed: 2 }
@@ -191,7 +192,7 @@ test "a tab that missed a sowing saves neither its day nor its move over the new
   sown.records["wild"] = Record { poses, total: 5, stars: 0 }
   tab.store(:local, "progress", json.encode(sown), is_heard: false)
 
-  if is_moving { tab.click("Start over") } else { tab.click("Skip to evening") }
+  if is_moving { tab.click("Start over") } else { run_day(tab) }
   expect json.try_decode<Progress>(tab.stored(:local, "progress") else "") == sown
   expect readings(tab)[1] == "77° E" and tab.is_visible("Your best is 5.")
 }

@@ -1,5 +1,5 @@
-// Running a day over the player's arrangement. The whole day is scored at once, and then played
-// back, so that the score doesn't depend on the screen's frames.
+// Running a day over the player's arrangement. The whole day is scored and saved at once, and then
+// played back, so that the score doesn't depend on the screen's frames and a reload can't lose it.
 import ../rules/day { Day }
 import ../rules/plot { Plot }
 import ../rules/progress { Record }
@@ -10,8 +10,9 @@ import ./saved
 
 const milliseconds_an_hour = 450.0
 
-// `total_before` is from the day before this one, if that was in the same plot.
-pub data Trial { plot: Plot, day: Day, total_before: Int? }
+// `total_before` is from the day before this one, if that was in the same plot. `record_before`
+// is the plot's best day until this one.
+pub data Trial { plot: Plot, day: Day, total_before: Int?, record_before: Record? }
 
 var latest: Trial? = none
 
@@ -34,20 +35,17 @@ pub live score = @current.map(trial => trial.day.score_by(@last_counted))
 
 pub fn start() {
   garden.settle()
+  challenge = rivals.current else return
+  played = day.run(garden.plot, garden.poses)
   total_before = @current.map(trial => trial.day.score.total)
-  @latest = Trial { plot: garden.plot, day: day.run(garden.plot, garden.poses), total_before }
+  @latest = Trial { plot: garden.plot, day: played, total_before, record_before: garden.record }
   @time = F64(first_hour)
+
+  (poses, total) = (played.poses, played.score.total)
+  saved.offer_record(garden.level, Record { poses, total, stars: challenge.stars_for(total) })
 }
 
-pub fn finish() {
-  if @time.take() is none { return }
-
-  // Another tab may have sown a new seedling while the day played.
-  if @current is some(trial) and rivals.current is some(challenge) {
-    (poses, total) = (trial.day.poses, trial.day.score.total)
-    saved.offer_record(garden.level, Record { poses, total, stars: challenge.stars_for(total) })
-  }
-}
+pub fn finish() { @time = none }
 
 task play {
   run while @is_running

@@ -1,14 +1,14 @@
 // The bar of plots, and the heading for the one that's open.
 import icons { Icon }
 import ../rules/levels { Level }
+import ../state/best
 import ../state/garden
 import ../state/play
-import ../state/saved
 
 pub view Plots() {
   <nav aria-label="Plots">
     for level in Level.all {
-      stars = saved.record(level)?.stars else 0
+      stars = best.stars_in(level)
       <button
         class="plain"
         aria-label={level.title}

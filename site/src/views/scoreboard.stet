@@ -1,6 +1,7 @@
 // The plant's score, beside the spiral's, the goal and the best that the page found.
 import icons { Icon }
 import ../rules/challenge { Challenge }
+import ../state/best
 import ../state/garden
 import ../state/play
 import ../state/rivals
@@ -40,9 +41,9 @@ pub view Scoreboard() {
 
 view NextSteps() {
   <footer>
-    if garden.record is some(record) {
+    if best.record is some(record) {
       <p class="record">"Your best is {record.total.with_commas()}."</p>
-      if record.poses != garden.poses {
+      if record.poses != garden.poses and not trial.is_running {
         <button class="link" on.click={play.restore_record()}>"Go back to it"</button>
       }
       if record.stars >= 2 and garden.level.next() is some(next) {
