@@ -1,5 +1,7 @@
+import json
 import test_tabs { BrowserTab, css, open_tab, wait }
 import ../helpers { arrange, cross, run_day, stars, start_day, top, wait_for_goal }
+import ../rules/progress { Progress }
 
 with test_tabs
 
@@ -89,4 +91,30 @@ test "however a day ends, the best is that of all the days that were started" {
     expect tab.is_visible("Go back to it") == (poses == cross and after.1 == 3)
     before = after
   }
+}
+
+// Saves a record for First Leaves, as a hand edit or another release might.
+fn plant_record(tab: BrowserTab, record: Record, is_heard: Bool = true) {
+  var progress = Progress {}
+  progress.records["sprout"] = record
+  tab.store(:local, "progress", json.encode(progress), is_heard: is_heard)
+}
+
+test "a record that claims too much is scored again, and doesn't keep out a real day" {
+  set_time_limit(120s)
+  tab = open_tab("/")
+  plant_record(tab, Record { poses: cross, total: 9999, stars: 3 })
+  reload(tab)
+  expect best(tab) == ("Your best is 4,204.", 0)
+  arrange(tab, top)
+  run_day(tab)
+  expect best(tab) == ("Your best is 4,527.", 3)
+}
+
+test "a record that claims too little gets its true total and stars" {
+  set_time_limit(120s)
+  tab = open_tab("/")
+  plant_record(tab, Record { poses: top, total: 10, stars: 0 })
+  reload(tab)
+  expect best(tab) == ("Your best is 4,527.", 3)
 }
