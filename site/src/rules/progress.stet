@@ -1,6 +1,7 @@
 // What's kept between visits.
 import json { Json, RawJson }
 import ./challenge { Stars }
+import ./day
 import ./leaf { Pose }
 import ./levels { Level }
 
@@ -136,12 +137,28 @@ pub fn Progress.arrange(edit self, level: Level, seed: Int, seen: List<Pose>?, p
   @arrangements[level.name] = poses
 }
 
+// What an arrangement really scores, whatever total was saved with it.
+spec fn worth(level: Level, seed: Int, poses: List<Pose>) -> Int {
+  day.run(levels.plot_for(level, seed), poses).score.total
+}
+
 pub fn Progress.offer_record(edit self, level: Level, seed: Int, record: Record) {
   // A worse day never replaces a better one, and only a record that's shown can keep a day out.
   claim match (old self).record(level) {
     _ if level == :wild and seed != old @wild_seed => identical(self, old self)
     some(before) if before.total >= record.total => identical(self, old self)
     else => @records.get(level.name) == record
+  }
+
+  // Whatever was saved, a real day leaves an arrangement that's as good as both it and the old one.
+  claim if (level != :wild or seed == @wild_seed)
+      and record.poses.size == leaf_count(level, @wild_seed)
+      and record.total == worth(level, @wild_seed, record.poses) {
+    @record(level) is some(kept)
+      and worth(level, @wild_seed, kept.poses) >= record.total
+      and if (old self).record(level) is some(before) {
+        worth(level, @wild_seed, kept.poses) >= worth(level, @wild_seed, before.poses)
+      }
   }
 
   // No other plot's record is touched, and nor is anything else.

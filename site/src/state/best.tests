@@ -1,5 +1,5 @@
 import json
-import test_tabs { BrowserTab, css, open_tab, wait }
+import test_tabs { BrowserTab, becomes_true, css, open_tab, wait }
 import ../helpers { arrange, cross, run_day, stars, start_day, top, wait_for_goal }
 import ../rules/progress { Progress }
 
@@ -93,9 +93,14 @@ test "however a day ends, the best is that of all the days that were started" {
   }
 }
 
+fn stored(tab: BrowserTab) -> Progress {
+  json.try_decode<Progress>(tab.stored(:local, "progress") else "\{}")
+    else panic("it can't be read")
+}
+
 // Saves a record for First Leaves, as a hand edit or another release might.
 fn plant_record(tab: BrowserTab, record: Record, is_heard: Bool = true) {
-  var progress = Progress {}
+  var progress = stored(tab)
   progress.records["sprout"] = record
   tab.store(:local, "progress", json.encode(progress), is_heard: is_heard)
 }
@@ -117,4 +122,48 @@ test "a record that claims too little gets its true total and stars" {
   plant_record(tab, Record { poses: top, total: 10, stars: 0 })
   reload(tab)
   expect best(tab) == ("Your best is 4,527.", 3)
+}
+
+// Each false record, and what it should be. One has only its stars wrong.
+const false_records = [
+  (Record { poses: cross, total: 9999, stars: 3 }, Record { poses: cross, total: 4204, stars: 0 }),
+  (Record { poses: top, total: 10, stars: 0 }, Record { poses: top, total: 4527, stars: 3 }),
+  (Record { poses: cross, total: 4204, stars: 2 }, Record { poses: cross, total: 4204, stars: 0 }),
+]
+
+type Arrival = before_loading | while_open | before_a_glance | after_leaving
+
+test "however a false record arrives, a plot that's been opened shows and saves the true one" {
+  set_time_limit(300s)
+  arrival = each(Arrival.all)
+  tab = open_tab("/")
+  for (planted, real) in false_records {
+    if arrival is :before_a_glance | :after_leaving { tab.click("Open Bed") }
+    if arrival == :before_a_glance { tab.reload() }
+    wait_for_goal(tab)
+    plant_record(tab, planted, is_heard: arrival != :before_loading)
+    if arrival == :before_loading { tab.reload() }
+    if arrival == :before_a_glance { tab.click("First Leaves") }
+
+    // The stars may have to wait for the goal, but nothing false is shown meanwhile.
+    if arrival != :after_leaving {
+      (words, lit) = best(tab)
+      expect words == "Your best is {real.total.with_commas()}." and (lit == 0 or lit == real.stars)
+    }
+
+    if arrival == :before_a_glance { tab.click("Open Bed") }
+    expect becomes_true(1s, () => stored(tab).record(:sprout) == real)
+    expect stars(tab, "First Leaves") == real.stars
+  }
+}
+
+test "a day is measured against the true worth of a record that this tab hasn't heard of" {
+  set_time_limit(120s)
+  (planted, _) = each(false_records[0], false_records[1])
+  tab = open_tab("/")
+  arrange(tab, if planted.poses == cross { top } else { cross })
+  wait_for_goal(tab)
+  plant_record(tab, planted, is_heard: false)
+  run_day(tab)
+  expect best(tab) == ("Your best is 4,527.", 3) and stored(tab).record(:sprout)?.poses == top
 }
