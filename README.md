@@ -11,8 +11,7 @@ It's a web page of HTML and SVG, written in Stet. Stet's pages are experimental,
 
 ## Open questions for the owner
 
-1. **Should a saved record be scored again?** One that has a pose for each leaf is trusted. If its total is too high, as after a hand edit or a release that changes a plot, no real day can replace it, and a three-star day there adds no stars. Scoring it again when its plot is opened would mend that, but could take away stars that were fairly earned in an older release.
-2. **Should leaves that cut through each other be painted in pieces?** SVG paints one whole leaf over another, so part of the wrong one is then on top. From the sun's eye, in random arrangements of the first two plots, that was 2% of the plant on average and 23% at worst. The score isn't affected.
+1. **Should leaves that cut through each other be painted in pieces?** SVG paints one whole leaf over another, so part of the wrong one is then on top. From the sun's eye, in random arrangements of the first two plots, that was 2% of the plant on average and 23% at worst. The score isn't affected.
 
 ## How to play
 
@@ -38,6 +37,7 @@ The brief left the rest open, so these are this page's own choices.
 - The spiral steps by 137.5°, to the nearest degree, with one tilt for all its leaves. It's the best of 84 starting turns and tilts for the plot.
 - The page searches when a plot is opened, in steps of 15°, so its best can be beaten. The goal is two thirds of the way from the spiral's score to that best, rounded up.
 - A day counts as soon as it starts, so a reload can't lose it. The tab that plays it shows the new best, and the new stars in the bar, only once the day ends or is left. "Go back to it" isn't offered while a day plays.
+- Only a saved record's poses are believed. They're scored again when its plot is opened, and whenever another tab changes it after that. Their true total and stars replace the saved ones, whether higher or lower. The open plot's stars wait for its goal, and a plot that hasn't been opened shows those that were saved.
 - A saved arrangement or record counts only if it has a pose for each of its seedling's leaves. Otherwise it isn't shown, has no stars, and is replaced by the next move or day.
 - A saved value that can't be read is dropped, and the rest are kept. The wild patch's arrangement and record go with its seed. If the text isn't a JSON object at all, the page starts afresh.
 - A move or a day on a wild seedling isn't saved if another tab has dug that seedling up. "Dig it up" then does nothing.
@@ -53,7 +53,7 @@ These hold for every plot and arrangement, whenever the code returns an answer. 
 - **The scores add up** (light.stet, day.stet). The leaves' scores sum to the plant's, for an hour, for part of a day and for a whole one. A day's scores are the sums of its eleven hours', leaf by leaf. The running score, which gives the "Yours" total and the table's Caught column, is the sum of the hours up to a given one. It's never above the day's score, and equals it at evening.
 - **No ray goes missing** (day.stet). Over a day, a leaf's caught, stolen and blocked rays add up to those that were headed for it. Each other leaf is charged just the ones that end on it, which leaves the rest as blocked.
 - **The goal is real** (challenge.stet, spiral.stet). The spiral's and the best arrangement's scores are what that plot's sun gives them, hour by hour, by the same rules as the player's. Each of the spiral's leaves is within half a degree of where steps of 137.5° from the lowest would put it, and all have one tilt. The goal is two thirds of the way between the two scores, and never above the best. Stars are given at just those marks.
-- **Your best day is kept** (progress.stet). A saved record or arrangement is used if, and only if, it has a pose for each leaf. A day becomes the plot's record unless such a record is at least as good, or its wild seedling has been dug up. Saving a day or a move, or sowing, changes no other plot's record or arrangement. That a saved record's total and stars are true isn't checked.
+- **Your best day is kept** (progress.stet). A saved record or arrangement is used if, and only if, it has a pose for each leaf. A day becomes the plot's record unless such a record's arrangement really scores at least as much, whatever total was saved, or its wild seedling has been dug up. A record that's scored again keeps its poses, and gets their true total and that total's stars. None of that, nor a move or a sowing, changes another plot's record or arrangement. That the page saves each day as it starts, scores records again when it should, uses the plot's own goal for their stars and shows the result is only tested.
 - **Another tab's work is kept** (progress.stet). A move is saved unless its wild seedling has been dug up, or it would replace an arrangement that the player hadn't seen. Sowing digs up only the seedling that the player chose. That the page says truly what the player saw is only tested.
 - **One bad value spoils no other plot** (progress.stet). Every arrangement and record that Stet's JSON reader can read by itself is kept, except the wild patch's when its seed can't be read. That the reader can take damaged text apart into those values is only tested.
 

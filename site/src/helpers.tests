@@ -3,7 +3,9 @@ import colors { Color }
 import test_tabs { BrowserTab, becomes_true, css }
 import ./rules/leaf { Pose }
 
-pub fn posed(angles: [(Int, Int)]) -> List<Pose> { angles.map(((turn, tilt)) => Pose { turn, tilt }) }
+pub fn posed(angles: [(Int, Int)]) -> List<Pose> {
+  angles.map(((turn, tilt)) => Pose { turn, tilt })
+}
 
 // In First Leaves, these score 4,204 for no stars, and 4,527 for three.
 pub const cross = posed([(0, 0), (90, 0), (180, 0), (270, 0)])

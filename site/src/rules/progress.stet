@@ -1,13 +1,21 @@
 // What's kept between visits.
 import json { Json, RawJson }
-import ./challenge { Stars }
-import ./day
+import ./challenge { Challenge, Stars }
+import ./day { Day }
 import ./leaf { Pose }
 import ./levels { Level }
 
 // A player's best day in a plot.
 pub data Record { poses: List<Pose>, total: Int, stars: Stars }
 pub Record is Json
+
+pub fn Record.of(played: Day, challenge: Challenge) -> Record {
+  claim result.poses == played.poses and result.total == played.score.total
+  claim result.stars == challenge.stars_for(result.total)
+
+  total = played.score.total
+  Record { poses: played.poses, total, stars: challenge.stars_for(total) }
+}
 
 // The maps go by a level's name.
 pub data Progress {
@@ -146,7 +154,8 @@ pub fn Progress.offer_record(edit self, level: Level, seed: Int, record: Record)
   // A worse day never replaces a better one, and only a record that's shown can keep a day out.
   claim match (old self).record(level) {
     _ if level == :wild and seed != old @wild_seed => identical(self, old self)
-    some(before) if before.total >= record.total => identical(self, old self)
+    some(before) if worth(level, @wild_seed, before.poses) >= record.total =>
+      identical(self, old self)
     else => @records.get(level.name) == record
   }
 
@@ -169,8 +178,34 @@ pub fn Progress.offer_record(edit self, level: Level, seed: Int, record: Record)
   claim identical(self, Progress { ..old self, records: @records })
 
   if @has_dug_up(level, seed) { return }
-  if @record(level) is some(best) and best.total >= record.total { return }
+  if @replay(level) is some(best) and best.score.total >= record.total { return }
   @records[level.name] = record
+}
+
+// The day that a record's arrangement really has.
+fn Progress.replay(self, level: Level) -> Day? {
+  day.run(levels.plot_for(level, @wild_seed), (try @record(level)).poses)
+}
+
+// `challenge` has to be this plot's.
+pub fn Progress.score_again(edit self, level: Level, seed: Int, challenge: Challenge) {
+  // A record keeps its poses, and gets their true total and its stars, whether higher or lower.
+  claim match (old self).record(level) {
+    some(before) if level != :wild or seed == old @wild_seed => @record(level) is some(kept)
+      and kept.poses == before.poses
+      and kept.total == worth(level, @wild_seed, before.poses)
+      and kept.stars == challenge.stars_for(kept.total)
+    else => identical(self, old self)
+  }
+
+  claim every other: Text {
+    other == level.name or @records.get(other) == (old @records).get(other)
+  }
+
+  claim identical(self, Progress { ..old self, records: @records })
+
+  if @has_dug_up(level, seed) { return }
+  if @replay(level) is some(best) { @records[level.name] = Record.of(best, challenge) }
 }
 
 // What was done with the old seedling would mean nothing on the new one.

@@ -57,11 +57,11 @@ test "a bad seed takes the wild patch's arrangement and record with it, and no o
 expect from_text(each("", "not JSON", "[]", `{"records":{`)) is none
 
 test "a tie keeps the first record, and one more ray replaces it" {
-  first = Record { poses: seedling.huddle(4), total: 4000, stars: 0 }
+  first = Record { poses: seedling.huddle(4), total: 3546, stars: 0 }
   var progress = Progress {}
   progress.offer_record(:sprout, 1, first)
   progress.offer_record(:sprout, 1, Record { ..first, poses: first.poses.reversed() })
   expect progress.record(:sprout) == first
-  progress.offer_record(:sprout, 1, Record { ..first, total: 4001 })
-  expect progress.record(:sprout)?.total == 4001
+  progress.offer_record(:sprout, 1, Record { ..first, total: 3547 })
+  expect progress.record(:sprout)?.total == 3547
 }

@@ -1,19 +1,38 @@
-// The player's best days, as the page shows them.
+// The player's best days, as the page shows them. A saved total may be false, as after a hand edit,
+// so only a record's poses are believed.
 import ../rules/challenge { Stars }
+import ../rules/day { Day }
 import ../rules/levels { Level }
-import ../rules/progress { Record }
 import ./garden
+import ./rivals
 import ./saved
 import ./trial
 
 // A day is saved as it starts, but the tab that plays it doesn't give away how it ends.
-pub live record: Record? = match trial.current {
+live poses = match trial.current {
   some(playing) if trial.is_running and garden.record?.poses == playing.day.poses =>
-    playing.record_before
-  else => garden.record
+    playing.best_before
+  else => garden.record?.poses
 }
 
-pub fn stars_in(level: Level) -> Stars {
-  shown = if level == garden.level { @record } else { saved.record(level) }
-  shown?.stars else 0
+pub live current: Day? = @poses.map(poses => day.run(garden.plot, poses))
+
+// A best day's stars aren't known until the goal is.
+pub live stars: Stars? = match @current {
+  some(best) => rivals.current?.stars_for(best.score.total)
+  none => 0
+}
+
+pub fn stars_in(level: Level) -> Stars? {
+  if level == garden.level { @stars } else { saved.record(level)?.stars else 0 }
+}
+
+live records = Level.all.map(level => saved.record(level))
+
+task mend_records {
+  restart on @records, rivals.found
+
+  for level in Level.all {
+    if rivals.of(level) is some(challenge) { saved.score_again(level, challenge) }
+  }
 }

@@ -1,7 +1,7 @@
 import json
 import test_tabs { BrowserTab, becomes_true, css, open_tab, wait }
 import ../helpers { arrange, cross, run_day, stars, start_day, top, wait_for_goal }
-import ../rules/progress { Progress }
+import ../rules/progress { Progress, Record }
 
 with test_tabs
 

@@ -17,6 +17,7 @@ data Draft { start: Snapshot, poses: List<Pose> }
 data Trail { history: History<List<Pose>>, end: Snapshot }
 
 pub var level = saved.last_level
+pub var opened: List<Level> = [saved.last_level]
 
 var chosen_leaf = 0
 var draft: Draft? = none
@@ -49,6 +50,7 @@ pub fn open(chosen: Level) {
   settle()
   if chosen == @level { return }
   @level = chosen
+  if not @opened.has(chosen) { @opened.push(chosen) }
   @chosen_leaf = 0
   saved.visit(chosen)
 }

@@ -1,5 +1,6 @@
 // The player's progress, which is saved in the browser and shared by its tabs.
 import storage
+import ../rules/challenge { Challenge }
 import ../rules/leaf { Pose }
 import ../rules/levels { Level }
 import ../rules/progress { Progress, Record }
@@ -25,6 +26,16 @@ pub fn set_arrangement(level: Level, poses: List<Pose>) {
 pub fn offer_record(level: Level, day: Record) {
   seed = @wild_seed
   @slot.change(it => it.offer_record(level, seed, day))
+}
+
+// Nothing is written unless the record is false, since a write could cross with another tab's.
+pub fn score_again(level: Level, challenge: Challenge) {
+  var mended = copy @slot.value
+  mended.score_again(level, @wild_seed, challenge)
+  if mended == @slot.value { return }
+
+  seed = @wild_seed
+  @slot.change(it => it.score_again(level, seed, challenge))
 }
 
 pub fn sow(seed: Int, next_seed: Int) { @slot.change(it => it.sow(seed, next_seed)) }

@@ -1,7 +1,8 @@
 import json
 import test_tabs { css, open_tab, wait }
-import ../helpers { arrange, blade, readings, run_day, stars, start_day, wait_for_goal }
+import ../helpers { arrange, blade, readings, run_day, stars, start_day, top, wait_for_goal }
 import ../rules/challenge { Challenge }
+import ../rules/day
 import ../rules/seedling
 
 with test_tabs
@@ -27,6 +28,7 @@ test "the best day is kept with its stars, and a worse one doesn't replace it" {
   tab.click("Start over")
   run_day(tab)
   tab.reload()
+  wait_for_goal(tab)
   expect stars(tab, "First Leaves") == 3 and tab.is_visible("Your best is 4,527.")
   tab.click("Go back to it")
   expect readings(tab) == best
@@ -93,21 +95,26 @@ test "a plot that isn't open shows its record's stars only if that fits its own 
 }
 
 test "one plot's bad arrangement loses nothing else, even once the page has saved again" {
+  set_time_limit(120s)
   tab = open_tab("/")
+  challenge = Challenge(levels.plot_for(:fence, 1))
+  in_fence = Record.of(challenge.best, challenge)
   damaged = json.fill(
     `{"arrangements":{"sprout":[{"turn":999},{"turn":1},{"turn":1},{"turn":1}],"fence":?},"records":{"sprout":?,"fence":?}}`,
     List.filled(7, Pose { turn: 77 }),
-    Record { poses: seedling.huddle(4), total: 4300, stars: 1 },
-    Record { poses: seedling.huddle(7), total: 5000, stars: 2 },
+    Record { poses: top, total: 4527, stars: 3 },
+    in_fence,
   )
   tab.store(:local, "progress", damaged)
   tab.reload()
-  expect readings(tab)[1] == "290° W" and tab.is_visible("Your best is 4,300.")
+  expect readings(tab)[1] == "290° W" and tab.is_visible("Your best is 4,527.")
 
   tab.click("Morning Fence")
   tab.reload()
-  expect readings(tab)[1] == "77° E" and tab.is_visible("Your best is 5,000.")
-  expect stars(tab, "First Leaves") == 1 and stars(tab, "Morning Fence") == 2
+  wait_for_goal(tab)
+  expect readings(tab)[1] == "77° E"
+    and tab.is_visible("Your best is {in_fence.total.with_commas()}.")
+  expect stars(tab, "First Leaves") == 3 and stars(tab, "Morning Fence") == 3
   expect tab.stored(:local, "progress.replaced") == damaged
 }
 
@@ -189,12 +196,13 @@ test "a tab that missed a sowing saves neither its day nor its move over the new
   poses = List.filled(levels.plot_for(:wild, 2).leaves.size, Pose { turn: 77 })
   var sown = Progress { last_level: "wild", wild_seed: 2 }
   sown.arrangements["wild"] = poses
-  sown.records["wild"] = Record { poses, total: 5, stars: 0 }
+  total = day.run(levels.plot_for(:wild, 2), poses).score.total
+  sown.records["wild"] = Record { poses, total, stars: 0 }
   tab.store(:local, "progress", json.encode(sown), is_heard: false)
 
   if is_moving { tab.click("Start over") } else { run_day(tab) }
   expect json.try_decode<Progress>(tab.stored(:local, "progress") else "") == sown
-  expect readings(tab)[1] == "77° E" and tab.is_visible("Your best is 5.")
+  expect readings(tab)[1] == "77° E" and tab.is_visible("Your best is {total.with_commas()}.")
 }
 
 test "a tab that missed another's work on the wild seedling still asks before digging it up" {

@@ -12,14 +12,14 @@ pub view Plots() {
       <button
         class="plain"
         aria-label={level.title}
-        aria-description="{stars} of 3 stars"
+        aria-description={stars.map(count => "{count} of 3 stars") else "Counting its stars"}
         aria-current={level == garden.level}
         on.click={play.open(level)}
       >
         {level.title}
         <span class="stars">
           for star in 1..=3 {
-            <span class.won={star <= stars}><Icon name={icons.star}/></span>
+            <span class.won={star <= (stars else 0)}><Icon name={icons.star}/></span>
           }
         </span>
       </button>

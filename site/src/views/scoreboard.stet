@@ -41,12 +41,12 @@ pub view Scoreboard() {
 
 view NextSteps() {
   <footer>
-    if best.record is some(record) {
-      <p class="record">"Your best is {record.total.with_commas()}."</p>
+    if best.current is some(record) {
+      <p class="record">"Your best is {record.score.total.with_commas()}."</p>
       if record.poses != garden.poses and not trial.is_running {
         <button class="link" on.click={play.restore_record()}>"Go back to it"</button>
       }
-      if record.stars >= 2 and garden.level.next() is some(next) {
+      if best.stars is some(2..=3) and garden.level.next() is some(next) {
         <button class="primary small end" on.click={play.open(next)}>
           "Next plot"<Icon name={icons.arrow_right}/>
         </button>
