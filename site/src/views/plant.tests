@@ -1,7 +1,16 @@
+import json
+import random
 import test_tabs { css, open_tab }
 import ../helpers { arrange, posed, readings, run_day }
-import ../picture/camera
+import ../picture/camera { Point }
+import ../rules/beam { Beam, Crossing }
+import ../rules/leaf { Pose }
 import ../rules/levels
+import ../rules/light
+import ../rules/progress { Progress }
+import ../rules/space { Heading }
+import ../state/viewpoint { Viewpoint }
+import ../rules/plot { Plot }
 
 with test_tabs
 
@@ -27,4 +36,62 @@ test "where two leaves cut through each other, each is on top where it's nearer 
   expect tab.texts(css(".clock span")) == ["396 rays caught"]
   run_day(tab)
   expect tab.texts(css(".total strong")) == ["3,207"]
+}
+
+// For each leaf that's seen in front of another, one such point and that leaf. The lines of sight
+// are followed as the sun's rays are, and those that pass near an edge are left out.
+fn overlaps(leaves: [Placed], eye: Camera) -> List<(Point, Int)> {
+  sight = Beam { frame: eye.frame, spacing: 4.5 }
+  crossings = leaves.map(placed => sight.crossings(placed.blade()))
+  hits = light.first_hits(crossings)
+  var found = Map<(Int, Int), (Point, Int)>()
+  for back, met in crossings {
+    for crossing in met {
+      front = hits[crossing.ray]?.surface else panic("a ray went through a leaf")
+      is_clear =
+        [-97, -96, -95, -1, 1, 95, 96, 97].all(by => hits[crossing.ray + by]?.surface == front)
+      if front != back and is_clear {
+        found[(front, back)] = (eye.project(sight.point_at(crossing)), front)
+      }
+    }
+  }
+
+  found.values()
+}
+
+table camera_for(viewpoint: Viewpoint, plot: Plot) -> Camera {
+  :beside | _ => camera.wide_shot(plot, camera.home.bearing)
+  :close  | _ => camera.close_up(camera.home, zoom: 1.9)
+  :above  | _ => camera.close_up(Heading { bearing: 0.0, rise: 90.0 })
+  :sun    | _ => camera.close_up(plot.season.sun_at(10.0))
+}
+
+test "in every view of twelve tangled leaves, the pointer finds the one that's nearest the eye" {
+  set_time_limit(300s)
+  viewpoint = each(Viewpoint.all)
+  var rng = random.new(Int(viewpoint)), tangled = Progress { last_level: "corner" }
+
+  // The lower leaves rise through the upper ones, which droop.
+  poses = List.filled_by(
+    12,
+    i => Pose { turn: 300, tilt: 30 }.moved(turn: rng.below(90), tilt: rng.below(20) - 7 * i),
+  )
+  tangled.arrangements["corner"] = poses
+  tab = open_tab("/")
+  tab.store(:local, "progress", json.encode(tangled))
+  tab.reload()
+  tab.click(viewpoint.label)
+
+  plot = levels.plot_for(:corner, 1)
+  var checked = 0
+  for (at, nearest) in overlaps(plot.placed(poses), camera_for(viewpoint, plot)) {
+    tab.point_at(css(".scene"), at.x, at.y)
+
+    // A knob or a leaf's number may be drawn there instead.
+    if tab.count(css(".knob:hover, .tag:hover")) > 0 { continue }
+    expect tab.attribute(css(".leaf:hover"), "data-leaf") == "{nearest + 1}"
+    checked += 1
+  }
+
+  expect checked >= 15
 }
