@@ -9,10 +9,6 @@ It's a web page of HTML and SVG, written in Stet. Stet's pages are experimental,
     stet prove          # proves the claims
     stet release        # writes the site to site/dist
 
-## Open questions for the owner
-
-1. **Should leaves that cut through each other be painted in pieces?** SVG paints one whole leaf over another, so part of the wrong one is then on top. From the sun's eye, in random arrangements of the first two plots, that was 2% of the plant on average and 23% at worst. The score isn't affected.
-
 ## How to play
 
 - **Drag a leaf** to turn it around the stem, and drag its ↕ knob to tilt it. The sliders and the keys do the same, and the ? button lists the keys.
@@ -33,6 +29,7 @@ The brief left the rest open, so these are this page's own choices.
 
 - The sun is that of 40° north. It's sampled on the hour from 7:00 to 17:00, as a grid of parallel rays about 7 mm apart, or further when it's low. A ray is worth one point, on either side of a leaf.
 - Leaves are flat, tilt up to 45° either way, and may pass through each other. In a dead heat, the leaf that's lower on the stem gets the ray, and any leaf beats a fence or a neighbor. Stems, stalks and the seedling's bud stop no light.
+- Wherever the seedling's leaves overlap, every view shows the one that's nearest the eye there, with its own tint and dots, and a press there takes it.
 - A leaf's tint goes by its light for its size. Gold is what it would catch lying flat in the open.
 - The spiral steps by 137.5°, to the nearest degree, with one tilt for all its leaves. It's the best of 84 starting turns and tilts for the plot.
 - The page searches when a plot is opened, in steps of 15°, so its best can be beaten. The goal is two thirds of the way from the spiral's score to that best, rounded up.
@@ -61,7 +58,7 @@ These hold for every plot and arrangement, whenever the code returns an answer. 
 
 - The geometry: the sun's path, the rays' spacing, the shapes of leaves, fences and neighbors, and where rays cross them. Hourly scores are compared with a slow model that follows each ray by itself, and the drawn shadows with the rays that are stopped.
 - That the search finds good arrangements, and that the spiral gets its best start. The page's best isn't known to be the best there is.
-- The tints.
+- The tints, and that the nearest leaf is the one that shows. Only blades count for that, so a stalk or a length of stem can be painted on the wrong side of a leaf.
 - That nothing panics. Indexes, sums and the number of poses are checked at run time wherever they aren't proved.
 - The page itself: that it gives the rules the open plot, its poses and the hour, that it shows their figures and draws those poses, and its dragging, keys, undo, saving and sharing between tabs.
 
@@ -70,7 +67,7 @@ These hold for every plot and arrangement, whenever the code returns an answer. 
 | In site/src | What it has |
 |-|-|
 | rules/ | Leaves, sun, rays, scores, plots, the search and saved progress, with no vars or views |
-| picture/ | The camera, the order of painting, shadows and tints, also as plain functions |
+| picture/ | The camera, the order of painting and its holes, shadows and tints, also as plain functions |
 | state/ | The page's vars, and the moves that change them |
 | views/ | The markup |
 

@@ -127,8 +127,9 @@ body { background: var(--paper) }
 .fold { fill: #0b2a10; opacity: 0.08 }
 .veins { fill: none; stroke: #f5ffd6; stroke-width: 1.1; opacity: 0.35 }
 .rays { stroke: #fff08a; stroke-width: 2.3; opacity: 0.85 }
-.shade { fill: #06202b; opacity: 0.48; transition: opacity 0.3s }
-.tinted .shade { opacity: 0.22 }
+/* A change of `opacity` would be given a layer of its own, which is slow inside a leaf's clips. */
+.shade { fill: #06202b; fill-opacity: 0.48; transition: fill-opacity 0.3s }
+.tinted .shade { fill-opacity: 0.22 }
 .ground-shadows { fill: #1d2a33; opacity: 0.24 }
 .ground-shadows .of-stem { stroke: #1d2a33 }
 

@@ -1,7 +1,9 @@
-// SVG paints one whole shape over another, so this works out which parts of the seedling go first.
+// SVG paints one whole shape over another, so this works out which parts of the seedling go first,
+// and where a leaf needs a hole for an earlier one to show through.
 import ../rules/beam { Beam }
 import ../rules/leaf { Placed }
 import ../rules/space { Frame, Surface, Vector }
+import ./shadows
 
 // A leaf, or the length of stem that's just below it. The last length goes on up to the bud.
 pub type Part = leaf(Int) | stem(Int)
@@ -15,7 +17,7 @@ pub fn stem_ends(leaves: [Placed], index: Int) -> (Vector, Vector) {
 }
 
 // Each part comes after those that it hides. Where leaves cut through each other no order is right,
-// and this picks one that's wrong over a small area.
+// and this picks one that leaves little for `holes` to put right.
 pub fn back_to_front(leaves: [Placed], eye: Frame) -> List<Part> {
   var parts: List<Part> = [:stem(0)]
   for i in 0..leaves.size { parts += [:leaf(i), :stem(i + 1)] }
@@ -28,6 +30,38 @@ pub fn back_to_front(leaves: [Placed], eye: Frame) -> List<Part> {
   }
 
   ordered
+}
+
+// For each pair of leaves, the hole that the first needs for the second to show through, which may
+// be empty. It's as much of the second as is nearer the eye, if that's painted earlier. So nothing
+// is painted over the nearest leaf, whatever the order.
+pub fn holes(leaves: [Placed], order: [Part], eye: Frame) -> List<List<List<Vector>>> {
+  blades = leaves.map(placed => placed.blade())
+  var outlines = List.filled(leaves.size, List.filled(leaves.size, List<Vector>()))
+  var painted = List<Int>()
+  for part in order {
+    :leaf(i) = part else continue
+    ways = [leaves[i].frame.toward, leaves[i].frame.right]
+    for earlier in painted {
+      // What hides a leaf is what would shade it, if the sun were where the eye is.
+      outline = shadows.cast(blades[earlier], blades[i], eye.toward)
+
+      // A hole is slow to draw, and many would miss the leaf.
+      if ways.any(way => are_apart(outline, blades[i].corners, way)) { continue }
+      outlines[i][earlier] = outline
+    }
+
+    painted.push(i)
+  }
+
+  outlines
+}
+
+// Whether there's a gap between two shapes, as you go in some direction.
+fn are_apart(one: [Vector], other: [Vector], direction: Vector) -> Bool {
+  (ones, others) = (one.map(it => it.dot(direction)), other.map(it => it.dot(direction)))
+  (some(low), some(high)) = (others.min(), others.max()) else return true
+  ones.all(it => it < low) or ones.all(it => it > high)
 }
 
 // A length of stem counts as a strip that faces the eye.

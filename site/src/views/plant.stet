@@ -14,12 +14,36 @@ import ./blade { Blade }
 // `shade` has the shadows on each leaf.
 pub view Plant(leaves: List<Placed>, shade: List<List<List<Vector>>>, camera: Camera) {
   live parts = layers.back_to_front(leaves, camera.frame)
+  live clips = layers.holes(leaves, @parts, camera.frame)
+    .map(holes => holes.map(hole => all_but(hole, camera)))
 
   for part in @parts key part {
     match part {
-      :leaf(i) => <Leaf index={i} placed={leaves[i]} shade={shade[i]} camera={camera}/>
+      :leaf(i) => <Pierced leaf={i} clips={@clips[i]}>
+        <Leaf index={i} placed={leaves[i]} shade={shade[i]} camera={camera}/>
+      </Pierced>
       :stem(i) => <Stem leaves={leaves} index={i} camera={camera}/>
     }
+  }
+}
+
+// The path of a clip that keeps all but a hole, or none if the hole is empty.
+fn all_but(hole: [Vector], camera: Camera) -> Text? {
+  if hole.is_empty() { none } else { "M-2000 -2000H2000V2000H-2000Z{camera.shape(hole)}" }
+}
+
+// Holes can overlap, so one clip couldn't cut them all, and each has a group inside the last. A
+// group stays when its hole closes, so that the leaf isn't drawn afresh in the middle of a drag.
+view Pierced(leaf: Int, clips: List<Text?>, children: view(), at: Int = 0) {
+  if at == clips.size {
+    children()
+  } else {
+    if clips[at] is some(path) {
+      <clipPath id="hole-{leaf}-{at}"><path clip-rule="evenodd" d={path}/></clipPath>
+    }
+    <g clip-path={if clips[at] is none { "none" } else { "url(#hole-{leaf}-{at})" }}>
+      <Pierced leaf={leaf} clips={clips} at={at + 1}>children()</Pierced>
+    </g>
   }
 }
 
