@@ -1,6 +1,7 @@
 // Steps and readings that the page tests share.
 import colors { Color }
 import test_tabs { BrowserTab, becomes_true, css }
+import ./picture/camera { Point }
 import ./rules/leaf { Pose }
 
 pub fn posed(angles: [(Int, Int)]) -> List<Pose> {
@@ -59,9 +60,22 @@ pub fn column(tab: BrowserTab, place: Int) -> List<Int> {
   tab.texts(css(".ledger td:nth-child({place})")).filter_map(cell => cell.replace(",", "").to_int())
 }
 
-// How far the sun is drawn to the right of the middle.
-pub fn sun_x(tab: BrowserTab) -> F64 {
-  transform = tab.attribute(css(".sun"), "transform") else panic("the sun has no place")
-  transform["translate(".size..].cut(' ').0.to_float()
-    else panic("the sun's place has another form")
+// The points in a path that has only straight lines.
+pub fn points_of(path: Str) -> List<Point> {
+  numbers = path
+    .replace("M", " ")
+    .replace("L", " ")
+    .replace("Z", " ")
+    .words()
+    .list()
+    .filter_map(word => word.to_float())
+  List.filled_by(numbers.size / 2, i => Point { x: numbers[2 * i], y: numbers[2 * i + 1] })
 }
+
+// Where the middle of the sun is drawn.
+pub fn sun_at(tab: BrowserTab) -> Point {
+  transform = tab.attribute(css(".sun"), "transform") else panic("the sun has no place")
+  points_of(transform["translate(".size..transform.size - 1])[0]
+}
+
+pub fn sun_x(tab: BrowserTab) -> F64 { sun_at(tab).x }

@@ -1,5 +1,5 @@
 import test_tabs { BrowserTab, css, open_tab }
-import ../helpers { wait_for_goal }
+import ../helpers { points_of, wait_for_goal }
 import ../picture/camera { Point }
 import ../rules/beam
 import ../rules/day
@@ -11,15 +11,7 @@ with test_tabs
 
 // The corners of a path that has only straight lines.
 fn corners(tab: BrowserTab, selector: Str) -> List<Point> {
-  path = tab.attribute(css(selector), "d") else panic("there's no such path")
-  numbers = path
-    .replace("M", " ")
-    .replace("L", " ")
-    .replace("Z", " ")
-    .words()
-    .list()
-    .filter_map(word => word.to_float())
-  List.filled_by(numbers.size / 2, i => Point { x: numbers[2 * i], y: numbers[2 * i + 1] })
+  points_of(tab.attribute(css(selector), "d") else panic("there's no such path"))
 }
 
 fn furthest(points: [Point]) -> Point {
