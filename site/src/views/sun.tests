@@ -1,6 +1,8 @@
+import random
 import test_tabs { BrowserTab, css, open_tab }
 import ../helpers { points_of, sun_at }
 import ../picture/camera { Point }
+import ../rules/levels { Level }
 
 with test_tabs
 
@@ -56,4 +58,22 @@ test "no fence covers the sun while Low Sun and The Alley are lit" {
   tab.click(plot)
   tab.type("Hour", hour)
   expect not is_sun_covered(tab)
+}
+
+test "in any plot, from any side and at any hour, nothing covers the sun" {
+  set_time_limit(300s)
+  level = each(Level.all)
+  tab = open_tab("/")
+  tab.click(level.title)
+  var rng = random.new(Int(level))
+  for viewpoint in ["Garden", "Close", "Above"] {
+    tab.click(viewpoint)
+    for _ in 0..3 {
+      tab.type("Hour", "{7 + rng.below(11)}")
+      expect not is_sun_covered(tab)
+      if viewpoint != "Above" {
+        for _ in 0..rng.below(8) { tab.press("q") }
+      }
+    }
+  }
 }
