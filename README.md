@@ -30,6 +30,7 @@ The brief left the rest open, so these are this page's own choices.
 - The sun is that of 40° north. It's sampled on the hour from 7:00 to 17:00, as a grid of parallel rays about 7 mm apart, or further when it's low. A ray is worth one point, on either side of a leaf.
 - Leaves are flat, tilt up to 45° either way, and may pass through each other. In a dead heat, the leaf that's lower on the stem gets the ray, and any leaf beats a fence or a neighbor. Stems, stalks and the seedling's bud stop no light.
 - Wherever the seedling's leaves overlap, every view shows the one that's nearest the eye there, with its own tint and dots, and a press there takes it.
+- No fence or neighbor hides the sun. It's drawn on the picture's rim and not in its place, so it's the shadows that show what's in its way.
 - A leaf's tint goes by its light for its size. Gold is what it would catch lying flat in the open.
 - The spiral steps by 137.5°, to the nearest degree, with one tilt for all its leaves. It's the best of 84 starting turns and tilts for the plot.
 - The page searches when a plot is opened, in steps of 15°, so its best can be beaten. The goal is two thirds of the way from the spiral's score to that best, rounded up.
@@ -58,7 +59,7 @@ These hold for every plot and arrangement, whenever the code returns an answer. 
 
 - The geometry: the sun's path, the rays' spacing, the shapes of leaves, fences and neighbors, and where rays cross them. Hourly scores are compared with a slow model that follows each ray by itself, and the drawn shadows with the rays that are stopped.
 - That the search finds good arrangements, and that the spiral gets its best start. The page's best isn't known to be the best there is.
-- The tints, and that the nearest leaf is the one that shows. Only blades count for that, so a stalk or a length of stem can be painted on the wrong side of a leaf.
+- The tints, that nothing hides the sun, and that the nearest leaf is the one that shows. Only blades count for that, so a stalk or a length of stem can be painted on the wrong side of a leaf.
 - That nothing panics. Indexes, sums and the number of poses are checked at run time wherever they aren't proved.
 - The page itself: that it gives the rules the open plot, its poses and the hour, that it shows their figures and draws those poses, and its dragging, keys, undo, saving and sharing between tabs.
 

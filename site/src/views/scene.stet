@@ -13,7 +13,7 @@ import ./handles { Handles }
 import ./overlay { Overlay }
 import ./plant { Plant }
 import ./scenery { Scenery }
-import ./sun { Sun }
+import ./sun { Sun, SunPath }
 
 pub view Scene() {
   live eye = viewpoint.eye
@@ -22,6 +22,7 @@ pub view Scene() {
   live stems =
     [layers.stem_ends(@leaves, @leaves.size).1] + garden.plot.neighbors.map(it => it.top())
   live toward_sun = sky.heading.frame().toward
+  live has_sun = viewpoint.chosen != :sun
 
   // The sky warms as the sun gets low.
   live dusk = (2.8 * (46.0 - sky.heading.rise)).clamp(0.0, 100.0).round()
@@ -44,16 +45,15 @@ pub view Scene() {
     >
       <Ground camera={@eye}/>
       <GroundShadows surfaces={@surfaces} stems={@stems} toward_sun={@toward_sun} camera={@eye}/>
-      if viewpoint.chosen != :sun {
-        <Sun season={garden.plot.season} heading={sky.heading} eye={@eye}/>
-      }
+      if @has_sun { <SunPath season={garden.plot.season} eye={@eye}/> }
       <Scenery plot={garden.plot} is_in_front={false} toward_sun={@toward_sun} eye={@eye}/>
+      if @has_sun { <Sun heading={sky.heading} eye={@eye}/> }
       <Plant
         leaves={@leaves}
         shade={shadows.on_leaves(@surfaces, @leaves.size, @toward_sun)}
         camera={@eye}
       />
-      <Scenery plot={garden.plot} is_in_front={true} toward_sun={@toward_sun} eye={@eye}/>
+      <Scenery plot={garden.plot} is_in_front={true} toward_sun={@toward_sun} eye={@eye} clip-path={if @has_sun { "url(#around-sun)" } else { "none" }}/>
       if shown.can_edit { <Handles placed={@leaves[garden.selected]} eye={@eye}/> }
     </svg>
     <Overlay/>

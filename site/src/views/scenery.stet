@@ -20,14 +20,14 @@ fn Fixture.nearness(self, eye: Camera) -> F64 {
 }
 
 // Draws either what's in front of the seedling, or what's behind it.
-pub view Scenery(plot: Plot, is_in_front: Bool, toward_sun: Vector, eye: Camera) {
+pub view Scenery(plot: Plot, is_in_front: Bool, toward_sun: Vector, eye: Camera, ...g) {
   live fixtures = (
     plot.fences.map(it => Fixture.fence(it)) + plot.neighbors.map(it => Fixture.neighbor(it))
   )
     .filter(fixture => (fixture.nearness(eye) > 0.0) == is_in_front)
     .sorted_by(fixture => fixture.nearness(eye).ordered_bits())
 
-  <g class="scenery" class.in-front={is_in_front} aria-hidden="true">
+  <g class="scenery" class.in-front={is_in_front} aria-hidden="true" ...>
     for i, fixture in @fixtures key i {
       match fixture {
         :fence(fence) => <Boards fence={fence} toward_sun={toward_sun} eye={eye}/>

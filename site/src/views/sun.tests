@@ -39,6 +39,11 @@ fn is_sun_covered(tab: BrowserTab) -> Bool {
   sun = sun_at(tab)
   for kind in [":not(.in-front)", ".in-front"] {
     layer = ":is(.sun, :has(> .sun)) ~ .scenery{kind}"
+    if tab.count(css("{layer}[clip-path='url(#around-sun)']")) == 1 {
+      expect tab.attribute(css("#around-sun path"), "transform") == "translate({sun.text()})"
+      continue
+    }
+
     for fixture in 1..=tab.count(css("{layer} > g")) {
       parts = "{layer} > g:nth-child({fixture}) > path"
       for part in 1..=tab.count(css(parts)) {
