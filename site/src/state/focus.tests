@@ -1,5 +1,5 @@
 import test_tabs { css, open_tab, wait }
-import ../helpers { run_day, wait_for_goal }
+import ../helpers { arrange, run_day, top, wait_for_goal }
 
 with test_tabs
 
@@ -13,4 +13,57 @@ test "Turn has the focus again at evening" {
   tab.press("r")
   wait(6s)
   expect tab.is_visible("Run the day") and tab.is_focused("Turn")
+}
+
+test "whichever control Tab has reached, it has the focus after a day" {
+  set_time_limit(300s)
+  tab = open_tab("/")
+  arrange(tab, top)
+  run_day(tab)
+
+  // That leaves something to undo, to redo and to go back to.
+  tab.click("Start over")
+  tab.type("Turn", "100")
+  tab.click("Undo")
+
+  var reached = List<Text>()
+  tab.focus("First Leaves")
+  while not reached.has("Select leaf 1") {
+    control = tab.name_of(css(":focus"))
+    for key in ["r", "r"] { tab.press(key) }
+    expect tab.is_focused(control)
+    reached.push(control)
+    tab.press("tab")
+  }
+
+  for control in ["Turn", "Tilt", "Hour", "Redo", "Go back to it"] { expect reached.has(control) }
+}
+
+test "a slider gets the focus back however the day ends, unless the player has put it elsewhere" {
+  set_time_limit(300s)
+  slider = each("Turn", "Tilt", "Hour")
+  tab = open_tab("/")
+  tab.set_frame_rate(4)
+  wait_for_goal(tab)
+  tab.press_in(slider, "r")
+  wait(6s)
+  expect tab.is_focused(slider)
+
+  tab.press("r")
+  tab.click("Skip to evening")
+  expect tab.is_focused(slider)
+
+  tab.press("r")
+  tab.focus("Above")
+  wait(6s)
+  expect tab.is_focused("Above")
+
+  tab.press_in(slider, "r")
+  tab.click(css("h2"))
+  tab.press("r")
+  expect not tab.is_focused(slider)
+
+  tab.press_in(slider, "r")
+  tab.click("Open Bed")
+  expect tab.is_focused("Open Bed")
 }
