@@ -31,7 +31,7 @@ test "whichever control Tab has reached, it has the focus after a day" {
   while not reached.has("Select leaf 1") {
     control = tab.name_of(css(":focus"))
     for key in ["r", "r"] { tab.press(key) }
-    expect tab.is_focused(control)
+    expect tab.name_of(css(":focus")) == control
     reached.push(control)
     tab.press("tab")
   }

@@ -1,6 +1,7 @@
 // The moves that reach across several parts of the state.
 import widgets/dialog
 import ../rules/levels { Level }
+import ./focus
 import ./garden
 import ./rivals
 import ./saved
@@ -20,6 +21,7 @@ pub fn run_or_skip() {
   if not @can_run { return }
   shown.choose(:yours)
   trial.start()
+  if trial.is_running { focus.park() }
 }
 
 pub fn copy_spiral() {

@@ -37,6 +37,7 @@ pub view LeafControls() {
       </button>
     </header>
     <Slider
+      id="turn"
       label="Turn"
       low={0}
       high={359}
@@ -45,6 +46,7 @@ pub view LeafControls() {
       on.slide={garden.try_pose(@pose.moved(turn: value - @pose.turn))}
     />
     <Slider
+      id="tilt"
       label="Tilt"
       low={-max_tilt}
       high={max_tilt}
@@ -56,11 +58,12 @@ pub view LeafControls() {
   </section>
 }
 
-view Slider(label: Str, low: Int, high: Int, degrees: Int, reading: Str, on.slide: Int) {
+view Slider(id: Literal, label: Str, low: Int, high: Int, degrees: Int, reading: Str, on.slide: Int) {
   <div class="slider">
     <span aria-hidden="true">{label}</span>
     <input
       type="range"
+      id={id}
       aria-label={label}
       aria-valuetext={reading}
       min={low}

@@ -40,6 +40,7 @@ view Tools() {
   <fieldset class="tools" aria-label="Arrangement" disabled={not shown.can_edit}>
     <button
       class="ghost icon small"
+      id="undo"
       aria-label="Undo"
       data-tip="Undo"
       disabled={not garden.can_undo}
@@ -49,6 +50,7 @@ view Tools() {
     </button>
     <button
       class="ghost icon small"
+      id="redo"
       aria-label="Redo"
       data-tip="Redo"
       disabled={not garden.can_redo}
@@ -56,7 +58,7 @@ view Tools() {
     >
       <Icon name={icons.redo_2}/>
     </button>
-    <button class="ghost small" on.click={garden.start_over()}>"Start over"</button>
+    <button class="ghost small" id="start-over" on.click={garden.start_over()}>"Start over"</button>
   </fieldset>
 }
 

@@ -44,7 +44,7 @@ view NextSteps() {
     if best.current is some(record) {
       <p class="record">"Your best is {record.score.total.with_commas()}."</p>
       if record.poses != garden.poses and not trial.is_running {
-        <button class="link" on.click={play.restore_record()}>"Go back to it"</button>
+        <button class="link" id="go-back" on.click={play.restore_record()}>"Go back to it"</button>
       }
       if best.stars is some(2..=3) and garden.level.next() is some(next) {
         <button class="primary small end" on.click={play.open(next)}>

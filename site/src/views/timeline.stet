@@ -19,6 +19,7 @@ pub view Timeline() {
       <Chart/>
       <input
         type="range"
+        id="hour"
         aria-label="Hour"
         min={first_hour}
         max={last_hour}
@@ -32,7 +33,9 @@ pub view Timeline() {
         <span>"Evening"</span>
       </p>
     </div>
-    <button class="run" disabled={not play.can_run} on.click={play.run_or_skip()}>
+
+    // Skipping with the pointer doesn't take the focus, so that it can go back where it was.
+    <button class="run" disabled={not play.can_run} on.mousedown={if trial.is_running { event.prevent_default() }} on.click={play.run_or_skip()}>
       if trial.is_running {
         <Icon name={icons.fast_forward}/>"Skip to evening"
       } else {
