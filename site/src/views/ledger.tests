@@ -1,5 +1,5 @@
 import colors
-import test_tabs { css, open_tab, wait }
+import test_tabs { BrowserTab, css, open_tab, wait }
 import ../helpers { column, fills, readings, run_day, start_day }
 import ../rules/day
 import ../rules/levels
@@ -55,4 +55,22 @@ test "a row's swatch has its leaf's color" {
     style = tab.attribute(css("[aria-label='Select leaf {i + 1}'] .swatch"), "style") else ""
     expect colors.parse(style.replace("background-color: ", "").replace(";", "")) == fill
   }
+}
+
+// Whether a leaf's row is wholly between the table's header and its totals, which stay put.
+fn is_in_view(tab: BrowserTab, leaf: Int) -> Bool {
+  row = tab.bounding_box(css("tr:has([aria-label='Select leaf {leaf}'])"))
+  header = tab.bounding_box(css(".ledger th:first-child"))
+  totals = tab.bounding_box(css(".totals td:first-child"))
+  row.y > header.y + header.height - 1.0 and row.y + row.height < totals.y + 1.0
+}
+
+test "Crowded Corner's table shows the selected leaf's row" {
+  set_time_limit(120s)
+  tab = open_tab("/")
+  tab.resize(1280, 800)
+  tab.click("Crowded Corner")
+  expect is_in_view(tab, 1)
+  tab.press("s")
+  expect readings(tab)[0] == "Leaf 12" and is_in_view(tab, 12)
 }
