@@ -14,7 +14,7 @@ It's a web page of HTML and SVG, written in Stet. Stet's pages are experimental,
 - **Drag a leaf** to turn it around the stem, and drag its ↕ knob to tilt it. The sliders and the keys do the same, and the ? button lists the keys.
 - **Walk around the plant** by dragging the ground, or with Q and E, in the Garden and Close views.
 - **Move the sun** with the slider under the picture. Each dot on a leaf is a ray that it catches at that hour.
-- **Run the day.** The table then shows what each leaf caught, and what it lost to other leaves and to its surroundings.
+- **Run the day.** The table then shows what each leaf caught, and what it lost to other leaves and to its surroundings. Where it has to scroll, it says how many rows are out of view, and brings the selected leaf's into view whenever a plot is opened or a leaf is selected.
 - **Earn stars** by beating the spiral, reaching the goal, and matching the best arrangement that the page found. You can look at both of those plants, and start from the spiral.
 
 A control that had the focus when a day started has it again when the day ends or is skipped, unless you've put it elsewhere. A click on "Skip to evening" doesn't move it.
@@ -63,7 +63,7 @@ These hold for every plot and arrangement, whenever the code returns an answer. 
 - That the search finds good arrangements, and that the spiral gets its best start. The page's best isn't known to be the best there is.
 - The tints, that nothing hides the sun, and that the nearest leaf is the one that shows. Only blades count for that, so a stalk or a length of stem can be painted on the wrong side of a leaf.
 - That nothing panics. Indexes, sums and the number of poses are checked at run time wherever they aren't proved.
-- The page itself: that it gives the rules the open plot, its poses and the hour, that it shows their figures and draws those poses, and its dragging, keys, focus, undo, saving and sharing between tabs.
+- The page itself: that it gives the rules the open plot, its poses and the hour, that it shows their figures and draws those poses, and its dragging, keys, focus, scrolling, undo, saving and sharing between tabs.
 
 ## The code
 

@@ -315,7 +315,7 @@ body { background: var(--paper) }
   display: flex;
   flex: 0 1 auto;
   flex-direction: column;
-  min-height: 170px;
+  min-height: 192px;
   padding-top: 2px;
   background: var(--background);
 }
@@ -327,6 +327,16 @@ body { background: var(--paper) }
 .ledger th:first-child button { flex-direction: row; justify-content: start }
 .ledger small { color: var(--muted-foreground) }
 .ledger > p { margin: 6px 2px 0; color: var(--muted-foreground); font-size: 0.8rem }
+.ledger > .more-rows { display: flex; justify-content: center; gap: 6px; margin: 0; padding-top: 4px }
+.more-rows span {
+  display: flex;
+  align-items: center;
+  gap: 3px;
+  padding: 0 8px;
+  border-radius: 9px;
+  background: var(--accent);
+  color: var(--foreground);
+}
 .ledger .totals td {
   border-top: 2px solid var(--input);
   font-weight: bold;

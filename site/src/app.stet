@@ -5,11 +5,14 @@ import widgets/tooltips { Tooltips }
 import ./state/keys
 import ./views/controls { LeafControls }
 import ./views/help { Help }
+import ./views/layout { Layout, Measured }
 import ./views/ledger { Ledger }
 import ./views/plots { PlotHeading, Plots }
 import ./views/scene { Scene }
 import ./views/scoreboard { Scoreboard }
 import ./views/timeline { Timeline }
+
+with Layout = Measured {}
 
 view Page() {
   <div class="game" on.keydown={keys.press(event, keys.anywhere)}>

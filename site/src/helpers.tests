@@ -1,8 +1,17 @@
 // Steps and readings that the page tests share.
 import colors { Color }
+import page { Rect }
 import test_tabs { BrowserTab, becomes_true, css }
 import ./picture/camera { Point }
 import ./rules/leaf { Pose }
+import ./views/layout { Layout }
+
+// With this, the page measures nothing, so a test can stay in the simulated browser.
+pub data Unmeasured {}
+
+pub Unmeasured is Layout {
+  fn rect(self, _selector: Str) -> Rect? { none }
+}
 
 pub fn posed(angles: [(Int, Int)]) -> List<Pose> {
   angles.map(((turn, tilt)) => Pose { turn, tilt })

@@ -1,9 +1,10 @@
 import json
 import test_tabs { BrowserTab, becomes_true, css, open_tab, wait }
-import ../helpers { arrange, cross, run_day, stars, start_day, top, wait_for_goal }
+import ../helpers { Unmeasured, arrange, cross, run_day, stars, start_day, top, wait_for_goal }
 import ../rules/progress { Progress, Record }
+import ../views/layout { Layout }
 
-with test_tabs
+with test_tabs, Layout = Unmeasured {}
 
 // What the page says of the best day in First Leaves, and that plot's stars in the bar.
 fn best(tab: BrowserTab) -> (Text, Int) {

@@ -1,7 +1,8 @@
 import test_tabs { css, open_tab, wait }
-import ../helpers { arrange, run_day, top, wait_for_goal }
+import ../helpers { Unmeasured, arrange, run_day, top, wait_for_goal }
+import ../views/layout { Layout }
 
-with test_tabs
+with test_tabs, Layout = Unmeasured {}
 
 test "Turn has the focus again at evening" {
   set_time_limit(120s)

@@ -20,6 +20,10 @@ pub var level = saved.last_level
 pub var opened: List<Level> = [saved.last_level]
 
 var chosen_leaf = 0
+
+// This goes up whenever a leaf is selected or a plot is opened, even if it's the same one again.
+pub var selections = 0
+
 var draft: Draft? = none
 var trails = Map<Level, Trail>()
 
@@ -48,6 +52,7 @@ pub live can_redo = @history.can_redo() and @poses == @settled
 
 pub fn open(chosen: Level) {
   settle()
+  @selections += 1
   if chosen == @level { return }
   @level = chosen
   if not @opened.has(chosen) { @opened.push(chosen) }
@@ -58,6 +63,7 @@ pub fn open(chosen: Level) {
 pub fn select(leaf: Int) {
   settle()
   @chosen_leaf = leaf
+  @selections += 1
 }
 
 // Moves the selected leaf for now, until `settle` or `abandon`.

@@ -1,8 +1,9 @@
 import random
 import test_tabs { open_tab, wait }
-import ../helpers { readings }
+import ../helpers { Unmeasured, readings }
+import ../views/layout { Layout }
 
-with test_tabs
+with test_tabs, Layout = Unmeasured {}
 
 test "starting over can still be undone after a look at another plot, in this tab or another" {
   set_time_limit(120s)

@@ -1,7 +1,8 @@
 import test_tabs { BrowserTab, css, open_tab }
-import ../helpers { readings, wait_for_goal }
+import ../helpers { Unmeasured, readings, wait_for_goal }
+import ../views/layout { Layout }
 
-with test_tabs
+with test_tabs, Layout = Unmeasured {}
 
 test "a plot can be played from the keyboard" {
   tab = open_tab("/")

@@ -1,11 +1,14 @@
 import json
 import test_tabs { css, open_tab, wait }
-import ../helpers { arrange, blade, readings, run_day, stars, start_day, top, wait_for_goal }
+import ../helpers {
+  Unmeasured, arrange, blade, readings, run_day, stars, start_day, top, wait_for_goal,
+}
 import ../rules/challenge { Challenge }
 import ../rules/day
 import ../rules/seedling
+import ../views/layout { Layout }
 
-with test_tabs
+with test_tabs, Layout = Unmeasured {}
 
 test "the open plot and its arrangement outlast a reload" {
   tab = open_tab("/")

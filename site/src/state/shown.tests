@@ -1,10 +1,11 @@
 import test_tabs { css, open_tab }
-import ../helpers { blade, column, fills, readings, run_day, start_day, wait_for_goal }
+import ../helpers { Unmeasured, blade, column, fills, readings, run_day, start_day, wait_for_goal }
 import ../rules/challenge { Challenge }
 import ../rules/levels
 import ../views/words
+import ../views/layout { Layout }
 
-with test_tabs
+with test_tabs, Layout = Unmeasured {}
 
 test "a rival is shown with its own poses, colors and figures, and can't be moved" {
   tab = open_tab("/")

@@ -1,11 +1,12 @@
 import colors { Color }
 import test_tabs { css, open_tab, wait }
-import ../helpers { fills, run_day, start_day, sun_x }
+import ../helpers { Unmeasured, fills, run_day, start_day, sun_x }
 import ../picture/tint
 import ../rules/levels
 import ../rules/seedling
+import ../views/layout { Layout }
 
-with test_tabs
+with test_tabs, Layout = Unmeasured {}
 
 const green = List.filled(4, tint.untinted)
 

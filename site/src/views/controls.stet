@@ -58,7 +58,15 @@ pub view LeafControls() {
   </section>
 }
 
-view Slider(id: Literal, label: Str, low: Int, high: Int, degrees: Int, reading: Str, on.slide: Int) {
+view Slider(
+  id: Literal,
+  label: Str,
+  low: Int,
+  high: Int,
+  degrees: Int,
+  reading: Str,
+  on.slide: Int,
+) {
   <div class="slider">
     <span aria-hidden="true">{label}</span>
     <input

@@ -1,7 +1,8 @@
 import test_tabs { css, open_tab }
-import ../helpers { blade, readings }
+import ../helpers { Unmeasured, blade, readings }
+import ./layout { Layout }
 
-with test_tabs
+with test_tabs, Layout = Unmeasured {}
 
 test "the sliders turn and tilt the selected leaf, and no other" {
   tab = open_tab("/")

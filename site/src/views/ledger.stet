@@ -4,6 +4,7 @@ import extra/data_table
 import ../picture/tint
 import ../state/garden
 import ../state/shown
+import ./row_window { RowWindow, count_hidden_rows }
 
 // The figures are none until a day has given them.
 data Line { leaf: Int, caught: Int?, to_leaves: Int?, to_scenery: Int? }
@@ -28,7 +29,13 @@ pub view Ledger() {
   live table = data_table.table(@lines, line => "{line.leaf}", @columns, default_sort: "-leaf")
 
   <section class="ledger" class.outdated={shown.is_outdated} aria-label="Light by leaf">
-    <data_table.Table table={@table} label="Rays for each leaf" cards={false}>
+    <data_table.Table
+      table={@table}
+      label="Rays for each leaf"
+      cards={false}
+      id="leaf-table"
+      on.scroll={count_hidden_rows()}
+    >
       view body() {
         for index, row in @table.page key row.id {
           <data_table.TableRow table={@table} index={index} row={row} cell={Cell}/>
@@ -36,6 +43,7 @@ pub view Ledger() {
         <Totals/>
       }
     </data_table.Table>
+    <RowWindow/>
     <p>
       "Stolen rays met another of its leaves first."
       if @has_scenery { " Blocked rays met a fence or a neighbor." }

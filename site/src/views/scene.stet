@@ -53,7 +53,13 @@ pub view Scene() {
         shade={shadows.on_leaves(@surfaces, @leaves.size, @toward_sun)}
         camera={@eye}
       />
-      <Scenery plot={garden.plot} is_in_front={true} toward_sun={@toward_sun} eye={@eye} clip-path={if @has_sun { "url(#around-sun)" } else { "none" }}/>
+      <Scenery
+        plot={garden.plot}
+        is_in_front={true}
+        toward_sun={@toward_sun}
+        eye={@eye}
+        clip-path={if @has_sun { "url(#around-sun)" } else { "none" }}
+      />
       if shown.can_edit { <Handles placed={@leaves[garden.selected]} eye={@eye}/> }
     </svg>
     <Overlay/>

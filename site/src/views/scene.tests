@@ -1,13 +1,14 @@
 import test_tabs { BrowserTab, css, open_tab }
-import ../helpers { points_of, wait_for_goal }
+import ../helpers { Unmeasured, points_of, wait_for_goal }
 import ../picture/camera { Point }
 import ../rules/beam
 import ../rules/day
 import ../rules/levels
 import ../rules/seedling
 import ../rules/space { Heading }
+import ./layout { Layout }
 
-with test_tabs
+with test_tabs, Layout = Unmeasured {}
 
 // The corners of a path that has only straight lines.
 fn corners(tab: BrowserTab, selector: Str) -> List<Point> {

@@ -1,10 +1,11 @@
 import test_tabs { BrowserTab, css, open_tab, wait }
-import ../helpers { arrange, run_day, start_day, wait_for_goal }
+import ../helpers { Unmeasured, arrange, run_day, start_day, wait_for_goal }
 import ../rules/day
 import ../rules/levels
 import ../rules/seedling
+import ./layout { Layout }
 
-with test_tabs
+with test_tabs, Layout = Unmeasured {}
 
 fn marks(tab: BrowserTab) -> List<Text> { tab.texts(css(".mark")) }
 fn total(tab: BrowserTab) -> Text { tab.texts(css(".total strong")).join("") }

@@ -1,10 +1,11 @@
 import random
 import test_tabs { BrowserTab, css, open_tab }
-import ../helpers { points_of, sun_at }
+import ../helpers { Unmeasured, points_of, sun_at }
 import ../picture/camera { Point }
 import ../rules/levels { Level }
+import ./layout { Layout }
 
-with test_tabs
+with test_tabs, Layout = Unmeasured {}
 
 // The disc's radius, with its outline and half of a board's.
 const reach = 25.0

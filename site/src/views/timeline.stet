@@ -35,7 +35,12 @@ pub view Timeline() {
     </div>
 
     // Skipping with the pointer doesn't take the focus, so that it can go back where it was.
-    <button class="run" disabled={not play.can_run} on.mousedown={if trial.is_running { event.prevent_default() }} on.click={play.run_or_skip()}>
+    <button
+      class="run"
+      disabled={not play.can_run}
+      on.mousedown={if trial.is_running { event.prevent_default() }}
+      on.click={play.run_or_skip()}
+    >
       if trial.is_running {
         <Icon name={icons.fast_forward}/>"Skip to evening"
       } else {
