@@ -1,4 +1,8 @@
+import json
 import test_tabs { BrowserTab, css, open_tab, wait }
+import ../helpers { wait_for_goal }
+import ../rules/challenge { Challenge }
+import ../rules/progress { Progress, Record }
 
 with test_tabs
 
@@ -27,4 +31,43 @@ test "on a phone, the picture, the leaf's sliders and Run the day show together"
     box = tab.bounding_box(target)
     expect box.y >= 0.0 and box.y + box.height <= 800.0
   }
+}
+
+// How tall a window has to be, to show the picture and all that moves or runs it.
+fn play_height(tab: BrowserTab) -> F64 {
+  boxes = [css(".scene"), "Turn", "Tilt", "Run the day"].map(target => tab.bounding_box(target))
+  (boxes.map(box => box.y + box.height).max() else 0.0) - (boxes.map(box => box.y).min() else 0.0)
+}
+
+test "on any narrow screen, each plot's name is in view and its controls fit with its picture" {
+  set_time_limit(300s)
+  (width, height) = each((390, 800), (360, 640), (600, 700))
+  tab = open_tab("/")
+  tab.resize(width, height)
+
+  for level in [Level.wild, :sprout, :autumn, :open_bed] {
+    tab.store(:local, "progress", json.encode(Progress { last_level: level.name }))
+    tab.reload()
+    expect is_name_in_view(tab) and play_height(tab) <= F64(height)
+  }
+}
+
+test "the open plot's name comes into view after Next plot, or when the screen narrows" {
+  set_time_limit(120s)
+  tab = open_tab("/")
+  tab.resize(390, 800)
+  challenge = Challenge(levels.plot_for(:neighbor, 1))
+  var won = Progress { last_level: "neighbor" }
+  won.records["neighbor"] = Record.of(challenge.best, challenge)
+  tab.store(:local, "progress", json.encode(won))
+  tab.reload()
+  wait_for_goal(tab)
+  tab.click("Next plot")
+  expect tab.has_text(css("h2"), "The Alley") and is_name_in_view(tab)
+
+  tab.resize(800, 390)
+  tab.click("Wild Patch")
+  tab.resize(390, 800)
+  wait(500ms)
+  expect is_name_in_view(tab)
 }
