@@ -19,6 +19,8 @@ It's a web page of HTML and SVG, written in Stet. Stet's pages are experimental,
 
 A control that had the focus when a day started has it again when the day ends or is skipped, unless you've put it elsewhere. A click on "Skip to evening" doesn't move it.
 
+On an upright phone, the picture, Turn, Tilt and "Run the day" fit on one screen, and the bar keeps the open plot's name in view.
+
 Your arrangements and best days are saved in the browser.
 
 ## The rules

@@ -363,7 +363,8 @@ body { background: var(--paper) }
   .clock { width: 6.5rem }
 }
 
-/* On a narrow screen it's all one column, with the plot's heading above the picture. */
+/* On a narrow screen it's all one column, with the plot's heading above the picture. The picture
+   leaves room for the bar and the sliders under it, so that they all show together. */
 @media (max-width: 940px) {
   .game { display: block; height: auto; max-width: 720px; padding: 6px 10px 24px }
   .game > header { flex-wrap: wrap; justify-content: space-between; gap: 0; margin-bottom: 6px }
@@ -371,9 +372,11 @@ body { background: var(--paper) }
   .game nav button { padding-inline: 8px }
   .game > main { display: flex; flex-direction: column; gap: 10px }
   .notebook { display: contents }
-  .notebook > header { order: -1 }
+  .notebook > header { order: -3 }
+  .stage { order: -2 }
+  .leaf-controls { order: -1 }
   .notebook h2 { font-size: 1.35rem }
-  .sky { height: min(100vw, 70dvh); min-height: 300px }
+  .sky { height: min(100vw, 70dvh, 100dvh - 280px); min-height: 300px }
 }
 
 @media (max-width: 560px) {

@@ -4,9 +4,32 @@ import ../rules/levels { Level }
 import ../state/best
 import ../state/garden
 import ../state/play
+import ./layout { Layout }
+
+// A narrow bar scrolls sideways. `Window.scroll_into_view` would move the page too.
+fn show_open_plot() {
+  bar = Layout.rect("#plots") else return
+  first = Layout.rect("#plots button") else return
+  open = Layout.rect("#plots [aria-current=true]") else return
+  if open.x < bar.x or open.x + open.width > bar.x + bar.width {
+    centered = open.x - first.x - (bar.width - open.width) / 2.0
+    Window.scroll("plots", centered.round().to_int_clamped(), 0)
+  }
+}
 
 pub view Plots() {
-  <nav aria-label="Plots">
+  var width = 0.0
+
+  task measure { await layout.watch("#plots", box => @width = box.width) }
+
+  task follow {
+    restart on garden.level, @width
+
+    await next_draw()
+    show_open_plot()
+  }
+
+  <nav id="plots" aria-label="Plots">
     for level in Level.all {
       stars = best.stars_in(level)
       <button
