@@ -42,12 +42,13 @@ pub fn holes(leaves: [Placed], order: [Part], eye: Frame) -> List<List<List<Vect
   for part in order {
     :leaf(i) = part else continue
     ways = [leaves[i].frame.toward, leaves[i].frame.right]
+    with_stalk = blades[i].corners + [leaves[i].joint]
     for earlier in painted {
       // What hides a leaf is what would shade it, if the sun were where the eye is.
       outline = shadows.cast(blades[earlier], blades[i], eye.toward)
 
       // A hole is slow to draw, and many would miss the leaf.
-      if ways.any(way => are_apart(outline, blades[i].corners, way)) { continue }
+      if ways.any(way => are_apart(outline, with_stalk, way)) { continue }
       outlines[i][earlier] = outline
     }
 
