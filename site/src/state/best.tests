@@ -168,3 +168,18 @@ test "a day is measured against the true worth of a record that this tab hasn't 
   run_day(tab)
   expect best(tab) == ("Your best is 4,527.", 3) and stored(tab).record(:sprout)?.poses == top
 }
+
+test "when two tabs play days at once, the better is kept, whichever starts or ends first" {
+  set_time_limit(120s)
+  (earlier, later) = each((cross, top), (top, cross))
+  (first, second) = (open_tab("/"), open_tab("/"))
+  for (tab, poses) in [(first, earlier), (second, later)] {
+    tab.set_frame_rate(4)
+    arrange(tab, poses)
+    start_day(tab)
+    wait(100ms)
+  }
+
+  for tab in each([first, second], [second, first]) { tab.click("Skip to evening") }
+  for tab in [first, second] { expect best(tab) == ("Your best is 4,527.", 3) }
+}
