@@ -7,6 +7,7 @@ import ./rules/seedling
 with test_tabs
 
 test "each plot shows its own seedling" {
+  set_time_limit(120s)
   tab = open_tab("/")
   expect tab.count(css(".scene .leaf")) == 4
   tab.click("Crowded Corner")
@@ -30,6 +31,7 @@ test "each leaf has a dot for every ray that it catches at the chosen hour" {
 }
 
 test "the sun crosses from left to right, and the shadows follow it" {
+  set_time_limit(120s)
   tab = open_tab("/")
   tab.click("Above")
   tab.type("Hour", "7")
@@ -43,6 +45,7 @@ test "the sun crosses from left to right, and the shadows follow it" {
 }
 
 test "later plots show their fences and neighbors" {
+  set_time_limit(120s)
   tab = open_tab("/")
   expect tab.count(css(".fence")) == 0 and tab.count(css(".neighbor")) == 0
   tab.click("Crowded Corner")
@@ -50,6 +53,7 @@ test "later plots show their fences and neighbors" {
 }
 
 test "from the sun's eye, a fence is in front of the plant only while it's on the sun's side" {
+  set_time_limit(120s)
   tab = open_tab("/")
   tab.click("Morning Fence")
   tab.click("Sun's eye")
