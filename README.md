@@ -74,7 +74,9 @@ These hold for every plot and arrangement, whenever the code returns an answer. 
 | rules/ | Leaves, sun, rays, scores, plots, the search and saved progress, with no vars or views |
 | picture/ | The camera, the order of painting and its holes, shadows and tints, also as plain functions |
 | state/ | The page's vars, and the moves that change them |
-| views/ | The markup |
+| views/ | The markup, and the scrolling that has to measure it |
+
+Before a release changes a plot or its goal, note that an open tab of the old release and one of the new would each keep scoring that plot's record again, until one is reloaded.
 
 It uses Stet's look, icons, dialog, tooltips, shortcuts, extra/data_table and extra/undo. It leaves out three parts that might have fit:
 
