@@ -16,12 +16,13 @@ It's a web page of HTML and SVG, written in Stet. Stet's pages are experimental,
 - **Move the sun** with the slider under the picture. Each dot on a leaf is a ray that it catches at that hour.
 - **Run the day.** The table then shows what each leaf caught, and what it lost to other leaves and to its surroundings. Where it has to scroll, it says how many rows are out of view, and brings the selected leaf's into view whenever a plot is opened or a leaf is selected.
 - **Earn stars** by beating the spiral, reaching the goal, and matching the best arrangement that the page found. You can look at both of those plants, and start from the spiral.
+- **Ask for a hint** with its button or H. It starts from your own plant, and your best day says what help it had.
 
 A control that had the focus when a day started has it again when the day ends or is skipped, unless you've put it elsewhere. A click on "Skip to evening" doesn't move it.
 
 On an upright phone, the picture, Turn, Tilt and "Run the day" fit on one screen, and the bar keeps the open plot's name in view.
 
-Your arrangements and best days are saved in the browser.
+Your arrangements, your best days and the help that you've had are saved in the browser.
 
 ## The rules
 
@@ -41,10 +42,40 @@ The brief left the rest open, so these are this page's own choices.
 - A day counts as soon as it starts, so a reload can't lose it. The tab that plays it shows the new best, and the new stars in the bar, only once the day ends or is left. "Go back to it" isn't offered while a day plays.
 - Only a saved record's poses are believed. They're scored again when its plot is opened, and whenever another tab changes it after that. Their true total and stars replace the saved ones, whether higher or lower. The open plot's stars wait for its goal, and a plot that hasn't been opened shows those that were saved.
 - A saved arrangement or record counts only if it has a pose for each of its seedling's leaves. Otherwise it isn't shown, has no stars, and is replaced by the next move or day.
-- A saved value that can't be read is dropped, and the rest are kept. The wild patch's arrangement and record go with its seed. If the text isn't a JSON object at all, the page starts afresh.
+- A saved value that can't be read is dropped, and the rest are kept. The wild patch's arrangement, record and help go with its seed. If the text isn't a JSON object at all, the page starts afresh.
 - A move or a day on a wild seedling isn't saved if another tab has dug that seedling up. "Dig it up" then does nothing.
 - Each plot has its own Undo, which lasts until the page is reloaded, and no longer. It's off once another tab has moved that plot's leaves or dug it up.
 - A tab that has missed another's moves in a plot drops its own next move there, and shows theirs.
+
+## Hints and help
+
+Two rules always hold.
+
+1. Whenever a hint is shown, "Move it" raises the plant's total, and a day then scores exactly what the hint promised.
+2. A best day never shows less help than had been taken when it started.
+
+**The hint** is the one leaf and pose that give the highest day's total, with the other leaves as they are, among the turns and tilts that are multiples of 15°. Ties go to the lowest leaf, then the smallest turn, then the lowest tilt. If no such move raises the total, it's the two leaves that do best by trading poses, and ties go to the lowest first leaf, then the lowest second. If no trade raises it either, the page says "No single move or trade helps. Try a fresh start." Scores, stars, goals and the page's best don't change, even where a hint beats them.
+
+**It has three steps,** on one button that keeps the focus. H presses whichever is offered.
+
+1. "Hint" selects the leaf, or the lower of two, and says what the plant could catch, but not where.
+2. "Show me" adds each new turn and tilt in words, and a dashed outline in all four views. Outlines catch no light, cast no shadow and take no press.
+3. "Move it" puts the leaves there as one step of Undo, and ends the hint. It runs no day.
+
+**You can try for yourself.**
+
+- A hint stays while only its own leaves move, and through a day. A finished move that catches at least what it promised ends it with "You found it."
+- It ends silently when another leaf moves, by any means or in another tab, when the plot is left or dug up, and at a reload.
+- While a day plays or another plant is shown, it's hidden and its steps are off.
+- The page doesn't freeze while it looks, which takes about a second with twelve leaves. If any leaf moves or the plot changes meanwhile, the hint is dropped.
+- At 390 by 800, a hint fits on one screen with the picture, Turn, Tilt and "Run the day".
+
+**Help is counted.**
+
+- Each plot saves how many hints have reached step 1, and whether you've seen Page's best. Hints in two tabs add up. Progress from before there were hints opens with no help.
+- The first look at Page's best in a plot asks "Look at the answer?" Its total always shows, and the spiral is free.
+- Undo, Start over and reloads take nothing back. Only digging up the wild seedling clears its help, and that asks first if there's any.
+- A best day keeps the help that had been taken when it started, even when it's scored again. Later help, or an equal day, doesn't change that. It reads "Your best is 4,103, with 1 hint.", or "Your best is 4,527, after seeing the answer." whatever the hints.
 
 ## What's proved
 
