@@ -134,3 +134,55 @@ fn Cover.best_of(self, options: [Choice]) -> Int {
 
   best
 }
+
+// What a hint can ask for.
+pub type Change = move(leaf: Size, pose: Pose) | trade(lower: Size, upper: Size)
+
+// The move that catches the most, if that's more than now, or else the trade that does.
+pub fn best_change(plot: Plot, poses: [Pose]) -> Change? {
+  skies = skies_over(plot)
+  if best_move(skies, plot.leaves, poses) is some(move) { return move }
+  best_trade(skies, plot.leaves, poses)
+}
+
+// The rays that each leaf reaches as it stands, and what they cover together.
+fn survey(skies: [Sky], leaves: [Leaf], poses: [Pose]) -> (List<List<u32>>, Cover) {
+  reached = List.filled_by(leaves.size, leaf => rays_reached(skies, leaves[leaf], poses[leaf]))
+  var cover = Cover {}
+  for rays in reached { cover.add(rays) }
+  (reached, cover)
+}
+
+// Here and below, a change has to beat all those before it, so the order of the loops settles ties.
+fn best_move(skies: [Sky], leaves: [Leaf], poses: [Pose]) -> Change? {
+  (reached, cover) = survey(skies, leaves, poses)
+  var best: Change? = none, most = cover.total
+  for leaf, rays in reached {
+    var others = copy cover
+    others.remove(rays)
+    for pose in poses_to_try(step) {
+      total = others.total + others.gain_from(rays_reached(skies, leaves[leaf], pose))
+      if total > most { (best, most) = (:move(leaf, pose), total) }
+    }
+  }
+
+  best
+}
+
+fn best_trade(skies: [Sky], leaves: [Leaf], poses: [Pose]) -> Change? {
+  (reached, cover) = survey(skies, leaves, poses)
+  var best: Change? = none, most = cover.total
+  for lower in 0..leaves.size {
+    for upper in lower + 1..leaves.size {
+      var traded = copy cover
+      for (leaf, pose) in [(lower, poses[upper]), (upper, poses[lower])] {
+        traded.remove(reached[leaf])
+        traded.add(rays_reached(skies, leaves[leaf], pose))
+      }
+
+      if traded.total > most { (best, most) = (:trade(lower, upper), traded.total) }
+    }
+  }
+
+  best
+}

@@ -30,3 +30,13 @@ test "no spiral that was tried does better than the one that's chosen" {
     expect day.run(plot, spiral.from(start, 4)).score.total <= chosen.score.total
   }
 }
+
+// Twins that have one pose are in just the same place, so a trade with either does as well.
+test "of trades that tie, the one with the lowest first leaf wins, and then the lowest second" {
+  plot = levels.plot_for(:sprout, 1)
+  (large, small) = (plot.leaves[0], plot.leaves[3])
+  (flat, steep) = (Pose { turn: 0 }, Pose { turn: 180, tilt: 45 })
+  skies = skies_over(plot)
+  expect best_trade(skies, [large, small, small], [steep, flat, flat]) == :trade(0, 1)
+  expect best_trade(skies, [small, small, large], [flat, flat, steep]) == :trade(0, 2)
+}

@@ -1,0 +1,58 @@
+// A better place for one or two of the player's leaves. The search only proposes it, and what it
+// promises comes from a real day.
+import ./day
+import ./leaf { Pose }
+import ./plot { Plot }
+import ./search
+
+// `leaves` are those that it moves, from the lowest up. `poses` is the whole plant afterward.
+pub type Hint {
+  pub readonly plot: Plot,
+  pub readonly leaves: List<Size>,
+  pub readonly poses: List<Pose>,
+  pub readonly total: Int,
+}
+  // A day scores exactly what was promised.
+  claim @total == day.run(@plot, @poses).score.total
+
+// This is none if no single move or trade helps.
+pub fn find(plot: Plot, poses: List<Pose>) -> Hint? {
+  // A hint is for this plot, beats this plant, and moves no leaf that it doesn't name.
+  claim if result is some(hint) {
+    identical(hint.plot, plot)
+      and hint.total > day.run(plot, poses).score.total
+      and hint.keeps_the_rest_of(poses)
+  }
+
+  // If it names two leaves, they trade poses.
+  claim if result is some(hint) {
+    match hint.leaves {
+      [_] => true
+      [lower, upper] =>
+        lower < upper and hint.poses[lower] == poses[upper] and hint.poses[upper] == poses[lower]
+      else => false
+    }
+  }
+
+  var moved = poses
+  leaves: List<Size> = match try search.best_change(plot, poses) {
+    :move(leaf, pose) => {
+      moved[leaf] = pose
+      [leaf]
+    }
+    :trade(lower, upper) => {
+      moved.swap(lower, upper)
+      [lower, upper]
+    }
+  }
+
+  total = day.run(plot, moved).score.total
+  if total <= day.run(plot, poses).score.total { panic("the search has miscounted") }
+  Hint { plot, leaves, poses: moved, total }
+}
+
+// Whether a plant differs from the hint's only in the leaves that the hint names.
+spec fn Hint.keeps_the_rest_of(self, poses: [Pose]) -> Bool {
+  poses.size == @poses.size
+    and every leaf, pose in poses { @leaves.has(leaf) or pose == @poses[leaf] }
+}
