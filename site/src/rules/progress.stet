@@ -5,8 +5,14 @@ import ./day { Day }
 import ./leaf { Pose }
 import ./levels { Level }
 
-// A player's best day in a plot.
-pub data Record { poses: List<Pose>, total: Int, stars: Stars }
+pub type HintCount = Int where it >= 0
+
+// The help that a player has had in a plot. The answer is the best arrangement that the page found.
+pub data Help { hints: HintCount = 0, has_seen_answer: Bool = false }
+pub Help is Json
+
+// A player's best day in a plot, and the help that had been taken when it started.
+pub data Record { poses: List<Pose>, total: Int, stars: Stars, help: Help = Help {} }
 pub Record is Json
 
 pub fn Record.of(played: Day, challenge: Challenge) -> Record {
@@ -23,12 +29,20 @@ pub data Progress {
   wild_seed: Int = 1,
   arrangements: Map<Text, List<Pose>> = Map(),
   records: Map<Text, Record> = Map(),
+  help_taken: Map<Text, Help> = Map(),
 }
 
 pub Progress is Json
 
 // Saved progress whose parts haven't been read yet, so that a bad one can't spoil the rest.
-data Parts { last_level: RawJson?, wild_seed: RawJson?, arrangements: RawJson?, records: RawJson? }
+data Parts {
+  last_level: RawJson?,
+  wild_seed: RawJson?,
+  arrangements: RawJson?,
+  records: RawJson?,
+  help_taken: RawJson?,
+}
+
 Parts is Json
 
 // Reads what was saved, and leaves out only the values that can't be read.
@@ -45,13 +59,15 @@ pub fn from_text(text: Str) -> Progress? {
 }
 
 fn salvage(parts: Parts) -> Progress {
-  // Whatever else is damaged, each arrangement and record that can be read is kept.
+  // Whatever else is damaged, each plot's arrangement, record and help is kept if it can be read.
   claim every level: Level {
     if level != :wild or parts.wild_seed is none or value_of<Int>(parts.wild_seed) is not none {
       result.arrangements.get(level.name)
           == value_of<List<Pose>>(members(parts.arrangements).get(level.name))
         and result.records.get(level.name)
           == value_of<Record>(members(parts.records).get(level.name))
+        and result.help_taken.get(level.name)
+          == value_of<Help>(members(parts.help_taken).get(level.name))
     }
   }
 
@@ -59,12 +75,15 @@ fn salvage(parts: Parts) -> Progress {
   claim match value_of<Int>(parts.wild_seed) {
     some(seed) => result.wild_seed == seed
     none => parts.wild_seed is none
-      or (result.record(:wild) is none and result.arrangement(:wild) is none)
+      or (result.record(:wild) is none
+        and result.arrangement(:wild) is none
+        and result.help(:wild) == Help {})
   }
 
   var kept = Progress {
     arrangements: readable<List<Pose>>(parts.arrangements),
     records: readable<Record>(parts.records),
+    help_taken: readable<Help>(parts.help_taken),
   }
 
   if value_of<Text>(parts.last_level) is some(name) { kept.last_level = name }
@@ -120,6 +139,15 @@ pub fn Progress.record(self, level: Level) -> Record? {
   if kept.poses.size == leaf_count(level, @wild_seed) { kept } else { none }
 }
 
+pub fn Progress.help(self, level: Level) -> Help {
+  claim match @help_taken.get(level.name) {
+    some(taken) => result == taken
+    none => result.hints == 0 and not result.has_seen_answer
+  }
+
+  @help_taken.get(level.name) else Help {}
+}
+
 // Here and below, `seed` is the wild seed that the player saw. Another tab may have sown since.
 fn Progress.has_dug_up(self, level: Level, seed: Int) -> Bool {
   level == :wild and seed != @wild_seed
@@ -145,18 +173,50 @@ pub fn Progress.arrange(edit self, level: Level, seed: Int, seen: List<Pose>?, p
   @arrangements[level.name] = poses
 }
 
+// `more` is added to whatever help is saved, which may have been taken in another tab.
+pub fn Progress.add_help(edit self, level: Level, seed: Int, more: Help) {
+  spec before = (old self).help(level)
+  claim if level == :wild and seed != old @wild_seed {
+    identical(self, old self)
+  } else {
+    @help(level).hints == min(before.hints + more.hints, Int.max_value())
+      and @help(level).has_seen_answer == (before.has_seen_answer or more.has_seen_answer)
+  }
+
+  // Later help changes no best day, and nor does it touch another plot.
+  claim identical(self, Progress { ..old self, help_taken: @help_taken })
+  claim every other: Text {
+    other == level.name or @help_taken.get(other) == (old @help_taken).get(other)
+  }
+
+  if @has_dug_up(level, seed) { return }
+  taken = @help(level)
+  @help_taken[level.name] = Help {
+    // Only a hand edit could leave a count that's too large to add to.
+    hints: taken.hints.checked_add(more.hints) else Int.max_value(),
+    has_seen_answer: taken.has_seen_answer or more.has_seen_answer,
+  }
+}
+
 // What an arrangement really scores, whatever total was saved with it.
 spec fn worth(level: Level, seed: Int, poses: List<Pose>) -> Int {
   day.run(levels.plot_for(level, seed), poses).score.total
 }
 
+// The day gets the help that's saved, since the tab that ran it may not have heard of it all.
 pub fn Progress.offer_record(edit self, level: Level, seed: Int, record: Record) {
   // A worse day never replaces a better one, and only a record that's shown can keep a day out.
   claim match (old self).record(level) {
     _ if level == :wild and seed != old @wild_seed => identical(self, old self)
     some(before) if worth(level, @wild_seed, before.poses) >= record.total =>
       identical(self, old self)
-    else => @records.get(level.name) == record
+    else => @records.get(level.name) == Record { ..record, help: (old self).help(level) }
+  }
+
+  // A day never becomes the best with less help than had been taken.
+  claim if @record(level) is some(kept) and (old self).record(level) != kept {
+    kept.help.hints >= (old self).help(level).hints
+      and (kept.help.has_seen_answer or not (old self).help(level).has_seen_answer)
   }
 
   // Whatever was saved, a real day leaves an arrangement that's as good as both it and the old one.
@@ -179,7 +239,7 @@ pub fn Progress.offer_record(edit self, level: Level, seed: Int, record: Record)
 
   if @has_dug_up(level, seed) { return }
   if @replay(level) is some(best) and best.score.total >= record.total { return }
-  @records[level.name] = record
+  @records[level.name] = Record { ..record, help: @help(level) }
 }
 
 // The day that a record's arrangement really has.
@@ -189,10 +249,11 @@ fn Progress.replay(self, level: Level) -> Day? {
 
 // `challenge` has to be this plot's.
 pub fn Progress.score_again(edit self, level: Level, seed: Int, challenge: Challenge) {
-  // A record keeps its poses, and gets their true total and its stars, whether higher or lower.
+  // A record keeps its poses and its help, and gets its true total and stars, higher or lower.
   claim match (old self).record(level) {
     some(before) if level != :wild or seed == old @wild_seed => @record(level) is some(kept)
       and kept.poses == before.poses
+      and kept.help == before.help
       and kept.total == worth(level, @wild_seed, before.poses)
       and kept.stars == challenge.stars_for(kept.total)
     else => identical(self, old self)
@@ -205,14 +266,19 @@ pub fn Progress.score_again(edit self, level: Level, seed: Int, challenge: Chall
   claim identical(self, Progress { ..old self, records: @records })
 
   if @has_dug_up(level, seed) { return }
-  if @replay(level) is some(best) { @records[level.name] = Record.of(best, challenge) }
+  if @record(level) is some(saved) and @replay(level) is some(best) {
+    @records[level.name] = Record { ..Record.of(best, challenge), help: saved.help }
+  }
 }
 
 // What was done with the old seedling would mean nothing on the new one.
 pub fn Progress.sow(edit self, seed: Int, next_seed: Int) {
   // Only the seedling that the player chose to dig up is ever dug up.
   claim if seed == old @wild_seed {
-    @wild_seed == next_seed and @arrangement(:wild) is none and @record(:wild) is none
+    @wild_seed == next_seed
+      and @arrangement(:wild) is none
+      and @record(:wild) is none
+      and @help(:wild) == Help {}
   } else {
     identical(self, old self)
   }
@@ -221,6 +287,7 @@ pub fn Progress.sow(edit self, seed: Int, next_seed: Int) {
     if level != :wild {
       @arrangements.get(level.name) == (old @arrangements).get(level.name)
         and @records.get(level.name) == (old @records).get(level.name)
+        and @help_taken.get(level.name) == (old @help_taken).get(level.name)
     }
   }
 
@@ -228,4 +295,5 @@ pub fn Progress.sow(edit self, seed: Int, next_seed: Int) {
   @wild_seed = next_seed
   _ = @arrangements.swap_remove(Level.wild.name)
   _ = @records.swap_remove(Level.wild.name)
+  _ = @help_taken.swap_remove(Level.wild.name)
 }

@@ -1,21 +1,25 @@
 // The player's best days, as the page shows them. A saved total may be false, as after a hand edit,
-// so only a record's poses are believed.
+// so only a record's poses and help are believed.
 import ../rules/challenge { Stars }
 import ../rules/day { Day }
 import ../rules/levels { Level }
+import ../rules/progress { Help }
 import ./garden
 import ./rivals
 import ./saved
 import ./trial
 
 // A day is saved as it starts, but the tab that plays it doesn't give away how it ends.
-live poses = match trial.current {
+live record = match trial.current {
   some(playing) if trial.is_running and garden.record?.poses == playing.day.poses =>
     playing.best_before
-  else => garden.record?.poses
+  else => garden.record
 }
 
+live poses = @record?.poses
+
 pub live current: Day? = @poses.map(poses => day.run(garden.plot, poses))
+pub live help = @record?.help else Help {}
 
 // A best day's stars aren't known until the goal is.
 pub live stars: Stars? = match @current {

@@ -1,7 +1,7 @@
 import json
 import test_tabs { BrowserTab, becomes_true, css, open_tab, wait }
 import ../helpers { Unmeasured, arrange, cross, run_day, stars, start_day, top, wait_for_goal }
-import ../rules/progress { Progress, Record }
+import ../rules/progress { Help, Progress, Record }
 import ../views/layout { Layout }
 
 with test_tabs, Layout = Unmeasured {}
@@ -182,4 +182,46 @@ test "when two tabs play days at once, the better is kept, whichever starts or e
 
   for tab in each([first, second], [second, first]) { tab.click("Skip to evening") }
   for tab in [first, second] { expect best(tab) == ("Your best is 4,527.", 3) }
+}
+
+test "progress from before there were hints opens with no help" {
+  set_time_limit(120s)
+  tab = open_tab("/")
+  tab.store(
+    :local,
+    "progress",
+    json.fill(`{"records":{"sprout":{"poses":?,"total":4204,"stars":0}}}`, cross),
+  )
+  reload(tab)
+  expect best(tab) == ("Your best is 4,204.", 0)
+  arrange(tab, top)
+  run_day(tab)
+  expect best(tab) == ("Your best is 4,527.", 3)
+}
+
+test "a record keeps its own help when it's scored again" {
+  set_time_limit(120s)
+  tab = open_tab("/")
+  var progress = Progress {}
+  progress.records["sprout"] = Record { poses: top, total: 10, stars: 0, help: Help { hints: 2 } }
+  progress.help_taken["sprout"] = Help { hints: 5, has_seen_answer: true }
+  tab.store(:local, "progress", json.encode(progress))
+  reload(tab)
+  expect becomes_true(1s, () => stored(tab).record(:sprout)?.total == 4527)
+  expect best(tab) == ("Your best is 4,527, with 2 hints.", 3)
+}
+
+test "a day has the help that this tab hadn't heard of, but shows the old best's until evening" {
+  set_time_limit(120s)
+  tab = open_tab("/")
+  tab.store(:local, "progress", `{"help_taken":{"sprout":{"hints":1}}}`)
+  run_day(tab)
+  arrange(tab, top)
+  var progress = stored(tab)
+  progress.add_help(:sprout, 1, Help { hints: 2 })
+  tab.store(:local, "progress", json.encode(progress), is_heard: false)
+  start_day(tab)
+  expect best(tab) == ("Your best is 3,546, with 1 hint.", 0)
+  tab.click("Skip to evening")
+  expect best(tab) == ("Your best is 4,527, with 3 hints.", 3)
 }

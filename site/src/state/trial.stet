@@ -1,7 +1,6 @@
 // Running a day over the player's arrangement. The whole day is scored and saved at once, and then
 // played back, so that the score doesn't depend on the screen's frames and a reload can't lose it.
 import ../rules/day { Day }
-import ../rules/leaf { Pose }
 import ../rules/plot { Plot }
 import ../rules/progress { Record }
 import ../rules/sun { Hour, first_hour, last_hour }
@@ -12,8 +11,8 @@ import ./saved
 const milliseconds_an_hour = 450.0
 
 // `total_before` is from the day before this one, if that was in the same plot. `best_before`
-// is the arrangement of the plot's best day until this one.
-pub data Trial { plot: Plot, day: Day, total_before: Int?, best_before: List<Pose>? }
+// is the plot's best day until this one.
+pub data Trial { plot: Plot, day: Day, total_before: Int?, best_before: Record? }
 
 var latest: Trial? = none
 
@@ -39,12 +38,7 @@ pub fn start() {
   challenge = rivals.current else return
   played = day.run(garden.plot, garden.poses)
   total_before = @current.map(trial => trial.day.score.total)
-  @latest = Trial {
-    plot: garden.plot,
-    day: played,
-    total_before,
-    best_before: garden.record?.poses,
-  }
+  @latest = Trial { plot: garden.plot, day: played, total_before, best_before: garden.record }
 
   @time = F64(first_hour)
   saved.offer_record(garden.level, Record.of(played, challenge))

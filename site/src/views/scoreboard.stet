@@ -42,7 +42,7 @@ pub view Scoreboard() {
 view NextSteps() {
   <footer>
     if best.current is some(record) {
-      <p class="record">"Your best is {record.score.total.with_commas()}."</p>
+      <p class="record">{words.best_day(record.score.total, best.help)}</p>
       if record.poses != garden.poses and not trial.is_running {
         <button class="link" id="go-back" on.click={play.restore_record()}>"Go back to it"</button>
       }

@@ -2,6 +2,7 @@
 import ../rules/challenge { Challenge }
 import ../rules/day { Loss }
 import ../rules/leaf { Tilt, Turn }
+import ../rules/progress { Help }
 
 const compass_points = ["N", "NE", "E", "SE", "S", "SW", "W", "NW"]
 
@@ -38,6 +39,12 @@ pub fn verdict(total: Int, challenge: Challenge) -> Text {
     2 => "Goal reached! {compared}, and {rays(best - total)} short of the page's best."
     else => "{compared}, and {rays(challenge.goal - total)} short of the goal."
   }
+}
+
+pub fn best_day(total: Int, help: Help) -> Text {
+  start = "Your best is {total.with_commas()}"
+  if help.has_seen_answer { return "{start}, after seeing the answer." }
+  if help.hints > 0 { "{start}, with {help.hints.with_noun("hint", "hints")}." } else { "{start}." }
 }
 
 pub fn hour(time: Int, caught: Int?, spiral: Int?) -> Text {

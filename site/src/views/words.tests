@@ -34,3 +34,11 @@ test "a leaf's worst loss names the leaf that took most, or else the surrounding
     == "It lost most to the surroundings: 8 rays."
   expect worst_loss(Loss { to_leaves: [0, 0] }) == "Nothing shaded it all day."
 }
+
+test best_day {
+  4103, Help {}                                  => "Your best is 4,103."
+  4103, Help { hints: 1 }                        => "Your best is 4,103, with 1 hint."
+  4112, Help { hints: 2 }                        => "Your best is 4,112, with 2 hints."
+  4527, Help { has_seen_answer: true }           => "Your best is 4,527, after seeing the answer."
+  4527, Help { hints: 2, has_seen_answer: true } => "Your best is 4,527, after seeing the answer."
+}
