@@ -56,6 +56,13 @@ pub fn run_day(tab: BrowserTab) {
   tab.click("Skip to evening")
 }
 
+// The first look in a plot has to be agreed to.
+pub fn see_answer(tab: BrowserTab) {
+  wait_for_goal(tab)
+  tab.click("Page's best")
+  tab.click("Show it")
+}
+
 // The color of each leaf, from the lowest up.
 pub fn fills(tab: BrowserTab) -> List<Color> {
   List.filled_by(tab.count(css(".scene .leaf")), i => {

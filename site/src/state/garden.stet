@@ -45,6 +45,7 @@ live history = if @trails.get(@level) is some(trail) and trail.end == @snapshot 
 }
 
 pub live record = saved.record(@level)
+pub live help = saved.help(@level)
 
 pub live is_trying = @tried is not none
 pub live can_undo = @history.can_undo() or @poses != @settled

@@ -3,7 +3,7 @@ import storage
 import ../rules/challenge { Challenge }
 import ../rules/leaf { Pose }
 import ../rules/levels { Level }
-import ../rules/progress { Progress, Record }
+import ../rules/progress { Help, Progress, Record }
 
 live slot = storage.slot("progress", Progress {}, from_text: progress.from_text)
 
@@ -12,6 +12,7 @@ pub live wild_seed = @slot.value.wild_seed
 
 pub fn arrangement(level: Level) -> List<Pose>? { @slot.value.arrangement(level) }
 pub fn record(level: Level) -> Record? { @slot.value.record(level) }
+pub fn help(level: Level) -> Help { @slot.value.help(level) }
 
 // A tab that was frozen may not have heard what the others saved.
 pub fn catch_up() { @slot.read_again() }
@@ -36,6 +37,10 @@ pub fn score_again(level: Level, challenge: Challenge) {
 
   seed = @wild_seed
   @slot.change(it => it.score_again(level, seed, challenge))
+}
+
+pub fn add_help(level: Level, seed: Int, more: Help) {
+  @slot.change(it => it.add_help(level, seed, more))
 }
 
 pub fn sow(seed: Int, next_seed: Int) { @slot.change(it => it.sow(seed, next_seed)) }

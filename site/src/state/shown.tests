@@ -1,5 +1,7 @@
 import test_tabs { css, open_tab }
-import ../helpers { Unmeasured, blade, column, fills, readings, run_day, start_day, wait_for_goal }
+import ../helpers {
+  Unmeasured, blade, column, fills, readings, run_day, see_answer, start_day, wait_for_goal,
+}
 import ../rules/challenge { Challenge }
 import ../rules/levels
 import ../views/words
@@ -13,7 +15,7 @@ test "a rival is shown with its own poses, colors and figures, and can't be move
   challenge = Challenge(levels.plot_for(:sprout, 1))
   (label, known) = each(("Spiral", challenge.spiral), ("Page's best", challenge.best))
   own = blade(tab, 1)
-  tab.click(label)
+  if label == "Spiral" { tab.click(label) } else { see_answer(tab) }
   expect readings(tab)
     == ["Leaf 1", words.turn(known.poses[0].turn), words.tilt(known.poses[0].tilt)]
   expect column(tab, 2) == known.score.by_leaf.reversed() + [known.score.total]
@@ -31,8 +33,7 @@ test "a rival is shown with its own poses, colors and figures, and can't be move
 
 test "running the day while a rival shows runs the player's own plant" {
   tab = open_tab("/")
-  wait_for_goal(tab)
-  tab.click("Page's best")
+  see_answer(tab)
   run_day(tab)
   expect readings(tab)[1] == "290° W" and tab.count(css(".earned")) == 0
 }
@@ -62,6 +63,6 @@ test "the bud opens only on a plant that has reached the goal" {
   expect tab.count(css(".bud.open")) == 0
   tab.click("Spiral")
   expect tab.count(css(".bud.open")) == 0
-  tab.click("Page's best")
+  see_answer(tab)
   expect tab.count(css(".bud.open")) == 1
 }

@@ -28,7 +28,7 @@ view Plants() {
       <button
         aria-pressed={plant == shown.plant}
         disabled={plant != :yours and rivals.current is none}
-        on.click={shown.choose(plant)}
+        on.click={if plant == :best { play.show_answer() } else { shown.choose(plant) }}
       >
         {plant.label}
       </button>

@@ -1,0 +1,95 @@
+import test_tabs { BrowserTab, css, open_tab, wait }
+import ../helpers {
+  Unmeasured, arrange, readings, run_day, see_answer, stars, start_day, top, wait_for_goal,
+}
+import ../views/layout { Layout }
+
+with test_tabs, Layout = Unmeasured {}
+
+fn plant(tab: BrowserTab) -> Text {
+  tab.texts(css("[aria-label=Plant] [aria-pressed=true]")).join("")
+}
+
+fn asks_first(tab: BrowserTab) -> Bool {
+  wait_for_goal(tab)
+  tab.click("Page's best")
+  tab.is_visible("Look at the answer?")
+}
+
+test "the first look at a plot's answer asks, and a later best day says that it was seen" {
+  set_time_limit(120s)
+  tab = open_tab("/")
+  expect asks_first(tab) and tab.has_text(css(".marks"), "Page's best 4,527")
+  tab.click("Cancel")
+  expect plant(tab) == "Yours" and readings(tab)[1] == "290° W"
+  run_day(tab)
+  expect tab.is_visible("Your best is 3,546.")
+
+  see_answer(tab)
+  expect plant(tab) == "Page's best" and tab.is_visible("Your best is 3,546.")
+  tab.reload()
+  expect not asks_first(tab) and plant(tab) == "Page's best"
+  tab.click("Yours")
+  arrange(tab, top)
+  run_day(tab)
+  expect tab.is_visible("Your best is 4,527, after seeing the answer.")
+  expect stars(tab, "First Leaves") == 3
+
+  tab.click("Open Bed")
+  expect asks_first(tab)
+}
+
+test "the spiral is free, and a look at the answer in the middle of a day doesn't count for it" {
+  set_time_limit(120s)
+  tab = open_tab("/")
+  wait_for_goal(tab)
+  tab.click("Spiral")
+  expect plant(tab) == "Spiral"
+  start_day(tab)
+  see_answer(tab)
+  expect plant(tab) == "Page's best" and tab.is_visible("Your best is 3,546.")
+}
+
+test "a seedling that has only had help is dug up only after asking, and its help goes with it" {
+  set_time_limit(120s)
+  tab = open_tab("/")
+  tab.click("Wild Patch")
+  see_answer(tab)
+  tab.click("Sow another")
+  tab.click("Cancel")
+  expect not asks_first(tab)
+  tab.click("Sow another")
+  tab.click("Dig it up")
+  expect asks_first(tab)
+}
+
+test "when another tab sows, neither a look nor an open question gives away the new answer" {
+  set_time_limit(120s)
+  tab = open_tab("/")
+  tab.click("Wild Patch")
+  expect asks_first(tab)
+  has_agreed = each(true, false)
+  if has_agreed { tab.click("Show it") }
+  tab.store(:local, "progress", `{"last_level":"wild","wild_seed":2}`, is_heard: has_agreed)
+  if not has_agreed { tab.click("Show it") }
+  wait(100ms)
+  wait_for_goal(tab)
+  expect tab.count(css(".scene .leaf")) == 10 and plant(tab) == "Yours"
+
+  // Nor does this tab turn to it when another looks.
+  other = open_tab("/")
+  see_answer(other)
+  wait(100ms)
+  expect plant(tab) == "Yours" and not asks_first(tab)
+}
+
+test "a browser that won't save still shows the answer, asks once, and keeps the plant" {
+  set_time_limit(120s)
+  tab = open_tab("/")
+  tab.set_storage_full(true)
+  tab.type("Turn", "77")
+  see_answer(tab)
+  expect plant(tab) == "Page's best"
+  tab.click("Yours")
+  expect readings(tab)[1] == "77° E" and not asks_first(tab)
+}
