@@ -236,7 +236,7 @@ body { background: var(--paper) }
 
 /* The notebook. */
 
-.scoreboard, .leaf-controls, .ledger {
+.scoreboard, .leaf-controls, .hint, .ledger {
   padding: 8px 14px 10px;
   border: 1px solid var(--border);
   border-radius: 12px;
@@ -311,6 +311,12 @@ body { background: var(--paper) }
 .reading { font-variant-numeric: tabular-nums; text-align: right }
 .thief { margin: 2px 0 0; color: var(--muted-foreground); font-size: 0.85rem }
 
+.hint { display: flex; align-items: flex-start; padding-block: 8px; font-size: 0.85rem }
+.hint > :is(div, p) { align-self: center }
+.hint p { margin: 0 8px 0 0 }
+.hint .places { font-weight: 600 }
+.hint button { flex: none; width: 6.9rem; margin-left: auto; padding-inline: 0 }
+
 .notebook > .ledger {
   display: flex;
   flex: 0 1 auto;
@@ -374,7 +380,7 @@ body { background: var(--paper) }
   .notebook { display: contents }
   .notebook > header { order: -3 }
   .stage { order: -2 }
-  .leaf-controls { order: -1 }
+  .leaf-controls, .hint { order: -1 }
   .notebook h2 { font-size: 1.35rem }
   .sky { height: min(100vw, 70dvh, 100dvh - 280px); min-height: 300px }
 }

@@ -5,6 +5,7 @@ import widgets/tooltips { Tooltips }
 import ./state/keys
 import ./views/controls { LeafControls }
 import ./views/help { Help }
+import ./views/hint_card { HintCard }
 import ./views/layout { Layout, Measured }
 import ./views/ledger { Ledger }
 import ./views/plots { PlotHeading, Plots }
@@ -30,6 +31,7 @@ view Page() {
         <PlotHeading/>
         <Scoreboard/>
         <LeafControls/>
+        <HintCard/>
         <Ledger/>
       </section>
     </main>

@@ -63,6 +63,18 @@ pub fn see_answer(tab: BrowserTab) {
   tab.click("Show it")
 }
 
+// What the hint says, a paragraph at a time.
+pub fn hint_words(tab: BrowserTab) -> List<Text> { tab.texts(css(".hint [role=status] p")) }
+
+pub fn wait_for_hint(tab: BrowserTab) {
+  expect becomes_true(30s, () => hint_words(tab) != ["Looking for a better place…"])
+}
+
+pub fn take_hint(tab: BrowserTab) {
+  tab.click("Hint")
+  wait_for_hint(tab)
+}
+
 // The color of each leaf, from the lowest up.
 pub fn fills(tab: BrowserTab) -> List<Color> {
   List.filled_by(tab.count(css(".scene .leaf")), i => {

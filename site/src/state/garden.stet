@@ -7,8 +7,8 @@ import ../rules/seedling
 import ./saved
 
 // How a plot stood at some moment. Another tab can move its leaves or dig it up at any time, so a
-// drag or a history only counts while the plot matches its snapshot.
-data Snapshot { plot: Plot, poses: List<Pose> }
+// drag, a history or a search only counts while the plot matches its snapshot.
+pub data Snapshot { plot: Plot, poses: List<Pose> }
 
 // The arrangement in the middle of a drag. It becomes one step of the history when the drag ends.
 data Draft { start: Snapshot, poses: List<Pose> }

@@ -2,6 +2,7 @@
 import widgets/shortcuts { Command, Listener }
 import ./garden
 import ./gesture
+import ./hints
 import ./play
 import ./shown
 import ./sky
@@ -18,6 +19,7 @@ pub type Move =
   | hour(Int)
   | walk(Int)
   | run
+  | hint
   | undo
   | redo
   | drop
@@ -38,6 +40,7 @@ pub const anywhere: List<Command<Move>> = [
   Command { id: :walk(stride), label: "Walk around to the left", keys: "q" },
   Command { id: :walk(-stride), label: "Walk around to the right", keys: "e" },
   Command { id: :run, label: "Run the day, or skip to evening", keys: "r" },
+  Command { id: :hint, label: "Get a hint, or take its next step", keys: "h" },
   Command { id: :undo, label: "Undo", keys: "mod+z" },
   Command { id: :redo, label: "Redo", keys: "mod+shift+z" },
   Command { id: :drop, label: "Cancel a drag", keys: "escape" },
@@ -54,6 +57,7 @@ pub fn press(event: KeyEvent, commands: [Command<Move>]) {
     :hour(by) => if not trial.is_running { sky.set_hour(sky.hour + by) }
     :walk(degrees) => viewpoint.walk_to(viewpoint.bearing + F64(degrees))
     :run => if not event.repeat { play.run_or_skip() }
+    :hint => if not event.repeat { hints.take_step() }
     :drop => gesture.cancel()
     _ if not shown.can_edit => return
     :turn(degrees) => garden.nudge(turn: degrees)

@@ -45,6 +45,7 @@ test "the help lists the keys, and closes" {
   tab = open_tab("/")
   tab.click("How to play")
   expect tab.is_visible("Turn the leaf clockwise")
+  expect tab.is_visible("Get a hint, or take its next step")
   tab.press("escape")
   expect not tab.is_visible("Turn the leaf clockwise")
 }

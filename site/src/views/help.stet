@@ -54,4 +54,10 @@ view Rules() {
     "for matching the best arrangement that the page could find under the same sun. The goal is two "
     "thirds of the way from the spiral to that one, so it can always be reached."
   </p>
+  <h3>"Hints"</h3>
+  <p>
+    "A hint names a leaf that has a better place. You can look for it yourself, be shown it, or have "
+    "the leaf moved. Your best day says how many hints came before it, or that you'd seen the page's "
+    "best."
+  </p>
 }

@@ -1,6 +1,7 @@
 // How angles and scores are put into words.
 import ../rules/challenge { Challenge }
 import ../rules/day { Loss }
+import ../rules/hint { Hint }
 import ../rules/leaf { Tilt, Turn }
 import ../rules/progress { Help }
 
@@ -45,6 +46,26 @@ pub fn best_day(total: Int, help: Help) -> Text {
   start = "Your best is {total.with_commas()}"
   if help.has_seen_answer { return "{start}, after seeing the answer." }
   if help.hints > 0 { "{start}, with {help.hints.with_noun("hint", "hints")}." } else { "{start}." }
+}
+
+pub fn promise(hint: Hint) -> Text {
+  numbers = hint.leaves.map(leaf => "{leaf + 1}").join(" and ")
+  news = if hint.leaves.size == 1 {
+    "Leaf {numbers} has a better place."
+  } else {
+    "Leaves {numbers} have better places."
+  }
+
+  "{news} The plant could catch {rays(hint.total)}."
+}
+
+pub fn places(hint: Hint) -> Text {
+  parts = hint.leaves.map(leaf => {
+    pose = hint.poses[leaf]
+    "leaf {leaf + 1} at {turn(pose.turn)}, {tilt(pose.tilt)}"
+  })
+
+  "Put {parts.join(", and ")}."
 }
 
 pub fn hour(time: Int, caught: Int?, spiral: Int?) -> Text {

@@ -1,0 +1,84 @@
+// The hint that the player has asked for, and how much of it has been given away.
+import worker
+import ../rules/hint { Hint }
+import ../rules/progress { Help }
+import ./garden { Snapshot }
+import ./saved
+import ./shown
+
+// A hint's leaves are `named` first, and then `placed`.
+pub type Stage = idle | searching | stuck | named(Hint) | placed(Hint)
+
+// The last stage that was reached, and how the plot stood then.
+var reached = Stage.idle
+var reached_at: Snapshot? = none
+
+live now = Snapshot { plot: garden.plot, poses: garden.poses }
+
+// This follows the plant, so that a hint can't be drawn or taken once it's untrue.
+live stage: Stage = if @reached_at == @now { @reached } else { :idle }
+
+fn reach(next: Stage) {
+  @reached_at = @now
+  @reached = next
+}
+
+// A hint that has ended doesn't come back with the plant that it was for.
+task keep_ended {
+  run while @stage != @reached
+
+  reach(copy @stage)
+}
+
+// A hint is hidden while a day plays or another plant is shown.
+pub live visible: Stage = if shown.can_edit { @stage } else { :idle }
+
+pub table Step | label: Str {
+  ask          | "Hint"
+  show         | "Show me"
+  move         | "Move it"
+}
+
+pub live step: Step = match @stage {
+  :named(_) => :show
+  :placed(_) => :move
+  else => :ask
+}
+
+pub fn take_step() {
+  if not shown.can_edit { return }
+
+  // A move that's under way, or another tab's that wasn't heard, may end the hint first.
+  offered = @step
+  garden.settle()
+  saved.catch_up()
+  if @step != offered { return }
+
+  match copy @stage {
+    :named(given) => reach(:placed(given))
+    :placed(given) => {
+      garden.rearrange(given.poses)
+      reach(:idle)
+    }
+    else => reach(:searching)
+  }
+}
+
+task search {
+  run while @stage == :searching
+  restart on @reached_at
+
+  (plot, poses) = (garden.plot, garden.poses)
+  from_worker = await worker.run(() => hint.find(plot, poses))
+  answer = from_worker else hint.find(plot, poses)
+
+  // It isn't counted until it can be seen.
+  await until shown.can_edit
+  saved.catch_up()
+  if @stage != :searching { return }
+
+  given = answer else return reach(:stuck)
+  saved.add_help(garden.level, saved.wild_seed, Help { hints: 1 })
+  garden.select(given.leaves[0])
+  reach(:named(given))
+}

@@ -1,0 +1,32 @@
+// A hint's words, and the button for its next step.
+import icons { Icon }
+import ../state/hints
+import ../state/shown
+import ./words
+
+pub view HintCard() {
+  <section class="hint" aria-label="Hints">
+    <div role="status">
+      match hints.visible {
+        :idle => {}
+        :searching => <p class="muted">"Looking for a better place…"</p>
+        :stuck => <p>"No single move or trade helps. Try a fresh start."</p>
+        :named(given) | :placed(given) => <p>{words.promise(given)}</p>
+      }
+      if hints.visible is :placed(given) { <p class="places">{words.places(given)}</p> }
+    </div>
+    if hints.visible == :idle and hints.step == :ask {
+      <p class="muted">"Stuck? Hints start from your own plant, and are counted."</p>
+    }
+
+    // It's one button for all the steps, and isn't disabled for the search, so it keeps the focus.
+    <button id="hint" disabled={not shown.can_edit} on.click={hints.take_step()}>
+      if hints.visible == :searching {
+        <span class="spinner"></span>
+      } else {
+        <Icon name={icons.lightbulb}/>
+      }
+      {hints.step.label}
+    </button>
+  </section>
+}
