@@ -135,11 +135,14 @@ body { background: var(--paper) }
 
 .leaf { cursor: grab }
 .leaf:hover .blade { stroke: #fff; stroke-width: 2 }
-.shade, .rays, .stem, .bud, .orbit, .selection { pointer-events: none }
+.shade, .rays, .stem, .bud, .orbit, .selection, .outline { pointer-events: none }
 .tag circle { fill: #173a1d; opacity: 0.8 }
 .tag text { fill: #fff; font-size: 11px; font-weight: 600 }
 .orbit { fill: none; stroke: #fff; stroke-width: 1.5; stroke-dasharray: 2 7 }
 .selection { fill: none; stroke: #fff; stroke-width: 2.5 }
+.outline { fill: none; stroke-dasharray: 7 7 }
+.outline .halo { stroke: #fff; stroke-width: 5.5 }
+.outline .dashes { stroke: #b3206b; stroke-width: 3 }
 .knob { cursor: grab }
 .knob.tilt { cursor: ns-resize }
 .knob circle { fill: #fff; stroke: #2c5a28; stroke-width: 1.5 }

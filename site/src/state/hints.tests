@@ -25,7 +25,9 @@ fn plant(tab: BrowserTab) -> List<Pose> { stored(tab).arrangement(:sprout) else 
 
 fn offered(tab: BrowserTab) -> Text { tab.name_of(css(".hint button")) }
 
-fn has_no_hint(tab: BrowserTab) -> Bool { hint_words(tab).is_empty() and offered(tab) == "Hint" }
+fn has_no_hint(tab: BrowserTab) -> Bool {
+  hint_words(tab).is_empty() and offered(tab) == "Hint" and tab.count(css(".outline")) == 0
+}
 
 test "a hint names a leaf, then its place, and then moves it, and the best day counts it" {
   set_time_limit(120s)
@@ -123,9 +125,11 @@ test "while a day plays or another plant is shown, the hint is hidden and its st
   for (away, back) in [("Run the day", "Skip to evening"), ("Spiral", "Yours")] {
     tab.click(away)
     expect hint_words(tab).is_empty() and tab.is_disabled("Move it")
+    expect tab.count(css(".outline")) == 0
     tab.press("h")
     tab.click(back)
     expect hint_words(tab) == given and plant(tab) == untouched
+    expect tab.count(css(".outline")) == 1
   }
 }
 

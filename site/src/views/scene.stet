@@ -4,12 +4,14 @@ import ../picture/layers
 import ../picture/shadows
 import ../state/garden
 import ../state/gesture
+import ../state/hints
 import ../state/keys
 import ../state/shown
 import ../state/sky
 import ../state/viewpoint
 import ./ground { Ground, GroundShadows }
 import ./handles { Handles }
+import ./hint_outlines { HintOutlines }
 import ./overlay { Overlay }
 import ./plant { Plant }
 import ./scenery { Scenery }
@@ -60,6 +62,7 @@ pub view Scene() {
         eye={@eye}
         clip-path={if @has_sun { "url(#around-sun)" } else { "none" }}
       />
+      if hints.visible is :placed(hint) { <HintOutlines hint={hint} eye={@eye}/> }
       if shown.can_edit { <Handles placed={@leaves[garden.selected]} eye={@eye}/> }
     </svg>
     <Overlay/>
