@@ -56,3 +56,34 @@ spec fn Hint.keeps_the_rest_of(self, poses: [Pose]) -> Bool {
   poses.size == @poses.size
     and every leaf, pose in poses { @leaves.has(leaf) or pose == @poses[leaf] }
 }
+
+// Whether only the hint's own leaves have moved since it was given.
+pub fn Hint.fits(self, plot: Plot, poses: [Pose]) -> Bool {
+  claim result == (plot == @plot and @keeps_the_rest_of(poses))
+
+  if plot != @plot or poses.size != @poses.size { return false }
+  for leaf, pose in poses {
+    if pose != @poses[leaf] and not @leaves.has(leaf) { return false }
+  }
+
+  true
+}
+
+// What has become of a hint, once a move is finished.
+pub type Standing = open | found | lost
+
+pub fn Hint.standing(self, plot: Plot, poses: List<Pose>) -> Standing {
+  claim (result == :lost) == (plot != @plot or not @keeps_the_rest_of(poses))
+  claim if result != :lost {
+    (result == :found) == (day.run(@plot, poses).score.total >= @total)
+  }
+
+  // Following a hint that's still open always gains light, and undoes no work on another leaf.
+  claim if result == :open {
+    day.run(@plot, @poses).score.total > day.run(@plot, poses).score.total
+      and every leaf, pose in poses { @leaves.has(leaf) or @poses[leaf] == pose }
+  }
+
+  if not @fits(plot, poses) { return :lost }
+  if day.run(@plot, poses).score.total >= @total { :found } else { :open }
+}

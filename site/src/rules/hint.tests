@@ -52,6 +52,23 @@ test "hints allow for fences and neighbors" {
   expect find(levels.plot_for(:wild, 1), seedling.huddle(8))?.total == 3078
 }
 
+test "a hint is open until its own leaf catches as much, or another leaf or the plot changes" {
+  plot = levels.plot_for(:sprout, 1)
+  hint = find(plot, seedling.huddle(4)) else panic("there's no hint")
+  (leaf, turn, tilt, standing) = each(
+    (1, 90, 0, Standing.open),
+    (1, 155, 0, Standing.open),
+    (1, 165, -15, Standing.found),
+    (1, 155, -10, Standing.found),
+    (2, 41, 0, Standing.lost),
+    (0, 290, 1, Standing.lost),
+  )
+  var poses = seedling.huddle(4)
+  poses[leaf] = Pose { turn, tilt }
+  expect hint.standing(plot, poses) == standing
+  expect hint.standing(Plot { ..plot, season: :autumn }, poses) == :lost
+}
+
 // The rule as it's written, with a whole day for each thing that it tries.
 fn slow_advice(plot: Plot, poses: List<Pose>) -> Advice? {
   var moves = List<Advice>(), trades = List<Advice>()

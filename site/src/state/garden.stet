@@ -32,7 +32,7 @@ pub live plot = levels.plot_for(@level, saved.wild_seed)
 // The leaf that the sliders and the keys move. Past the top leaf comes the bottom one again.
 pub live selected = @chosen_leaf.floor_mod(@plot.leaves.size)
 
-live settled = saved.arrangement(@level) else seedling.huddle(@plot.leaves.size)
+pub live settled = saved.arrangement(@level) else seedling.huddle(@plot.leaves.size)
 live snapshot = Snapshot { plot: @plot, poses: @settled }
 
 live tried = if @draft?.start == @snapshot { @draft?.poses } else { none }

@@ -1,13 +1,13 @@
 // The hint that the player has asked for, and how much of it has been given away.
 import worker
-import ../rules/hint { Hint }
+import ../rules/hint { Hint, Standing }
 import ../rules/progress { Help }
 import ./garden { Snapshot }
 import ./saved
 import ./shown
 
 // A hint's leaves are `named` first, and then `placed`.
-pub type Stage = idle | searching | stuck | named(Hint) | placed(Hint)
+pub type Stage = idle | searching | stuck | named(Hint) | placed(Hint) | found
 
 // The last stage that was reached, and how the plot stood then.
 var reached = Stage.idle
@@ -15,8 +15,22 @@ var reached_at: Snapshot? = none
 
 live now = Snapshot { plot: garden.plot, poses: garden.poses }
 
+// This scores a whole day, so it's kept apart from the poses of a move that's under way.
+live standing: Standing? = match @reached {
+  :named(given) | :placed(given) => given.standing(garden.plot, garden.settled)
+  else => none
+}
+
 // This follows the plant, so that a hint can't be drawn or taken once it's untrue.
-live stage: Stage = if @reached_at == @now { @reached } else { :idle }
+live stage: Stage = match @reached {
+  :named(given) | :placed(given) => match @standing {
+    _ if not given.fits(garden.plot, garden.poses) => :idle
+    some(:open) => @reached
+    some(:found) => :found
+    else => :idle
+  }
+  else => if @reached_at == @now { @reached } else { :idle }
+}
 
 fn reach(next: Stage) {
   @reached_at = @now

@@ -141,3 +141,171 @@ test "a hint still comes when the count is the largest that could be saved" {
   take_hint(tab)
   expect hint_words(tab) == [first_hint] and stored(tab).help(:sprout).hints > 1_000_000
 }
+
+test "a hint stays while its own leaf moves, until that catches as much as it promised" {
+  set_time_limit(120s)
+  tab = open_tab("/")
+  take_hint(tab)
+  tab.type("Turn", "90")
+  run_day(tab)
+  expect hint_words(tab) == [first_hint] and tab.texts(css(".total")) == ["Yours 3,967 rays"]
+  for step in ["Show me", "Move it"] { tab.click(step) }
+  expect has_no_hint(tab)
+  run_day(tab)
+  expect tab.texts(css(".total")) == ["Yours 4,103 rays"]
+
+  tab.click("Start over")
+  take_hint(tab)
+  tab.type("Turn", "155")
+  expect hint_words(tab) == [first_hint]
+  tab.type("Tilt", "-10")
+  expect hint_words(tab) == ["You found it."] and offered(tab) == "Hint"
+  run_day(tab)
+  expect tab.is_visible("Your best is 4,112, with 2 hints.")
+  tab.click("Undo")
+  expect has_no_hint(tab)
+}
+
+// Drags Tilt's thumb, and doesn't let go.
+fn hold_tilt_at(tab: BrowserTab, degrees: Int) {
+  box = tab.bounding_box("Tilt")
+  tab.point_at("Tilt", box.width / 2.0, box.height / 2.0)
+  tab.pointer_down()
+  tab.point_at("Tilt", box.width / 2.0 + (box.width - 16.0) * F64(degrees) / 90.0, box.height / 2.0)
+  expect tab.value("Tilt") == "{degrees}"
+}
+
+test "a better move is found once it's finished, and a step in the middle of it doesn't spoil it" {
+  set_time_limit(120s)
+  tab = open_tab("/")
+  take_hint(tab)
+  tab.click("Show me")
+  tab.type("Turn", "155")
+  hold_tilt_at(tab, -10)
+  expect offered(tab) == "Move it"
+  if each(true, false) { tab.pointer_up() } else { tab.press("h") }
+  expect hint_words(tab) == ["You found it."] and plant(tab)[1] == Pose { turn: 155, tilt: -10 }
+  expect stored(tab).help(:sprout).hints == 1
+}
+
+test "a trade's hint stays while either leaf moves, and still leads to the same plant" {
+  set_time_limit(120s)
+  tab = open_tab("/")
+  arrange(tab, needs_a_trade)
+  take_hint(tab)
+  arrange(tab, posed([(10, 5), (20, 30)]))
+  for step in ["Show me", "Move it"] { tab.click(step) }
+  expect plant(tab) == posed([(180, -15), (285, 0), (105, 0), (0, 15)])
+}
+
+type Upset =
+  | slider
+  | canceled_drag
+  | key
+  | undo
+  | start_over
+  | spiral
+  | other_tab
+  | other_plot
+  | reload
+
+test "whatever moves another leaf or leaves the plot ends a hint, silently and for good" {
+  set_time_limit(120s)
+  upset = each(Upset.all)
+  tab = open_tab("/")
+  wait_for_goal(tab)
+  tab.click("Select leaf 3")
+  tab.type("Turn", "41")
+  take_hint(tab)
+  tab.click("Show me")
+  tab.click("Select leaf 3")
+  expect hint_words(tab)[1].starts_with("Put leaf 2 ")
+  match upset {
+    :slider => tab.type("Turn", "42")
+    :canceled_drag => {
+      tab.hover(css(".knob.tilt"))
+      tab.pointer_down()
+      tab.point_at(css(".scene"), -150.0, 100.0)
+      tab.press("escape")
+      tab.pointer_up()
+    }
+    :key => tab.press_in("The garden", "up")
+    :undo => tab.click("Undo")
+    :start_over => tab.click("Start over")
+    :spiral => for button in ["Spiral", "Start from this spiral"] { tab.click(button) }
+    :other_tab => {
+      other = open_tab("/")
+      other.click("Select leaf 3")
+      other.type("Turn", "42")
+      wait(100ms)
+    }
+    :other_plot => for plot in ["Open Bed", "First Leaves"] { tab.click(plot) }
+    :reload => tab.reload()
+  }
+
+  expect has_no_hint(tab)
+  tab.click("Select leaf 1")
+  arrange(tab, posed([(290, 0), (345, 0), (41, 0), (315, 0)]))
+  expect has_no_hint(tab) and stored(tab).help(:sprout).hints == 1
+}
+
+// Saves another plant for First Leaves, as a second tab would.
+fn move_elsewhere(tab: BrowserTab, leaf: Int, pose: Pose, is_heard: Bool) {
+  var progress = stored(tab), poses = plant(tab)
+  poses[leaf] = pose
+  progress.arrangements["sprout"] = poses
+  tab.store(:local, "progress", json.encode(progress), is_heard: is_heard)
+}
+
+test "Move it allows for another tab's move, whether or not this one had heard of it" {
+  set_time_limit(120s)
+  is_heard = each(true, false)
+  (leaf, pose, words) = each(
+    (1, Pose { turn: 90 }, ""),
+    (1, Pose { turn: 155, tilt: -10 }, "You found it."),
+    (2, Pose { turn: 41 }, ""),
+  )
+  tab = open_tab("/")
+  take_hint(tab)
+  tab.click("Show me")
+  move_elsewhere(tab, leaf, pose, is_heard)
+  theirs = plant(tab)
+  wait(100ms)
+  is_open = pose.turn == 90
+  expect (offered(tab) == "Move it") == (is_open or not is_heard)
+  if offered(tab) == "Move it" { tab.click("Move it") }
+  expect hint_words(tab).join("") == words and plant(tab) == if is_open { helped } else { theirs }
+}
+
+test "a hint is dropped uncounted if a leaf moves or the plot changes before it comes" {
+  set_time_limit(120s)
+  tab = open_tab("/")
+  wait_for_goal(tab)
+  tab.click("Select leaf 2")
+  tab.click("Hint")
+  expect hint_words(tab) == ["Looking for a better place…"]
+  match each(0..3) {
+    0 => tab.press_in("The garden", "right")
+    1 => tab.click("Open Bed")
+    else => move_elsewhere(tab, 1, Pose { turn: 90 }, false)
+  }
+
+  wait_for_hint(tab)
+  wait(5s)
+  expect has_no_hint(tab) and stored(tab).help_taken.is_empty()
+}
+
+test "a hint that comes in the middle of a day waits for evening, and doesn't count for that day" {
+  set_time_limit(120s)
+  tab = open_tab("/")
+  tab.set_frame_rate(4)
+  wait_for_goal(tab)
+  tab.click("Hint")
+  start_day(tab)
+  wait(2s)
+  expect hint_words(tab).is_empty() and stored(tab).help_taken.is_empty()
+  tab.click("Skip to evening")
+  wait_for_hint(tab)
+  expect hint_words(tab) == [first_hint] and stored(tab).help(:sprout).hints == 1
+  expect tab.is_visible("Your best is 3,546.")
+}

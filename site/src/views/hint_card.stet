@@ -11,6 +11,7 @@ pub view HintCard() {
         :idle => {}
         :searching => <p class="muted">"Looking for a better place…"</p>
         :stuck => <p>"No single move or trade helps. Try a fresh start."</p>
+        :found => <p class="success">"You found it."</p>
         :named(given) | :placed(given) => <p>{words.promise(given)}</p>
       }
       if hints.visible is :placed(given) { <p class="places">{words.places(given)}</p> }
