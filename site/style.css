@@ -314,11 +314,19 @@ body { background: var(--paper) }
 .reading { font-variant-numeric: tabular-nums; text-align: right }
 .thief { margin: 2px 0 0; color: var(--muted-foreground); font-size: 0.85rem }
 
-.hint { display: flex; align-items: flex-start; padding-block: 8px; font-size: 0.85rem }
-.hint > :is(div, p) { align-self: center }
-.hint p { margin: 0 8px 0 0 }
-.hint .places { font-weight: 600 }
-.hint button { flex: none; width: 6.9rem; margin-left: auto; padding-inline: 0 }
+.hint {
+  display: grid;
+  grid-template-columns: minmax(0, 1fr) auto;
+  align-items: center;
+  column-gap: 8px;
+  padding-block: 8px;
+  font-size: 0.85rem;
+  scroll-margin: 4px;
+}
+.hint > div { display: contents }
+.hint p { margin: 0 }
+.hint .places { grid-column: 1 / -1; font-weight: 600 }
+.hint button { grid-area: 1 / 2; align-self: start; width: 6.9rem; padding-inline: 0 }
 
 .notebook > .ledger {
   display: flex;
@@ -398,8 +406,13 @@ body { background: var(--paper) }
   .scale span { width: 3px }
   .knobs > g { scale: 1.6 }
   .tag > * { scale: 1.5 }
+  .outline { stroke-dasharray: 9 11 }
+  .outline .halo { stroke-width: 9 }
+  .outline .dashes { stroke-width: 5 }
   .timeline { flex-wrap: wrap; justify-content: space-between; padding: 10px 12px }
   .clock { width: auto }
+  .hint button { width: 5.2rem }
+  .hint button svg { display: none }
   .hours { flex-basis: 100%; order: 1 }
 }
 

@@ -22,7 +22,7 @@ live standing: Standing? = match @reached {
 }
 
 // This follows the plant, so that a hint can't be drawn or taken once it's untrue.
-live stage: Stage = match @reached {
+pub live stage: Stage = match @reached {
   :named(given) | :placed(given) => match @standing {
     _ if not given.fits(garden.plot, garden.poses) => :idle
     some(:open) => @reached

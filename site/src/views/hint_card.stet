@@ -2,10 +2,20 @@
 import icons { Icon }
 import ../state/hints
 import ../state/shown
+import ./layout { Layout }
 import ./words
 
 pub view HintCard() {
-  <section class="hint" aria-label="Hints">
+  // On a phone, the card can be off the screen when H is pressed, or can grow past its edge.
+  task follow {
+    restart on hints.stage
+
+    if hints.stage is :idle | :found { return }
+    await next_draw()
+    if Layout.rect("#hint-card") is not none { Window.scroll_into_view("hint-card") }
+  }
+
+  <section id="hint-card" class="hint" aria-label="Hints">
     <div role="status">
       match hints.visible {
         :idle => {}
