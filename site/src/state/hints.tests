@@ -1,10 +1,13 @@
 import json
+import random
 import test_tabs { BrowserTab, css, open_tab, wait }
 import ../helpers {
   Unmeasured, arrange, hint_words, posed, readings, run_day, see_answer, start_day, take_hint, top,
   wait_for_goal, wait_for_hint,
 }
+import ../rules/day
 import ../rules/leaf { Pose }
+import ../rules/levels
 import ../rules/progress { Progress }
 import ../views/layout { Layout }
 
@@ -308,4 +311,59 @@ test "a hint that comes in the middle of a day waits for evening, and doesn't co
   wait_for_hint(tab)
   expect hint_words(tab) == [first_hint] and stored(tab).help(:sprout).hints == 1
   expect tab.is_visible("Your best is 3,546.")
+}
+
+fn worth(poses: List<Pose>) -> Int { day.run(levels.plot_for(:sprout, 1), poses).score.total }
+
+// The total in a hint's words, if one is shown.
+fn promised(tab: BrowserTab) -> Int? {
+  rest = try (try hint_words(tab).first()).cut_text("could catch ").1
+  rest.cut(' ').0.replace(",", "").to_int()
+}
+
+test "whatever two tabs do, a hint keeps its promise and a best day shows the help before it" {
+  set_time_limit(400s)
+  var rng = random.new(each(0..3))
+  tabs = [open_tab("/"), open_tab("/")]
+  for tab in tabs { wait_for_goal(tab) }
+  var hints_given = 0, hints_followed = 0, best = 0, hints_before_best = 0
+  for _ in 0..50 {
+    tab = tabs[rng.below(2)]
+    match rng.below(10) {
+      0 => tab.type("Turn", "{rng.below(360)}")
+      1 => tab.press("w")
+      2 => tab.press("control+z")
+      3 => tab.click("Start over")
+      4 => {
+        run_day(tab)
+        if worth(plant(tab)) > best { (best, hints_before_best) = (worth(plant(tab)), hints_given) }
+      }
+      else => {
+        (label, promise) = (offered(tab), promised(tab))
+        tab.click(label)
+        wait_for_hint(tab)
+        if label == "Hint" and promised(tab) is not none { hints_given += 1 }
+        if label == "Move it" {
+          expect promise == worth(plant(tab))
+          hints_followed += 1
+        }
+      }
+    }
+
+    wait(10ms)
+    for either in tabs {
+      if promised(either) is some(promise) { expect promise > worth(plant(either)) }
+      if best > 0 {
+        help = if hints_before_best == 0 {
+          ""
+        } else {
+          ", with {hints_before_best.with_noun("hint", "hints")}"
+        }
+
+        expect either.texts(css(".record")) == ["Your best is {best.with_commas()}{help}."]
+      }
+    }
+  }
+
+  expect hints_followed > 0 and best > 0 and stored(tabs[0]).help(:sprout).hints == hints_given
 }
