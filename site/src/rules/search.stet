@@ -140,6 +140,8 @@ pub type Change = move(leaf: Size, pose: Pose) | trade(lower: Size, upper: Size)
 
 // The move that catches the most, if that's more than now, or else the trade that does.
 pub fn best_change(plot: Plot, poses: [Pose]) -> Change? {
+  claim if result is some(:trade(lower, upper)) { lower < upper }
+
   skies = skies_over(plot)
   if best_move(skies, plot.leaves, poses) is some(move) { return move }
   best_trade(skies, plot.leaves, poses)
