@@ -40,7 +40,7 @@ The brief left the rest open, so these are this page's own choices.
 - The spiral steps by 137.5°, to the nearest degree, with one tilt for all its leaves. It's the best of 84 starting turns and tilts for the plot.
 - The page searches when a plot is opened, in steps of 15°, so its best can be beaten. The goal is two thirds of the way from the spiral's score to that best, rounded up.
 - A day counts as soon as it starts, so a reload can't lose it. The tab that plays it shows the new best, and the new stars in the bar, only once the day ends or is left. "Go back to it" isn't offered while a day plays.
-- Only a saved record's poses are believed. They're scored again when its plot is opened, and whenever another tab changes it after that. Their true total and stars replace the saved ones, whether higher or lower. The open plot's stars wait for its goal, and a plot that hasn't been opened shows those that were saved.
+- Only a saved record's poses and help are believed. The poses are scored again when its plot is opened, and whenever another tab changes it after that. Their true total and stars replace the saved ones, whether higher or lower. The open plot's stars wait for its goal, and a plot that hasn't been opened shows those that were saved.
 - A saved arrangement or record counts only if it has a pose for each of its seedling's leaves. Otherwise it isn't shown, has no stars, and is replaced by the next move or day.
 - A saved value that can't be read is dropped, and the rest are kept. The wild patch's arrangement, record and help go with its seed. If the text isn't a JSON object at all, the page starts afresh.
 - A move or a day on a wild seedling isn't saved if another tab has dug that seedling up. "Dig it up" then does nothing.
@@ -64,16 +64,17 @@ Two rules always hold.
 
 **You can try for yourself.**
 
-- A hint stays while only its own leaves move, and through a day. A finished move that catches at least what it promised ends it with "You found it."
-- It ends silently when another leaf moves, by any means or in another tab, when the plot is left or dug up, and at a reload.
+- A hint stays while only its own leaves move, and through a day. A finished move that catches at least what it promised ends it with "You found it.", even if that move was an Undo, a Redo or another tab's. A step that's pressed in the middle of a drag finishes the move first, and does nothing more if that ends the hint.
+- "You found it." and "No single move or trade helps." stay until a leaf moves, the plot changes or you ask again.
+- It ends silently when another leaf moves, by any means or in another tab and even in a drag that's canceled, when the plot is left or dug up, and at a reload.
 - While a day plays or another plant is shown, it's hidden and its steps are off.
-- The page doesn't freeze while it looks, which takes about a second with twelve leaves. If any leaf moves or the plot changes meanwhile, the hint is dropped.
-- At 390 by 800, a hint fits on one screen with the picture, Turn, Tilt and "Run the day".
+- The page doesn't freeze while it looks, which should take about a second at most with twelve leaves. If any leaf moves or the plot changes meanwhile, the hint is dropped, and isn't counted. A press meanwhile does nothing. A hint that's ready during a day, or while another plant is shown, waits to be seen before it's counted.
+- At 390 by 800, a hint fits on one screen with the picture, Turn, Tilt and "Run the day". The page scrolls as far as it takes to show a hint's words.
 
 **Help is counted.**
 
 - Each plot saves how many hints have reached step 1, and whether you've seen Page's best. Hints in two tabs add up. Progress from before there were hints opens with no help.
-- The first look at Page's best in a plot asks "Look at the answer?" Its total always shows, and the spiral is free.
+- The first look at Page's best in a plot asks "Look at the answer?" Its total always shows, and the spiral is free. If another tab digs up the seedling whose answer is showing, you're back at your own plant.
 - Undo, Start over and reloads take nothing back. Only digging up the wild seedling clears its help, and that asks first if there's any.
 - A best day keeps the help that had been taken when it started, even when it's scored again. Later help, or an equal day, doesn't change that. It reads "Your best is 4,103, with 1 hint.", or "Your best is 4,527, after seeing the answer." whatever the hints.
 
@@ -86,28 +87,31 @@ These hold for every plot and arrangement, whenever the code returns an answer. 
 - **The scores add up** (light.stet, day.stet). The leaves' scores sum to the plant's, for an hour, for part of a day and for a whole one. A day's scores are the sums of its eleven hours', leaf by leaf. The running score, which gives the "Yours" total and the table's Caught column, is the sum of the hours up to a given one. It's never above the day's score, and equals it at evening.
 - **No ray goes missing** (day.stet). Over a day, a leaf's caught, stolen and blocked rays add up to those that were headed for it. Each other leaf is charged just the ones that end on it, which leaves the rest as blocked.
 - **The goal is real** (challenge.stet, spiral.stet). The spiral's and the best arrangement's scores are what that plot's sun gives them, hour by hour, by the same rules as the player's. Each of the spiral's leaves is within half a degree of where steps of 137.5° from the lowest would put it, and all have one tilt. The goal is two thirds of the way between the two scores, and never above the best. Stars are given at just those marks.
-- **Your best day is kept** (progress.stet). A saved record or arrangement is used if, and only if, it has a pose for each leaf. A day becomes the plot's record unless such a record's arrangement really scores at least as much, whatever total was saved, or its wild seedling has been dug up. A record that's scored again keeps its poses, and gets their true total and that total's stars. None of that, nor a move or a sowing, changes another plot's record or arrangement. That the page saves each day as it starts, scores records again when it should, uses the plot's own goal for their stars and shows the result is only tested.
+- **Your best day is kept** (progress.stet). A saved record or arrangement is used if, and only if, it has a pose for each leaf. A day becomes the plot's record unless such a record's arrangement really scores at least as much, whatever total was saved, or its wild seedling has been dug up. A record that's scored again keeps its poses and its help, and gets their true total and that total's stars. None of that, nor a move or a sowing, changes another plot's record or arrangement. That the page saves each day as it starts, scores records again when it should, uses the plot's own goal for their stars and shows the result is only tested.
+- **A hint keeps its promise** (hint.stet). A day scores exactly what a hint promises for the plant that it leads to, which differs from yours by one leaf's pose or by a trade. That a new hint beats your plant is checked on every call. After a move, it's still open if, and only if, the plot and the other leaves are as they were and the plant catches less than was promised, so following it gains light. That it's the best move or trade, that ties go as they should, and that none helps when the page says so is only tested. So is that the page shows only an open hint, and that "Move it" gives its plant.
+- **Help is kept** (progress.stet). New help is added to what's saved for its plot, unless its wild seedling has been dug up. A count of hints stops at the largest Int, which only a hand edit could reach. A day that becomes the best gets just the help that's saved then, and later help changes no record. Moves, days and scoring again leave every plot's help alone, and sowing clears only the wild patch's. That the page counts each hint and each look, asks first, and shows a best day's own help is only tested.
 - **Another tab's work is kept** (progress.stet). A move is saved unless its wild seedling has been dug up, or it would replace an arrangement that the player hadn't seen. Sowing digs up only the seedling that the player chose. That the page says truly what the player saw is only tested.
-- **One bad value spoils no other plot** (progress.stet). Every arrangement and record that Stet's JSON reader can read by itself is kept, except the wild patch's when its seed can't be read. That the reader can take damaged text apart into those values is only tested.
+- **One bad value spoils no other plot** (progress.stet). Every arrangement, record and plot's help that Stet's JSON reader can read by itself is kept, except the wild patch's when its seed can't be read. That the reader can take damaged text apart into those values is only tested.
 
 ## What's only tested
 
 - The geometry: the sun's path, the rays' spacing, the shapes of leaves, fences and neighbors, and where rays cross them. Hourly scores are compared with a slow model that follows each ray by itself, and the drawn shadows with the rays that are stopped.
+- That a hint is the best move or trade. It's compared with a slow model that runs a whole day for each one.
 - That the search finds good arrangements, and that the spiral gets its best start. The page's best isn't known to be the best there is.
 - The tints, that nothing hides the sun, and that the nearest leaf is the one that shows. Only blades count for that, so a stalk or a length of stem can be painted on the wrong side of a leaf.
 - That nothing panics. Indexes, sums and the number of poses are checked at run time wherever they aren't proved.
-- The page itself: that it gives the rules the open plot, its poses and the hour, that it shows their figures and draws those poses, and its dragging, keys, focus, scrolling, undo, saving and sharing between tabs.
+- The page itself: that it gives the rules the open plot, its poses and the hour, that it shows their figures and draws those poses, and its dragging, keys, hints, focus, scrolling, undo, saving and sharing between tabs.
 
 ## The code
 
 | In site/src | What it has |
 |-|-|
-| rules/ | Leaves, sun, rays, scores, plots, the search and saved progress, with no vars or views |
+| rules/ | Leaves, sun, rays, scores, plots, the search, hints and saved progress, with no vars or views |
 | picture/ | The camera, the order of painting and its holes, shadows and tints, also as plain functions |
 | state/ | The page's vars, and the moves that change them |
 | views/ | The markup, and the scrolling that has to measure it |
 
-Before a release changes a plot or its goal, note that an open tab of the old release and one of the new would each keep scoring that plot's record again, until one is reloaded.
+Before a release changes a plot or its goal, note that an open tab of the old release and one of the new would each keep scoring that plot's record again, until one is reloaded. A release from before there were hints drops all saved help the next time that it saves, whether it's in a tab that was left open or has been rolled back to.
 
 It uses Stet's look, icons, dialog, tooltips, shortcuts, extra/data_table and extra/undo. It leaves out three parts that might have fit:
 
