@@ -39,8 +39,8 @@ pub fn count_hidden_rows() {
   // The note mustn't be what crowds them out.
   fits =
     rows.sum(row => row.height) < bottom - top + (Layout.rect(".more-rows")?.height else 0.0) + 1.0
-  @above = if fits { 0 } else { rows.count(row => row.y < top - 1.0) }
-  @below = if fits { 0 } else { rows.count(row => row.y + row.height > bottom + 1.0) }
+  @above = if fits { 0 } else { rows.count(row => row.y <= top - 1.0) }
+  @below = if fits { 0 } else { rows.count(row => row.y + row.height >= bottom + 1.0) }
 }
 
 // Keeps the selected leaf's row in view, and says how many others aren't.
