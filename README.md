@@ -12,6 +12,7 @@ It's a web page of HTML and SVG, written in Stet. Stet's pages are experimental,
 ## How to play
 
 - **Drag a leaf** to turn it around the stem, and drag its ↕ knob to tilt it. The sliders and the keys do the same, and the ? button lists the keys.
+- **Pin a leaf** that's in a good place, with "Pin" or P, and it stays there until you unpin it.
 - **Walk around the plant** by dragging the ground, or with Q and E, in the Garden and Close views.
 - **Move the sun** with the slider under the picture. Each dot on a leaf is a ray that it catches at that hour.
 - **Run the day.** The table then shows what each leaf caught, and what it lost to other leaves and to its surroundings. Where it has to scroll, it says how many rows are out of view, and brings the selected leaf's into view whenever a plot is opened or a leaf is selected.
@@ -20,7 +21,7 @@ It's a web page of HTML and SVG, written in Stet. Stet's pages are experimental,
 
 A control that had the focus when a day started has it again when the day ends or is skipped, unless you've put it elsewhere. A click on "Skip to evening" doesn't move it.
 
-On an upright phone, the picture, Turn, Tilt and "Run the day" fit on one screen, and the bar keeps the open plot's name in view.
+On an upright phone, the picture, "Pin", Turn, Tilt and "Run the day" fit on one screen, and the bar keeps the open plot's name in view.
 
 Your arrangements, your best days and the help that you've had are saved in the browser.
 
@@ -47,6 +48,29 @@ The brief left the rest open, so these are this page's own choices.
 - Each plot has its own Undo, which lasts until the page is reloaded, and no longer. It's off once another tab has moved that plot's leaves or dug it up.
 - A tab that has missed another's moves in a plot drops its own next move there, and shows theirs.
 
+## Pins
+
+Two rules always hold.
+
+1. While a leaf is pinned, its turn and tilt never change.
+2. A player who never pins a leaf gets the same game as before there were pins.
+
+**"Pin", or P, pins or unpins the selected leaf.** Any number may be pinned.
+
+- A pinned leaf has a small pin by its number in all four views, and in its row of the table, where a screen reader says so too. In the picture, a leaf that's nearer the eye covers the pin as it does the number.
+- Pinning is off while a day plays or another plant is shown, and other plants show no pins.
+- A pinned leaf can still be selected. Its sliders are off, its knobs are hidden, and drags and arrow keys don't move it. A slider that had the focus has it again once it's back on, unless you've put it elsewhere.
+- Whatever else arranges leaves, such as "Start over", "Start from this spiral" or "Go back to it", sets only the free ones. If that moves nothing, it's no step of Undo.
+- Each pinning or unpinning is one step of Undo, so Undo unpins a leaf before it takes back an earlier move of it. Pinning in the middle of a drag finishes that move first.
+- Each plot has its own pins. They aren't saved, and other tabs don't see them. They go at a reload, when another tab moves that plot's leaves, and when the seedling is dug up. Neither they nor their Undo come back if that tab puts the leaves back. Pins alone don't make sowing ask first.
+- A pinned leaf catches light and casts shade as before. Pins change no score, star or goal, and don't make a day's figures out of date.
+
+**Hints work around pins,** since "Move it" has to keep its promise and can't move a pinned leaf.
+
+- A hint moves or trades only free leaves. If none of those helps, the page adds "Pinned leaves weren't tried.", and unpinning one of them takes the message away.
+- A hint ends silently when one of its own leaves is pinned anywhere but where the hint would put it, even by Undo or Redo. Any other pinning or unpinning leaves it as it is, and "You found it." too.
+- If the pins change while the page is looking for a hint, it looks again.
+
 ## Hints and help
 
 Two rules always hold.
@@ -54,7 +78,7 @@ Two rules always hold.
 1. Whenever a hint is shown, "Move it" raises the plant's total, and a day then scores exactly what the hint promised.
 2. A best day never shows less help than had been taken when it started.
 
-**The hint** is the one leaf and pose that give the highest day's total, with the other leaves as they are, among the turns and tilts that are multiples of 15°. Ties go to the lowest leaf, then the smallest turn, then the lowest tilt. If no such move raises the total, it's the two leaves that do best by trading poses, and ties go to the lowest first leaf, then the lowest second. If no trade raises it either, the page says "No single move or trade helps. Try a fresh start." Scores, stars, goals and the page's best don't change, even where a hint beats them.
+**The hint** is the one free leaf and pose that give the highest day's total, with the other leaves as they are, among the turns and tilts that are multiples of 15°. Ties go to the lowest leaf, then the smallest turn, then the lowest tilt. If no such move raises the total, it's the two free leaves that do best by trading poses, and ties go to the lowest first leaf, then the lowest second. If no trade raises it either, the page says "No single move or trade helps. Try a fresh start." Scores, stars, goals and the page's best don't change, even where a hint beats them.
 
 **It has three steps,** on one button that keeps the focus. H presses whichever is offered.
 
@@ -111,7 +135,7 @@ These hold for every plot and arrangement, whenever the code returns an answer. 
 | state/ | The page's vars, and the moves that change them |
 | views/ | The markup, and the scrolling that has to measure it |
 
-Before a release changes a plot or its goal, note that an open tab of the old release and one of the new would each keep scoring that plot's record again, until one is reloaded. A release from before there were hints drops all saved help the next time that it saves, whether it's in a tab that was left open or has been rolled back to.
+Before a release changes a plot or its goal, note that an open tab of the old release and one of the new would each keep scoring that plot's record again, until one is reloaded. A release from before there were hints drops all saved help the next time that it saves, whether it's in a tab that was left open or has been rolled back to. The owner has accepted that limit.
 
 It uses Stet's look, icons, dialog, tooltips, shortcuts, extra/data_table and extra/undo. It leaves out three parts that might have fit:
 
