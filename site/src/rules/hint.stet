@@ -2,6 +2,7 @@
 // promises comes from a real day.
 import ./day
 import ./leaf { Pose }
+import ./pins { Pins }
 import ./plot { Plot }
 import ./search
 
@@ -15,13 +16,18 @@ pub type Hint {
   // A day scores exactly what was promised.
   claim @total == day.run(@plot, @poses).score.total
 
-// This is none if no single move or trade helps.
-pub fn find(plot: Plot, poses: List<Pose>) -> Hint? {
+// This is none if no single move or trade of the free leaves helps.
+pub fn find(plot: Plot, poses: List<Pose>, pinned: Pins = Set()) -> Hint? {
   // A hint is for this plot, beats this plant, and moves no leaf that it doesn't name.
   claim if result is some(hint) {
     identical(hint.plot, plot)
       and hint.total > day.run(plot, poses).score.total
       and hint.keeps_the_rest_of(poses)
+  }
+
+  // It never names a pinned leaf.
+  claim if result is some(hint) {
+    every leaf in hint.leaves { not pinned.has(leaf) }
   }
 
   // If it names two leaves, they trade poses.
@@ -35,7 +41,7 @@ pub fn find(plot: Plot, poses: List<Pose>) -> Hint? {
   }
 
   var moved = poses
-  leaves: List<Size> = match try search.best_change(plot, poses) {
+  leaves: List<Size> = match try search.best_change(plot, poses, pinned) {
     :move(leaf, pose) => {
       moved[leaf] = pose
       [leaf]
@@ -72,11 +78,17 @@ pub fn Hint.fits(self, plot: Plot, poses: [Pose]) -> Bool {
 // What has become of a hint, once a move is finished.
 pub type Standing = open | found | lost
 
-pub fn Hint.standing(self, plot: Plot, poses: List<Pose>) -> Standing {
-  claim (result == :lost) == (plot != @plot or not @keeps_the_rest_of(poses))
-  claim if result != :lost {
-    (result == :found) == (day.run(@plot, poses).score.total >= @total)
-  }
+pub fn Hint.standing(self, plot: Plot, poses: List<Pose>, pinned: Pins = Set()) -> Standing {
+  claim result
+    == if plot != @plot or not @keeps_the_rest_of(poses) {
+      Standing.lost
+    } else if day.run(@plot, poses).score.total >= @total {
+      Standing.found
+    } else if any leaf, pose in poses { pinned.has(leaf) and pose != @poses[leaf] } {
+      Standing.lost
+    } else {
+      Standing.open
+    }
 
   // Following a hint that's still open always gains light, and undoes no work on another leaf.
   claim if result == :open {
@@ -84,6 +96,10 @@ pub fn Hint.standing(self, plot: Plot, poses: List<Pose>) -> Standing {
       and every leaf, pose in poses { @leaves.has(leaf) or @poses[leaf] == pose }
   }
 
+  // No pin keeps an open hint from giving the plant that it promised.
+  claim if result == :open { pins.arrange(pinned, poses, @poses) == @poses }
+
   if not @fits(plot, poses) { return :lost }
-  if day.run(@plot, poses).score.total >= @total { :found } else { :open }
+  if day.run(@plot, poses).score.total >= @total { return :found }
+  if pins.arrange(pinned, poses, @poses) == @poses { :open } else { :lost }
 }

@@ -7,8 +7,9 @@ import ./seedling
 // The leaves that a hint names, the plant that it leads to, and what it promises.
 data Advice { leaves: List<Size>, poses: List<Pose>, total: Int }
 
-fn advice(plot: Plot, poses: List<Pose>) -> Advice? {
-  find(plot, poses).map(it => Advice { leaves: it.leaves, poses: it.poses, total: it.total })
+fn advice(plot: Plot, poses: List<Pose>, pinned: Pins = Set()) -> Advice? {
+  find(plot, poses, pinned: pinned)
+    .map(it => Advice { leaves: it.leaves, poses: it.poses, total: it.total })
 }
 
 fn in_sprout(angles: [(Int, Int)]) -> Advice? { advice(levels.plot_for(:sprout, 1), posed(angles)) }
@@ -69,8 +70,17 @@ test "a hint is open until its own leaf catches as much, or another leaf or the 
   expect hint.standing(Plot { ..plot, season: :autumn }, poses) == :lost
 }
 
+test "a pin loses a hint only by holding one of its own leaves away from its place" {
+  plot = levels.plot_for(:sprout, 1)
+  trade = find(plot, posed([(285, 0), (180, -15), (105, 0), (0, 15)])) else panic("there's no hint")
+  half_done = posed([(180, -15), (180, -15), (105, 0), (0, 15)])
+  expect trade.standing(plot, half_done, pinned: Set.of([0, 2, 3])) == :open
+  expect trade.standing(plot, half_done, pinned: Set.of([1])) == :lost
+  expect trade.standing(plot, trade.poses, pinned: Set.of([0, 1])) == :found
+}
+
 // The rule as it's written, with a whole day for each thing that it tries.
-fn slow_advice(plot: Plot, poses: List<Pose>) -> Advice? {
+fn slow_advice(plot: Plot, poses: List<Pose>, pinned: Pins = Set()) -> Advice? {
   var moves = List<Advice>(), trades = List<Advice>()
   for leaf in 0..poses.size {
     for turn in 0..360 by 15 {
@@ -91,7 +101,8 @@ fn slow_advice(plot: Plot, poses: List<Pose>) -> Advice? {
 
   now = day.run(plot, poses).score.total
   for tried in [moves, trades] {
-    best = tried.filter(it => it.total > now).min_by(it => {
+    free = tried.filter(it => not it.leaves.any(leaf => pinned.has(leaf)))
+    best = free.filter(it => it.total > now).min_by(it => {
       pose = it.poses[it.leaves[0]]
       (-it.total, it.leaves, pose.turn, pose.tilt)
     })
@@ -132,4 +143,12 @@ test "a trade is the slow model's too" {
   set_time_limit(120s)
   (plot, poses) = (levels.plot_for(:sprout, 1), posed([(285, 0), (180, -15), (105, 0), (0, 15)]))
   expect advice(plot, poses) == slow_advice(plot, poses)
+}
+
+test "whichever leaves are pinned, the hint is the slow model's among the rest" {
+  set_time_limit(120s)
+  plot = levels.plot_for(:sprout, 1)
+  poses = each(seedling.huddle(4), posed([(285, 0), (180, -15), (105, 0), (0, 15)]))
+  pinned = Set.of(each<List<Int>>([0], [1], [2], [0, 1, 3], [0, 1, 2, 3]))
+  expect advice(plot, poses, pinned: pinned) == slow_advice(plot, poses, pinned: pinned)
 }

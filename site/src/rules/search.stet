@@ -7,6 +7,7 @@ import random
 import ./beam { Beam, ray_count }
 import ./leaf { Leaf, Pose, max_tilt }
 import ./light { Hit }
+import ./pins { Pins }
 import ./plot { Plot }
 import ./spiral
 import ./sun { first_hour, hour_count }
@@ -138,13 +139,19 @@ fn Cover.best_of(self, options: [Choice]) -> Int {
 // What a hint can ask for.
 pub type Change = move(leaf: Size, pose: Pose) | trade(lower: Size, upper: Size)
 
-// The move that catches the most, if that's more than now, or else the trade that does.
-pub fn best_change(plot: Plot, poses: [Pose]) -> Change? {
+// The move that catches the most, if that's more than now, or else the trade that does. Pinned
+// leaves aren't tried.
+pub fn best_change(plot: Plot, poses: [Pose], pinned: Pins) -> Change? {
   claim if result is some(:trade(lower, upper)) { lower < upper }
+  claim match result {
+    some(:move(leaf, _)) => not pinned.has(leaf)
+    some(:trade(lower, upper)) => not pinned.has(lower) and not pinned.has(upper)
+    none => true
+  }
 
   skies = skies_over(plot)
-  if best_move(skies, plot.leaves, poses) is some(move) { return move }
-  best_trade(skies, plot.leaves, poses)
+  if best_move(skies, plot.leaves, poses, pinned) is some(move) { return move }
+  best_trade(skies, plot.leaves, poses, pinned)
 }
 
 // The rays that each leaf reaches as it stands, and what they cover together.
@@ -156,10 +163,11 @@ fn survey(skies: [Sky], leaves: [Leaf], poses: [Pose]) -> (List<List<u32>>, Cove
 }
 
 // Here and below, a change has to beat all those before it, so the order of the loops settles ties.
-fn best_move(skies: [Sky], leaves: [Leaf], poses: [Pose]) -> Change? {
+fn best_move(skies: [Sky], leaves: [Leaf], poses: [Pose], pinned: Pins) -> Change? {
   (reached, cover) = survey(skies, leaves, poses)
   var best: Change? = none, most = cover.total
   for leaf, rays in reached {
+    if pinned.has(leaf) { continue }
     var others = copy cover
     others.remove(rays)
     for pose in poses_to_try(step) {
@@ -171,11 +179,12 @@ fn best_move(skies: [Sky], leaves: [Leaf], poses: [Pose]) -> Change? {
   best
 }
 
-fn best_trade(skies: [Sky], leaves: [Leaf], poses: [Pose]) -> Change? {
+fn best_trade(skies: [Sky], leaves: [Leaf], poses: [Pose], pinned: Pins) -> Change? {
   (reached, cover) = survey(skies, leaves, poses)
   var best: Change? = none, most = cover.total
   for lower in 0..leaves.size {
     for upper in lower + 1..leaves.size {
+      if pinned.has(lower) or pinned.has(upper) { continue }
       var traded = copy cover
       for (leaf, pose) in [(lower, poses[upper]), (upper, poses[lower])] {
         traded.remove(reached[leaf])

@@ -37,6 +37,6 @@ test "of trades that tie, the one with the lowest first leaf wins, and then the 
   (large, small) = (plot.leaves[0], plot.leaves[3])
   (flat, steep) = (Pose { turn: 0 }, Pose { turn: 180, tilt: 45 })
   skies = skies_over(plot)
-  expect best_trade(skies, [large, small, small], [steep, flat, flat]) == :trade(0, 1)
-  expect best_trade(skies, [small, small, large], [flat, flat, steep]) == :trade(0, 2)
+  expect best_trade(skies, [large, small, small], [steep, flat, flat], Set()) == :trade(0, 1)
+  expect best_trade(skies, [small, small, large], [flat, flat, steep], Set()) == :trade(0, 2)
 }
