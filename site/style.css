@@ -303,6 +303,8 @@ body { background: var(--paper) }
 
 .leaf-controls header { display: flex; align-items: center; gap: 2px }
 .leaf-controls h3 { margin: 0 8px 0 0; font: bold 1.1rem var(--font-heading) }
+#pin { flex: none; gap: 3px; margin-right: 6px; padding-inline: 6px }
+#pin[aria-pressed="true"] { background: var(--primary); color: var(--primary-foreground) }
 .leaf-controls header p { flex: 1; margin: 0; color: var(--muted-foreground); font-size: 0.85rem }
 .slider {
   display: grid;

@@ -33,6 +33,38 @@ pub fn arrange(tab: BrowserTab, poses: [Pose]) {
 // The selected leaf, its turn and its tilt.
 pub fn readings(tab: BrowserTab) -> List<Text> { tab.texts(css(".leaf-controls h3, .reading")) }
 
+// Each leaf's pose as the sliders give it, from the lowest up. The same leaf is selected afterward.
+pub fn poses_shown(tab: BrowserTab) -> List<Pose> {
+  var poses = List.filled(tab.count(css(".scene .leaf")), Pose { turn: 0 })
+  for _ in 0..poses.size {
+    (turn, tilt) = (number_in(tab.value("Turn")), number_in(tab.value("Tilt")))
+    poses[selected_leaf(tab) - 1] = Pose { turn, tilt }
+    tab.press("w")
+  }
+
+  poses
+}
+
+fn number_in(text: Str) -> Int { text.to_int() else panic("it isn't a number") }
+
+// This counts from 1.
+pub fn selected_leaf(tab: BrowserTab) -> Int { number_in(readings(tab)[0].replace("Leaf ", "")) }
+
+// Selects a leaf, counting from 1, and pins or unpins it.
+pub fn toggle_pin(tab: BrowserTab, leaf: Int) {
+  tab.click("Select leaf {leaf}")
+  tab.click("Pin")
+}
+
+// Selects a leaf, counting from 1, and poses it with the sliders.
+pub fn set_leaf(tab: BrowserTab, leaf: Int, turn: Int, tilt: Int) {
+  tab.click("Select leaf {leaf}")
+  tab.type("Turn", "{turn}")
+  tab.type("Tilt", "{tilt}")
+}
+
+pub fn is_pin_pressed(tab: BrowserTab) -> Bool { tab.attribute("Pin", "aria-pressed") == "true" }
+
 // The stars that a plot has in the bar.
 pub fn stars(tab: BrowserTab, plot: Str) -> Int { tab.count(css("nav [aria-label='{plot}'] .won")) }
 

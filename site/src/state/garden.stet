@@ -2,6 +2,7 @@
 import extra/undo { History }
 import ../rules/leaf { Pose }
 import ../rules/levels { Level }
+import ../rules/pins { Pins, arrange, toggled }
 import ../rules/plot { Plot }
 import ../rules/seedling
 import ./saved
@@ -13,8 +14,11 @@ pub data Snapshot { plot: Plot, poses: List<Pose> }
 // The arrangement in the middle of a drag. It becomes one step of the history when the drag ends.
 data Draft { start: Snapshot, poses: List<Pose> }
 
-// This tab's moves in one plot, and how they left it.
-data Trail { history: History<List<Pose>>, end: Snapshot }
+// What a step of Undo brings back.
+data Version { poses: List<Pose>, pinned: Pins }
+
+// This tab's moves and pinnings in one plot, and how they left it.
+data Trail { history: History<Version>, end: Snapshot, pinned: Pins }
 
 pub var level = saved.last_level
 pub var opened: List<Level> = [saved.last_level]
@@ -38,18 +42,22 @@ live snapshot = Snapshot { plot: @plot, poses: @settled }
 live tried = if @draft?.start == @snapshot { @draft?.poses } else { none }
 pub live poses = @tried else @settled
 
-live history = if @trails.get(@level) is some(trail) and trail.end == @snapshot {
-  trail.history
+live trail = if @trails.get(@level) is some(kept) and kept.end == @snapshot {
+  kept
 } else {
-  History<List<Pose>>.new()
+  Trail { history: History<Version>.new(), end: @snapshot, pinned: Set() }
 }
+
+pub live pinned = @trail.pinned
+pub live is_selected_pinned = @pinned.has(@selected)
+live version = Version { poses: @settled, pinned: @pinned }
 
 pub live record = saved.record(@level)
 pub live help = saved.help(@level)
 
 pub live is_trying = @tried is not none
-pub live can_undo = @history.can_undo() or @poses != @settled
-pub live can_redo = @history.can_redo() and @poses == @settled
+pub live can_undo = @trail.history.can_undo() or @poses != @settled
+pub live can_redo = @trail.history.can_redo() and @poses == @settled
 
 pub fn open(chosen: Level) {
   settle()
@@ -67,11 +75,16 @@ pub fn select(leaf: Int) {
   @selections += 1
 }
 
+// Every move starts here, which is what keeps pinned leaves still.
+fn try_poses(wanted: [Pose]) {
+  @draft = Draft { start: @snapshot, poses: arrange(@pinned, @settled, wanted) }
+}
+
 // Moves the selected leaf for now, until `settle` or `abandon`.
 pub fn try_pose(pose: Pose) {
-  var moved = @poses
+  var moved = copy @poses
   moved[@selected] = pose
-  @draft = Draft { start: @snapshot, poses: moved }
+  try_poses(moved)
 }
 
 pub fn abandon() { @draft = none }
@@ -79,15 +92,26 @@ pub fn abandon() { @draft = none }
 pub fn settle() {
   moved = copy @poses
   @draft = none
-  if moved == @settled { return }
-  var steps = copy @history
-  steps.record(@settled)
-  save(moved, steps)
+  if moved != @settled { step_to(Version { poses: moved, pinned: @pinned }) }
 }
 
-fn save(moved: List<Pose>, take steps: History<List<Pose>>) {
-  @trails[@level] = Trail { history: steps, end: Snapshot { plot: @plot, poses: moved } }
-  saved.set_arrangement(@level, moved)
+pub fn toggle_pin() {
+  settle()
+  step_to(Version { poses: @settled, pinned: toggled(@pinned, @selected) })
+}
+
+fn step_to(next: Version) {
+  var steps = copy @trail.history
+  steps.record(@version)
+  save(next, steps)
+}
+
+fn save(next: Version, take steps: History<Version>) {
+  end = Snapshot { plot: @plot, poses: next.poses }
+  @trails[@level] = Trail { history: steps, end, pinned: next.pinned }
+
+  // Pins aren't saved, and a seedling that has only been pinned is still untouched.
+  if next.poses != @settled { saved.set_arrangement(@level, next.poses) }
 }
 
 pub fn nudge(turn: Int = 0, tilt: Int = 0) {
@@ -95,9 +119,9 @@ pub fn nudge(turn: Int = 0, tilt: Int = 0) {
   settle()
 }
 
-pub fn rearrange(take all: List<Pose>) {
+pub fn rearrange(all: [Pose]) {
   settle()
-  @draft = Draft { start: @snapshot, poses: all }
+  try_poses(all)
   settle()
 }
 
@@ -105,12 +129,12 @@ pub fn start_over() { rearrange(seedling.huddle(@plot.leaves.size)) }
 
 pub fn undo() {
   settle()
-  var restored = copy @settled, steps = copy @history
+  var restored = copy @version, steps = copy @trail.history
   if steps.undo(edit restored) { save(restored, steps) }
 }
 
 pub fn redo() {
   settle()
-  var restored = copy @settled, steps = copy @history
+  var restored = copy @version, steps = copy @trail.history
   if steps.redo(edit restored) { save(restored, steps) }
 }

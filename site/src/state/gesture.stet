@@ -44,7 +44,11 @@ pub fn begin(event: PointerEvent) {
     :ground => :walking
   }
 
-  if motion != :walking { garden.try_pose(pose) }
+  if motion != :walking {
+    if garden.is_selected_pinned { return }
+    garden.try_pose(pose)
+  }
+
   @grip = Grip {
     pointer: event.id,
     motion,

@@ -17,7 +17,7 @@ live now = Snapshot { plot: garden.plot, poses: garden.poses }
 
 // This scores a whole day, so it's kept apart from the poses of a move that's under way.
 live standing: Standing? = match @reached {
-  :named(given) | :placed(given) => given.standing(garden.plot, garden.settled)
+  :named(given) | :placed(given) => given.standing(garden.plot, garden.settled, pinned: garden.pinned)
   else => none
 }
 
@@ -80,11 +80,11 @@ pub fn take_step() {
 
 task search {
   run while @stage == :searching
-  restart on @reached_at
+  restart on @reached_at, garden.pinned
 
-  (plot, poses) = (garden.plot, garden.poses)
-  from_worker = await worker.run(() => hint.find(plot, poses))
-  answer = from_worker else hint.find(plot, poses)
+  (plot, poses, pinned) = (garden.plot, garden.poses, garden.pinned)
+  from_worker = await worker.run(() => hint.find(plot, poses, pinned: pinned))
+  answer = from_worker else hint.find(plot, poses, pinned: pinned)
 
   // It isn't counted until it can be seen.
   await until shown.can_edit

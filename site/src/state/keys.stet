@@ -16,6 +16,7 @@ pub type Move =
   | turn(Int)
   | tilt(Int)
   | select(Int)
+  | pin
   | hour(Int)
   | walk(Int)
   | run
@@ -35,6 +36,7 @@ pub const in_picture: List<Command<Move>> = [
 pub const anywhere: List<Command<Move>> = [
   Command { id: :select(1), label: "Select the next leaf up", keys: "w" },
   Command { id: :select(-1), label: "Select the next leaf down", keys: "s" },
+  Command { id: :pin, label: "Pin or unpin the leaf", keys: "p" },
   Command { id: :hour(-1), label: "An hour earlier", keys: "a" },
   Command { id: :hour(1), label: "An hour later", keys: "d" },
   Command { id: :walk(stride), label: "Walk around to the left", keys: "q" },
@@ -62,6 +64,7 @@ pub fn press(event: KeyEvent, commands: [Command<Move>]) {
     _ if not shown.can_edit => return
     :turn(degrees) => garden.nudge(turn: degrees)
     :tilt(degrees) => garden.nudge(tilt: degrees)
+    :pin => if not event.repeat { garden.toggle_pin() }
     :undo => garden.undo()
     :redo => garden.redo()
   }

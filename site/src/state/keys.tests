@@ -46,6 +46,7 @@ test "the help lists the keys, and closes" {
   tab.click("How to play")
   expect tab.is_visible("Turn the leaf clockwise")
   expect tab.is_visible("Get a hint, or take its next step")
+  expect tab.is_visible("Pin or unpin the leaf")
   tab.press("escape")
   expect not tab.is_visible("Turn the leaf clockwise")
 }

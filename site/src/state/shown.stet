@@ -1,6 +1,7 @@
 // The plant that the page shows, and the light that it's known to have caught.
 import ../picture/tint
 import ../rules/day { Day, Loss }
+import ../rules/pins { Pins }
 import ./garden
 import ./rivals
 import ./trial
@@ -28,6 +29,7 @@ task leave_answer {
 
 pub live plant = if @rival is none { Plant.yours } else { @chosen }
 pub live poses = @rival?.poses else garden.poses
+pub live pinned: Pins = if @rival is none { garden.pinned } else { Set() }
 pub live day = if @rival is none { trial.current?.day } else { @rival }
 pub live score = if @rival is none { trial.score } else { @rival?.score }
 pub live is_outdated = @rival is none and trial.is_outdated

@@ -1,4 +1,4 @@
-// The sliders for the selected leaf.
+// The pin and the sliders for the selected leaf.
 import icons { Icon }
 import ../rules/leaf { max_tilt }
 import ../state/garden
@@ -16,6 +16,15 @@ pub view LeafControls() {
   <section class="leaf-controls" class.outdated={shown.is_outdated} aria-label="Selected leaf">
     <header>
       <h3>"Leaf {garden.selected + 1}"</h3>
+      <button
+        id="pin"
+        class="small"
+        aria-pressed={shown.pinned.has(garden.selected)}
+        disabled={not shown.can_edit}
+        on.click={garden.toggle_pin()}
+      >
+        <Icon name={icons.pin}/>"Pin"
+      </button>
       <p>
         "{@leaf.outline.name}, {(@leaf.area() / 100.0).to_fixed(0)} cm², {(@leaf.height / 10.0).to_fixed(0)} cm up"
       </p>
@@ -76,7 +85,7 @@ view Slider(
       aria-valuetext={reading}
       min={low}
       max={high}
-      disabled={not shown.can_edit}
+      disabled={not shown.can_edit or garden.is_selected_pinned}
       value={degrees}
       on.input={on.slide(value)}
       on.change={garden.settle()}

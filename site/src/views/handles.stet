@@ -1,6 +1,7 @@
 // What marks the selected leaf. It's drawn over everything, so that a buried leaf can be moved too.
 import ../picture/camera { Camera, Point, ring }
 import ../rules/leaf { Placed }
+import ../state/garden
 import ../state/gesture
 
 pub view Handles(placed: Placed, eye: Camera) {
@@ -16,15 +17,19 @@ pub view Handles(placed: Placed, eye: Camera) {
   <g class="handles" aria-hidden="true">
     <path class="orbit" d={eye.shape(ring(@tip.x.hypot(@tip.y), @tip.z))}/>
     <path class="selection" d={eye.shape(placed.blade().corners)}/>
-    <g class="knobs" transform="translate({@knobs.text()})">
-      <g class="knob turn" transform="translate(-16 0)" on.pointerdown={gesture.press(:turn_knob)}>
-        <circle r="15"/>
-        <path d="M7 2A7.3 7.3 0 1 1 6 -4M7 -9V-3H1"/>
-      </g>
-      <g class="knob tilt" transform="translate(16 0)" on.pointerdown={gesture.press(:tilt_knob)}>
-        <circle r="15"/>
-        <path d="M0 -8V8M-4 -4L0 -8L4 -4M-4 4L0 8L4 4"/>
-      </g>
+    if not garden.is_selected_pinned { <Knobs at={@knobs}/> }
+  </g>
+}
+
+view Knobs(at: Point) {
+  <g class="knobs" transform="translate({at.text()})">
+    <g class="knob turn" transform="translate(-16 0)" on.pointerdown={gesture.press(:turn_knob)}>
+      <circle r="15"/>
+      <path d="M7 2A7.3 7.3 0 1 1 6 -4M7 -9V-3H1"/>
+    </g>
+    <g class="knob tilt" transform="translate(16 0)" on.pointerdown={gesture.press(:tilt_knob)}>
+      <circle r="15"/>
+      <path d="M0 -8V8M-4 -4L0 -8L4 -4M-4 4L0 8L4 4"/>
     </g>
   </g>
 }

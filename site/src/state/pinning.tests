@@ -1,0 +1,88 @@
+import test_tabs { BrowserTab, css, open_tab }
+import ../helpers {
+  Unmeasured, arrange, is_pin_pressed, posed, poses_shown, readings, run_day, set_leaf, start_day,
+  stars, toggle_pin, top, wait_for_goal,
+}
+import ../views/layout { Layout }
+
+with test_tabs, Layout = Unmeasured {}
+
+test "Start over leaves a pinned leaf, and Undo unpins it before it takes back its move" {
+  set_time_limit(120s)
+  tab = open_tab("/")
+  set_leaf(tab, 2, 90, 0)
+  tab.click("Pin")
+  set_leaf(tab, 3, 180, 0)
+  tab.click("Select leaf 2")
+  for _ in 0..2 {
+    tab.click("Start over")
+    expect poses_shown(tab) == posed([(290, 0), (90, 0), (40, 0), (315, 0)]) and is_pin_pressed(tab)
+  }
+
+  for (button, second, third, is_pinned) in [
+    ("Undo", 90, 180, true),
+    ("Undo", 90, 40, true),
+    ("Undo", 90, 40, false),
+    ("Undo", 345, 40, false),
+    ("Redo", 90, 40, false),
+    ("Redo", 90, 40, true),
+  ] {
+    tab.click(button)
+    expect poses_shown(tab) == posed([(290, 0), (second, 0), (third, 0), (315, 0)])
+    expect is_pin_pressed(tab) == is_pinned and tab.is_disabled("Undo") == (second == 345)
+  }
+}
+
+test "the spiral is shown whole, but starting from it sets only the free leaves" {
+  set_time_limit(120s)
+  tab = open_tab("/")
+  wait_for_goal(tab)
+  set_leaf(tab, 3, 170, -10)
+  tab.click("Pin")
+  tab.click("Spiral")
+  expect poses_shown(tab) == posed([(300, 0), (78, 0), (215, 0), (353, 0)])
+  expect tab.texts(css(".totals td"))[1] == "4,270"
+  expect tab.is_disabled("Pin") and not is_pin_pressed(tab)
+  tab.press("p")
+  tab.click("Start from this spiral")
+  expect poses_shown(tab) == posed([(300, 0), (78, 0), (170, -10), (353, 0)])
+
+  start_day(tab)
+  tab.press("p")
+  expect tab.is_disabled("Pin") and is_pin_pressed(tab)
+  tab.click("Skip to evening")
+  expect tab.texts(css(".total strong")) == ["4,407"] and stars(tab, "First Leaves") == 1
+  expect tab.texts(css(".mark"))[1] == "Goal 4,442" and is_pin_pressed(tab)
+}
+
+test "Go back to it sets only the free leaves, and the best day stays as it was" {
+  set_time_limit(120s)
+  tab = open_tab("/")
+  arrange(tab, top)
+  run_day(tab)
+  tab.click("Start over")
+  toggle_pin(tab, 4)
+  tab.click("Go back to it")
+  expect poses_shown(tab) == posed([(150, 0), (255, -15), (45, 15), (315, 0)])
+  run_day(tab)
+  expect tab.texts(css(".total strong")) == ["4,506"] and tab.is_visible("Your best is 4,527.")
+  tab.click("Pin")
+  tab.click("Go back to it")
+  expect poses_shown(tab) == top
+}
+
+test "P pins once if it's held, and what a pin stops is no step of Undo and leaves Redo" {
+  set_time_limit(120s)
+  tab = open_tab("/")
+  tab.type("Turn", "90")
+  tab.focus("The garden")
+  tab.key_down("p")
+  tab.key_repeat("p")
+  tab.key_up("p")
+  for key in ["p", "control+z", "left", "up"] { tab.press(key) }
+  tab.click("Start over")
+  expect is_pin_pressed(tab) and readings(tab) == ["Leaf 1", "90° E", "flat"]
+  expect tab.is_enabled("Redo")
+  tab.click("Undo")
+  expect not is_pin_pressed(tab) and readings(tab) == ["Leaf 1", "90° E", "flat"]
+}
