@@ -57,7 +57,7 @@ Two rules always hold.
 
 **"Pin", or P, pins or unpins the selected leaf.** Any number may be pinned.
 
-- A pinned leaf has a small pin by its number in all four views, and in its row of the table, where a screen reader says so too. In the picture, a leaf that's nearer the eye covers the pin as it does the number.
+- A pinned leaf has a small pin by its number in all four views, and in its row of the table, where a screen reader says so too. Its number and pin are drawn over the other leaves, so that none hides them, and a press on them selects it.
 - Pinning is off while a day plays or another plant is shown, and other plants show no pins.
 - A pinned leaf can still be selected. Its sliders are off, its knobs are hidden, and drags and arrow keys don't move it. A slider that had the focus has it again once it's back on, unless you've put it elsewhere.
 - Whatever else arranges leaves, such as "Start over", "Start from this spiral" or "Go back to it", sets only the free ones. If that moves nothing, it's no step of Undo.

@@ -134,10 +134,14 @@ body { background: var(--paper) }
 .ground-shadows .of-stem { stroke: #1d2a33 }
 
 .leaf { cursor: grab }
+.leaf.pinned, .pinned-tag { cursor: pointer }
 .leaf:hover .blade { stroke: #fff; stroke-width: 2 }
 .shade, .rays, .stem, .bud, .orbit, .selection, .outline { pointer-events: none }
 .tag circle { fill: #173a1d; opacity: 0.8 }
 .tag text { fill: #fff; font-size: 11px; font-weight: 600 }
+.pinned-tag circle { opacity: 1 }
+.tag .pin circle { fill: #fff; stroke: #173a1d }
+.tag .pin svg { width: 12px; height: 12px; color: #b3261e; fill: currentColor }
 .orbit { fill: none; stroke: #fff; stroke-width: 1.5; stroke-dasharray: 2 7 }
 .selection { fill: none; stroke: #fff; stroke-width: 2.5 }
 .outline { fill: none; stroke-dasharray: 7 7 }
@@ -342,6 +346,9 @@ body { background: var(--paper) }
 .ledger .totals td { position: sticky; bottom: 0; z-index: 1; background: var(--background) }
 .ledger table :is(td, th) { height: 27px; padding-block: 0; white-space: nowrap }
 .ledger .row-link { display: flex; align-items: center; gap: 6px; min-height: 0; padding: 0 }
+.leaf-name { display: flex; align-items: center; gap: 4px }
+.leaf-name .pin { display: flex; color: light-dark(#b3261e, #ff8a80) }
+.leaf-name svg { width: 14px; height: 14px; fill: currentColor }
 .ledger th:first-child { text-align: start }
 .ledger th:first-child button { flex-direction: row; justify-content: start }
 .ledger small { color: var(--muted-foreground) }

@@ -65,6 +65,14 @@ pub fn set_leaf(tab: BrowserTab, leaf: Int, turn: Int, tilt: Int) {
 
 pub fn is_pin_pressed(tab: BrowserTab) -> Bool { tab.attribute("Pin", "aria-pressed") == "true" }
 
+// The leaves that have a pin in the picture, counting from 1. The table has to agree.
+pub fn pins_shown(tab: BrowserTab) -> List<Int> {
+  leaves = List.filled_by(tab.count(css(".scene .leaf")), i => i + 1)
+  drawn = leaves.filter(leaf => tab.count(css("[data-pinned='{leaf}'] .pin")) == 1)
+  expect drawn == leaves.filter(leaf => tab.count(css("[aria-label='Select leaf {leaf}'] + .pin")) == 1)
+  drawn
+}
+
 // The stars that a plot has in the bar.
 pub fn stars(tab: BrowserTab, plot: Str) -> Int { tab.count(css("nav [aria-label='{plot}'] .won")) }
 

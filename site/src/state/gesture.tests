@@ -1,5 +1,5 @@
 import test_tabs { BrowserTab, css, open_tab }
-import ../helpers { arrange, blade, readings }
+import ../helpers { arrange, blade, pins_shown, readings }
 import ../rules/levels
 import ../rules/outline { Spot }
 
@@ -93,6 +93,69 @@ test "a key in the middle of a drag ends it, and no other leaf follows the point
   tab.point_at(scene, 200.0, 0.0)
   tab.pointer_up()
   expect readings(tab) == [leaf, turn, "flat"]
+}
+
+test "a drag selects a pinned leaf, and moves neither it nor the view, and nor do the arrows" {
+  set_time_limit(120s)
+  tab = open_tab("/")
+  tab.click("Next leaf up")
+  tab.type("Turn", "90")
+  tab.click("Pin")
+  tab.click("Next leaf down")
+  is_by_blade = each(false, true)
+  if is_by_blade { tab.click("Above") }
+  before = blade(tab, 2)
+  if is_by_blade { tab.point_at(scene, -110.0, -15.0) } else { tab.hover(css(".pinned-tag text")) }
+  expect tab.count(css("[data-leaf='2']:hover")) == if is_by_blade { 1 } else { 0 }
+  tab.pointer_down()
+  tab.point_at(scene, 200.0, 100.0)
+  expect blade(tab, 2) == before
+  tab.pointer_up()
+  for key in ["right", "up"] { tab.press_in("The garden", key) }
+  expect readings(tab) == ["Leaf 2", "90° E", "flat"] and blade(tab, 2) == before
+}
+
+// Leaf 3 lies over leaf 2's number in the first two views.
+test "no leaf hides a pin, in any view" {
+  set_time_limit(120s)
+  tab = open_tab("/")
+  tab.click("Next leaf up")
+  tab.type("Turn", "90")
+  tab.click("Pin")
+  for viewpoint in ["Garden", "Close", "Above", "Sun's eye"] {
+    tab.click(viewpoint)
+    tab.hover(css(".scene .pin"))
+    expect tab.count(css(".scene .pin:hover")) == 1
+  }
+}
+
+test "a drag of a knob ends as usual, though a pin has taken the knob away" {
+  set_time_limit(120s)
+  tab = open_from_above()
+  tab.hover(css(".knob.tilt"))
+  tab.pointer_down()
+  tab.point_at(scene, 0.0, -200.0)
+  tab.press("p")
+  tab.point_at(scene, 0.0, 200.0)
+  tab.pointer_up()
+  expect readings(tab) == ["Leaf 1", "290° W", "45° up"] and tab.count(css(".dragging")) == 0
+}
+
+test "pinning in the middle of a drag finishes the move, and Escape doesn't take it back" {
+  set_time_limit(120s)
+  tab = open_from_above()
+  tab.point_at(scene, 0.0, -120.0)
+  tab.pointer_down()
+  tab.point_at(scene, -200.0, 0.0)
+  tab.press("p")
+  tab.point_at(scene, 200.0, 0.0)
+  if each(false, true) { tab.press("escape") }
+  tab.pointer_up()
+  expect readings(tab) == ["Leaf 2", "90° E", "flat"] and pins_shown(tab) == [2]
+  tab.click("Undo")
+  expect readings(tab)[1] == "90° E" and pins_shown(tab).is_empty()
+  tab.click("Undo")
+  expect readings(tab)[1] == "180° S"
 }
 
 // Poses the top leaf, which is selected, and drags a spot on it to where a turn would take that.

@@ -1,11 +1,48 @@
 import test_tabs { BrowserTab, css, open_tab }
 import ../helpers {
-  Unmeasured, arrange, is_pin_pressed, posed, poses_shown, readings, run_day, set_leaf, start_day,
-  stars, toggle_pin, top, wait_for_goal,
+  Unmeasured, arrange, column, fills, see_answer, is_pin_pressed, pins_shown, posed, poses_shown,
+  readings, run_day, set_leaf, start_day, stars, toggle_pin, top, wait_for_goal,
 }
 import ../views/layout { Layout }
 
 with test_tabs, Layout = Unmeasured {}
+
+test "a pinned leaf has a pin in each view and in its row, no knobs, and its sliders are off" {
+  set_time_limit(120s)
+  tab = open_tab("/")
+  set_leaf(tab, 2, 90, 0)
+  expect pins_shown(tab).is_empty() and tab.count(css(".knob")) == 2
+  tab.click("Pin")
+  for viewpoint in ["Garden", "Close", "Above", "Sun's eye"] {
+    tab.click(viewpoint)
+    expect pins_shown(tab) == [2] and tab.count(css(".knob")) == 0
+  }
+
+  expect tab.is_disabled("Turn") and tab.is_disabled("Tilt")
+  expect tab.name_of(css(".ledger .pin")) == "Pinned"
+  expect tab.attribute("Select leaf 2", "aria-description") == "Pinned"
+  expect tab.attribute("Select leaf 1", "aria-description") is none
+  tab.click("Select leaf 1")
+  expect tab.is_enabled("Turn") and tab.count(css(".knob")) == 2 and not is_pin_pressed(tab)
+  see_answer(tab)
+  expect pins_shown(tab).is_empty() and tab.is_disabled("Pin")
+}
+
+test "a pinned leaf catches light as before, and pins leave a day's figures and tints current" {
+  set_time_limit(120s)
+  tab = open_tab("/")
+  set_leaf(tab, 2, 90, 0)
+  tab.click("Pin")
+  untinted = fills(tab)
+  run_day(tab)
+  expect column(tab, 2)[2] == 575 and tab.is_visible("Your best is 3,967.")
+  tinted = fills(tab)
+  tab.press("p")
+  expect pins_shown(tab).is_empty() and tab.count(css(".outdated")) == 0
+  expect fills(tab) == tinted and tinted != untinted
+  tab.type("Turn", "100")
+  expect readings(tab) == ["Leaf 2", "100° E", "flat"] and tab.count(css(".outdated")) > 0
+}
 
 test "Start over leaves a pinned leaf, and Undo unpins it before it takes back its move" {
   set_time_limit(120s)
@@ -42,14 +79,14 @@ test "the spiral is shown whole, but starting from it sets only the free leaves"
   tab.click("Spiral")
   expect poses_shown(tab) == posed([(300, 0), (78, 0), (215, 0), (353, 0)])
   expect tab.texts(css(".totals td"))[1] == "4,270"
-  expect tab.is_disabled("Pin") and not is_pin_pressed(tab)
+  expect tab.is_disabled("Pin") and not is_pin_pressed(tab) and pins_shown(tab).is_empty()
   tab.press("p")
   tab.click("Start from this spiral")
   expect poses_shown(tab) == posed([(300, 0), (78, 0), (170, -10), (353, 0)])
 
   start_day(tab)
   tab.press("p")
-  expect tab.is_disabled("Pin") and is_pin_pressed(tab)
+  expect tab.is_disabled("Pin") and is_pin_pressed(tab) and pins_shown(tab) == [3]
   tab.click("Skip to evening")
   expect tab.texts(css(".total strong")) == ["4,407"] and stars(tab, "First Leaves") == 1
   expect tab.texts(css(".mark"))[1] == "Goal 4,442" and is_pin_pressed(tab)

@@ -34,6 +34,22 @@ test "a slide is one step to undo, however far it goes" {
   expect readings(tab)[1] == "0° N" and tab.is_disabled("Redo")
 }
 
+test "pinning in the middle of a slide finishes it, and the thumb goes no further" {
+  set_time_limit(120s)
+  tab = open_tab("/")
+  tab.point_at("Turn", 150.0, 8.0)
+  tab.pointer_down()
+  tab.point_at("Turn", 0.0, 8.0)
+  tab.press("p")
+  tab.point_at(css(".thief"), 200.0, 8.0)
+  tab.pointer_up()
+  expect readings(tab)[1] == "0° N" and tab.value("Turn") == "0" and tab.is_disabled("Turn")
+  tab.click("Undo")
+  expect readings(tab)[1] == "0° N" and tab.is_enabled("Turn")
+  tab.click("Undo")
+  expect readings(tab)[1] == "290° W" and tab.is_disabled("Undo")
+}
+
 test "starting over can be undone, and doing it twice is one step" {
   tab = open_tab("/")
   tab.type("Turn", "90")

@@ -1,5 +1,6 @@
 // Each leaf's light, and where the rest of it went.
 import fields
+import icons { Icon }
 import extra/data_table
 import ../picture/tint
 import ../state/garden
@@ -66,17 +67,24 @@ view Cell(line: Line, field: Text) {
 view LeafButton(index: Int) {
   leaf = garden.plot.leaves.get(index) else return
   color = shown.tints?.get(index) else tint.untinted
+  is_pinned = shown.pinned.has(index)
 
-  <button
-    class="plain row-link"
-    aria-label="Select leaf {index + 1}"
-    aria-current={index == garden.selected}
-    on.click={garden.select(index)}
-  >
-    <span class="swatch" style.background-color="{color}"></span>
-    "{index + 1} "
-    <small>{leaf.outline.name}</small>
-  </button>
+  <div class="leaf-name">
+    <button
+      class="plain row-link"
+      aria-label="Select leaf {index + 1}"
+      aria-description={if is_pinned { "Pinned" } else { none }}
+      aria-current={index == garden.selected}
+      on.click={garden.select(index)}
+    >
+      <span class="swatch" style.background-color="{color}"></span>
+      "{index + 1} "
+      <small>{leaf.outline.name}</small>
+    </button>
+    if is_pinned {
+      <span class="pin" role="img" aria-label="Pinned"><Icon name={icons.pin}/></span>
+    }
+  </div>
 }
 
 view Totals() {

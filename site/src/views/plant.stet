@@ -1,4 +1,5 @@
 // The seedling.
+import icons { Icon }
 import ../picture/camera { Camera }
 import ../picture/layers
 import ../picture/tint
@@ -55,20 +56,50 @@ view Leaf(index: Int, placed: Placed, shade: List<List<Vector>>, camera: Camera)
     tint.untinted
   }
 
-  live tag = camera.project(placed.point_at(Spot { along: 0.7, across: 0.0 }))
-
-  <g class="leaf" data-leaf={index + 1} on.pointerdown={gesture.press(:blade(index))}>
+  <g
+    class="leaf"
+    class.pinned={shown.pinned.has(index)}
+    data-leaf={index + 1}
+    on.pointerdown={gesture.press(:blade(index))}
+  >
     <Blade placed={placed} camera={camera} color={@color}/>
     <clipPath id="blade-{index}"><path d={@edge}/></clipPath>
     <path class="shade" clip-path="url(#blade-{index})" d={camera.shapes(shade)}/>
 
     // Rays are only sampled on the hour, so they wouldn't match the shadows of a moving sun.
     if not trial.is_running { <path class="rays" d={camera.dots(sky.landings[index])}/> }
-    <g class="tag" transform="translate({@tag.text()})">
-      <circle r="9"/>
-      <text>"{index + 1}"</text>
-    </g>
+    <Tag index={index} placed={placed} camera={camera}/>
   </g>
+}
+
+view Tag(index: Int, placed: Placed, camera: Camera, has_pin: Bool = false) {
+  live at = camera.project(placed.point_at(Spot { along: 0.7, across: 0.0 }))
+
+  <g class="tag" transform="translate({@at.text()})">
+    <circle r="9"/>
+    <text>"{index + 1}"</text>
+    if has_pin {
+      <g class="pin">
+        <circle cx="13" cy="-8" r="8"/>
+        <Icon name={icons.pin} x="7" y="-14" width="12" height="12"/>
+      </g>
+    }
+  </g>
+}
+
+// Each pinned leaf's number and pin, to draw over the plant, where no other leaf can hide them.
+pub view PinnedTags(leaves: List<Placed>, camera: Camera) {
+  for index, placed in leaves key index {
+    if not shown.pinned.has(index) { continue }
+    <g
+      class="pinned-tag"
+      aria-hidden="true"
+      data-pinned={index + 1}
+      on.pointerdown={gesture.press(:blade(index))}
+    >
+      <Tag index={index} placed={placed} camera={camera} has_pin={true}/>
+    </g>
+  }
 }
 
 view Stem(leaves: List<Placed>, index: Int, camera: Camera) {

@@ -10,10 +10,10 @@ import ../state/shown
 import ../state/sky
 import ../state/viewpoint
 import ./ground { Ground, GroundShadows }
-import ./handles { Handles }
+import ./handles { Knobs, Selection }
 import ./hint_outlines { HintOutlines }
 import ./overlay { Overlay }
-import ./plant { Plant }
+import ./plant { PinnedTags, Plant }
 import ./scenery { Scenery }
 import ./sun { Sun, SunPath }
 
@@ -63,7 +63,13 @@ pub view Scene() {
         clip-path={if @has_sun { "url(#around-sun)" } else { "none" }}
       />
       if hints.visible is :placed(hint) { <HintOutlines hint={hint} eye={@eye}/> }
-      if shown.can_edit { <Handles placed={@leaves[garden.selected]} eye={@eye}/> }
+      if shown.can_edit {
+        <Selection placed={@leaves[garden.selected]} eye={@eye}/>
+      }
+      <PinnedTags leaves={@leaves} camera={@eye}/>
+      if shown.can_edit and not garden.is_selected_pinned {
+        <Knobs placed={@leaves[garden.selected]} eye={@eye}/>
+      }
     </svg>
     <Overlay/>
   </div>
