@@ -18,7 +18,7 @@ data Draft { start: Snapshot, poses: List<Pose> }
 data Version { poses: List<Pose>, pinned: Pins }
 
 // This tab's moves and pinnings in one plot, and how they left it.
-data Trail { history: History<Version>, end: Snapshot, pinned: Pins }
+data Trail { history: History<Version>, end: Snapshot, pinned: Pins, has_had_pins: Bool = false }
 
 pub var level = saved.last_level
 pub var opened: List<Level> = [saved.last_level]
@@ -36,7 +36,11 @@ pub live plot = levels.plot_for(@level, saved.wild_seed)
 // The leaf that the sliders and the keys move. Past the top leaf comes the bottom one again.
 pub live selected = @chosen_leaf.floor_mod(@plot.leaves.size)
 
-pub live settled = saved.arrangement(@level) else seedling.huddle(@plot.leaves.size)
+fn poses_in(place: Level, grown: Plot) -> List<Pose> {
+  saved.arrangement(place) else seedling.huddle(grown.leaves.size)
+}
+
+pub live settled = poses_in(@level, @plot)
 live snapshot = Snapshot { plot: @plot, poses: @settled }
 
 live tried = if @draft?.start == @snapshot { @draft?.poses } else { none }
@@ -51,6 +55,19 @@ live trail = if @trails.get(@level) is some(kept) and kept.end == @snapshot {
 pub live pinned = @trail.pinned
 pub live is_selected_pinned = @pinned.has(@selected)
 live version = Version { poses: @settled, pinned: @pinned }
+
+fn has_lost_its_pins(place: Level, kept: Trail) -> Bool {
+  if not kept.has_had_pins { return false }
+  grown = levels.plot_for(place, saved.wild_seed)
+  kept.end != Snapshot { plot: grown, poses: poses_in(place, grown) }
+}
+
+// A trail counts again if another tab puts the leaves back, but pins that have gone stay gone.
+task forget_pins {
+  run while @trails.any((place, kept) => has_lost_its_pins(place, kept))
+
+  @trails.retain((place, kept) => not has_lost_its_pins(place, kept))
+}
 
 pub live record = saved.record(@level)
 pub live help = saved.help(@level)
@@ -108,7 +125,8 @@ fn step_to(next: Version) {
 
 fn save(next: Version, take steps: History<Version>) {
   end = Snapshot { plot: @plot, poses: next.poses }
-  @trails[@level] = Trail { history: steps, end, pinned: next.pinned }
+  has_had_pins = @trail.has_had_pins or not next.pinned.is_empty()
+  @trails[@level] = Trail { history: steps, end, pinned: next.pinned, has_had_pins }
 
   // Pins aren't saved, and a seedling that has only been pinned is still untouched.
   if next.poses != @settled { saved.set_arrangement(@level, next.poses) }

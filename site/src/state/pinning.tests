@@ -1,8 +1,11 @@
-import test_tabs { BrowserTab, css, open_tab }
+import json
+import test_tabs { BrowserTab, css, open_tab, wait }
 import ../helpers {
   Unmeasured, arrange, column, fills, see_answer, is_pin_pressed, pins_shown, posed, poses_shown,
   readings, run_day, set_leaf, start_day, stars, toggle_pin, top, wait_for_goal,
 }
+import ../rules/leaf { Pose }
+import ../rules/progress { Progress }
 import ../views/layout { Layout }
 
 with test_tabs, Layout = Unmeasured {}
@@ -122,4 +125,70 @@ test "P pins once if it's held, and what a pin stops is no step of Undo and leav
   expect tab.is_enabled("Redo")
   tab.click("Undo")
   expect not is_pin_pressed(tab) and readings(tab) == ["Leaf 1", "90° E", "flat"]
+}
+
+test "pins belong to one plot in one tab, and go when another tab moves a leaf or at a reload" {
+  set_time_limit(120s)
+  tab = open_tab("/")
+  tab.click("Pin")
+  expect tab.stored(:local, "progress") is none
+  tab.click("Open Bed")
+  expect pins_shown(tab).is_empty() and tab.is_disabled("Undo")
+  tab.click("First Leaves")
+  other = open_tab("/")
+  expect pins_shown(other).is_empty()
+
+  // None of this moves a leaf in First Leaves.
+  toggle_pin(other, 2)
+  run_day(other)
+  other.click("Open Bed")
+  other.press_in("The garden", "right")
+  other.click("First Leaves")
+  wait(100ms)
+  expect pins_shown(tab) == [1]
+
+  set_leaf(other, 1, 100, 0)
+  wait(100ms)
+  expect readings(tab) == ["Leaf 1", "100° E", "flat"] and pins_shown(tab).is_empty()
+  expect pins_shown(other) == [2]
+  tab.click("Pin")
+  expect pins_shown(tab) == [1]
+  tab.reload()
+  expect readings(tab) == ["Leaf 1", "100° E", "flat"] and pins_shown(tab).is_empty()
+}
+
+test "pins that have gone don't come back when another tab undoes its move, even by Undo" {
+  set_time_limit(120s)
+  (tab, other) = (open_tab("/"), open_tab("/"))
+  for _ in 0..each(1, 2) { tab.click("Pin") }
+  tab.click(each("First Leaves", "Open Bed"))
+  other.press_in("The garden", "right")
+  wait(100ms)
+  other.click("Undo")
+  wait(100ms)
+  tab.click("First Leaves")
+  expect readings(tab)[1] == "290° W" and pins_shown(tab).is_empty() and tab.is_disabled("Undo")
+}
+
+test "a tab that missed another's move loses its pins as it shows that move" {
+  set_time_limit(120s)
+  tab = open_tab("/")
+  var worked = Progress {}
+  worked.arrangements["sprout"] = List.filled(4, Pose { turn: 77 })
+  tab.store(:local, "progress", json.encode(worked), is_heard: false)
+  for key in ["p", "w", "right"] { tab.press_in("The garden", key) }
+  expect poses_shown(tab) == List.filled(4, Pose { turn: 77 }) and pins_shown(tab).is_empty()
+}
+
+test "pins alone don't make sowing ask, and the new seedling has none" {
+  set_time_limit(120s)
+  tab = open_tab("/")
+  tab.click("Wild Patch")
+  for button in ["Pin", "Undo", "Redo", "Start over"] { tab.click(button) }
+  expect pins_shown(tab) == [1]
+  sower = if each(false, true) { open_tab("/") } else { tab }
+  sower.click("Sow another")
+  wait(100ms)
+  expect not sower.is_visible("Dig up this seedling?")
+  expect pins_shown(tab).is_empty() and tab.is_disabled("Undo")
 }
