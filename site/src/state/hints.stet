@@ -1,13 +1,14 @@
 // The hint that the player has asked for, and how much of it has been given away.
 import worker
 import ../rules/hint { Hint, Standing }
+import ../rules/pins { Pins }
 import ../rules/progress { Help }
 import ./garden { Snapshot }
 import ./saved
 import ./shown
 
 // A hint's leaves are `named` first, and then `placed`.
-pub type Stage = idle | searching | stuck | named(Hint) | placed(Hint) | found
+pub type Stage = idle | searching | stuck(untried: Pins) | named(Hint) | placed(Hint) | found
 
 // The last stage that was reached, and how the plot stood then.
 var reached = Stage.idle
@@ -17,7 +18,8 @@ live now = Snapshot { plot: garden.plot, poses: garden.poses }
 
 // This scores a whole day, so it's kept apart from the poses of a move that's under way.
 live standing: Standing? = match @reached {
-  :named(given) | :placed(given) => given.standing(garden.plot, garden.settled, pinned: garden.pinned)
+  :named(given) | :placed(given) =>
+    given.standing(garden.plot, garden.settled, pinned: garden.pinned)
   else => none
 }
 
@@ -29,6 +31,7 @@ pub live stage: Stage = match @reached {
     some(:found) => :found
     else => :idle
   }
+  :stuck(untried) if not garden.pinned.has_all(untried) => :idle
   else => if @reached_at == @now { @reached } else { :idle }
 }
 
@@ -91,7 +94,7 @@ task search {
   saved.catch_up()
   if @stage != :searching { return }
 
-  given = answer else return reach(:stuck)
+  given = answer else return reach(:stuck(pinned))
   saved.add_help(garden.level, saved.wild_seed, Help { hints: 1 })
   garden.select(given.leaves[0])
   reach(:named(given))

@@ -2,8 +2,8 @@ import json
 import random
 import test_tabs { BrowserTab, css, open_tab, wait }
 import ../helpers {
-  Unmeasured, arrange, hint_words, posed, readings, run_day, see_answer, start_day, take_hint, top,
-  wait_for_goal, wait_for_hint,
+  Unmeasured, arrange, hint_words, posed, readings, run_day, see_answer, start_day, take_hint,
+  toggle_pin, top, wait_for_goal, wait_for_hint,
 }
 import ../rules/day
 import ../rules/leaf { Pose }
@@ -311,6 +311,93 @@ test "a hint that comes in the middle of a day waits for evening, and doesn't co
   wait_for_hint(tab)
   expect hint_words(tab) == [first_hint] and stored(tab).help(:sprout).hints == 1
   expect tab.is_visible("Your best is 3,546.")
+}
+
+test "a hint works around a pinned leaf, and keeps its promise" {
+  set_time_limit(120s)
+  tab = open_tab("/")
+  toggle_pin(tab, 2)
+  take_hint(tab)
+  promise = promised(tab) else panic("there's no hint")
+  expect readings(tab)[0] != "Leaf 2" and 3546 < promise < 4103
+  for step in ["Show me", "Move it"] { tab.click(step) }
+  run_day(tab)
+  expect plant(tab)[1] == untouched[1]
+  expect tab.is_visible("Your best is {promise.with_commas()}, with 1 hint.")
+}
+
+test "pinning a hint's own leaf ends it for good, and other pins leave it alone" {
+  set_time_limit(120s)
+  tab = open_tab("/")
+  for _ in 0..2 { toggle_pin(tab, 2) }
+  take_hint(tab)
+  tab.click("Show me")
+  for _ in 0..2 {
+    toggle_pin(tab, 3)
+    expect hint_words(tab)[0] == first_hint and offered(tab) == "Move it"
+  }
+
+  if each(false, true) {
+    toggle_pin(tab, 2)
+  } else {
+    for _ in 0..3 { tab.click("Undo") }
+  }
+
+  expect has_no_hint(tab)
+  toggle_pin(tab, 2)
+  expect has_no_hint(tab) and plant(tab) == untouched and stored(tab).help(:sprout).hints == 1
+}
+
+test "half of a trade can be done and pinned, and Move it does the rest" {
+  set_time_limit(120s)
+  tab = open_tab("/")
+  arrange(tab, needs_a_trade)
+  take_hint(tab)
+  arrange(tab, posed([(180, -15)]))
+  toggle_pin(tab, 1)
+  for step in ["Show me", "Move it"] { tab.click(step) }
+  expect plant(tab) == posed([(180, -15), (285, 0), (105, 0), (0, 15)])
+}
+
+test "a leaf that's pinned in a place as good as the hint's has been found" {
+  set_time_limit(120s)
+  tab = open_tab("/")
+  take_hint(tab)
+  tab.type("Turn", "155")
+  tab.type("Tilt", "-10")
+  for _ in 0..2 {
+    tab.press("p")
+    expect hint_words(tab) == ["You found it."]
+  }
+}
+
+test "when pins leave nothing that helps, the page says so until one of them is unpinned" {
+  set_time_limit(120s)
+  tab = open_tab("/")
+  for leaf in 1..=4 { toggle_pin(tab, leaf) }
+  take_hint(tab)
+  expect hint_words(tab)
+    == ["No single move or trade helps. Try a fresh start.", "Pinned leaves weren't tried."]
+  expect stored(tab).help_taken.is_empty()
+  for _ in 0..2 {
+    tab.click("Pin")
+    expect has_no_hint(tab)
+  }
+}
+
+test "a pin that's set or pulled while the page is looking is allowed for" {
+  set_time_limit(120s)
+  tab = open_tab("/")
+  wait_for_goal(tab)
+  tab.click("Select leaf 2")
+  is_pinning = each(true, false)
+  if not is_pinning { tab.click("Pin") }
+  tab.click("Hint")
+  tab.click("Pin")
+  expect hint_words(tab) == ["Looking for a better place…"]
+  wait_for_hint(tab)
+  expect offered(tab) == "Show me" and (hint_words(tab) == [first_hint]) != is_pinning
+  expect stored(tab).help(:sprout).hints == 1
 }
 
 fn worth(poses: List<Pose>) -> Int { day.run(levels.plot_for(:sprout, 1), poses).score.total }

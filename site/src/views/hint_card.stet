@@ -20,11 +20,14 @@ pub view HintCard() {
       match hints.visible {
         :idle => {}
         :searching => <p class="muted">"Looking for a better place…"</p>
-        :stuck => <p>"No single move or trade helps. Try a fresh start."</p>
+        :stuck(_) => <p>"No single move or trade helps. Try a fresh start."</p>
         :found => <p class="success">"You found it."</p>
         :named(given) | :placed(given) => <p>{words.promise(given)}</p>
       }
       if hints.visible is :placed(given) { <p class="places">{words.places(given)}</p> }
+      if hints.visible is :stuck(untried) and not untried.is_empty() {
+        <p class="places">"Pinned leaves weren't tried."</p>
+      }
     </div>
     if hints.visible == :idle and hints.step == :ask {
       <p class="muted">"Stuck? Hints start from your own plant, and are counted."</p>
