@@ -1,10 +1,21 @@
-// A running day disables or hides some controls, which takes the focus from them. This gives it
-// back afterward, to any that has an id.
+// A running day disables or hides some controls, and a pin disables the sliders, which takes the
+// focus from them. This gives it back afterward, to any that has an id.
+import ./garden
 import ./trial
 
 var parked: Text? = none
 
-pub fn park() { @parked = Window.find("[id]:focus", "id").first()?.0 }
+pub fn park() {
+  if Window.find("[id]:focus", "id").first() is some((id, _)) { @parked = id }
+}
+
+task park_slider {
+  run while garden.is_selected_pinned
+
+  if not Window.find(".slider :focus", "id").is_empty() { park() }
+}
+
+live waits_for_slider = garden.is_selected_pinned and @parked is some("turn" | "tilt")
 
 // A press on bare page puts the focus nowhere, which is still the player's choice.
 task forget {
@@ -15,7 +26,7 @@ task forget {
 }
 
 task give_back {
-  run while not trial.is_running
+  run while not trial.is_running and not @waits_for_slider
 
   id = @parked.take() else return
 

@@ -37,7 +37,9 @@ test "whichever control Tab has reached, it has the focus after a day" {
     tab.press("tab")
   }
 
-  for control in ["Turn", "Tilt", "Hour", "Redo", "Go back to it"] { expect reached.has(control) }
+  for control in ["Pin", "Turn", "Tilt", "Hour", "Redo", "Go back to it"] {
+    expect reached.has(control)
+  }
 }
 
 test "a slider gets the focus back however the day ends, unless the player has put it elsewhere" {
@@ -67,4 +69,28 @@ test "a slider gets the focus back however the day ends, unless the player has p
   tab.press_in(slider, "r")
   tab.click("Open Bed")
   expect tab.is_focused("Open Bed")
+}
+
+test "a slider that a pin turned off has the focus again, unless the player has put it elsewhere" {
+  set_time_limit(120s)
+  slider = each("Turn", "Tilt")
+  tab = open_tab("/")
+  wait_for_goal(tab)
+  tab.focus(slider)
+
+  // Measuring moves the test to Chromium, whose way with a disabled control is what matters here.
+  expect tab.bounding_box(slider).width > 0.0
+  for keys in ["p p", "p control+z", "p r r p", "p w", "s s", "r w r w"] {
+    for key in keys.words() {
+      tab.press(key)
+      wait(50ms)
+    }
+
+    expect tab.is_focused(slider) and tab.is_enabled(slider)
+  }
+
+  tab.press("p")
+  tab.focus("Above")
+  tab.press("p")
+  expect tab.is_focused("Above")
 }
