@@ -347,7 +347,8 @@ body { background: var(--paper) }
 .ledger table :is(td, th) { height: 27px; padding-block: 0; white-space: nowrap }
 .ledger .row-link { display: flex; align-items: center; gap: 6px; min-height: 0; padding: 0 }
 .leaf-name { display: flex; align-items: center; gap: 4px }
-.leaf-name .pin { display: flex; color: light-dark(#b3261e, #ff8a80) }
+/* The pin hangs out of its column, since a phone has no room for a wider table. */
+.leaf-name .pin { display: flex; margin-right: -18px; color: light-dark(#b3261e, #ff8a80) }
 .leaf-name svg { width: 14px; height: 14px; fill: currentColor }
 .ledger th:first-child { text-align: start }
 .ledger th:first-child button { flex-direction: row; justify-content: start }
@@ -385,6 +386,8 @@ body { background: var(--paper) }
   .game > header { column-gap: 6px }
   .game h1 { font-size: 1.2rem }
   .game nav button { padding-inline: 5px; font-size: 0.78rem }
+  /* Beside Pin this may take two lines, which mustn't be taller than the buttons. */
+  .leaf-controls header p { font-size: 0.8rem; line-height: 1 }
   .run { min-width: 10rem }
   .clock { width: 6.5rem }
 }

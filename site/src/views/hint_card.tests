@@ -5,7 +5,7 @@ with test_tabs
 
 fn expect_one_screen(tab: BrowserTab) {
   wait(500ms)
-  for target in [css(".scene"), "Turn", "Tilt", "Run the day", css(".hint")] {
+  for target in [css(".scene"), "Pin", "Turn", "Tilt", "Run the day", css(".hint")] {
     box = tab.bounding_box(target)
     expect box.y >= 0.0 and box.y + box.height <= 800.0
   }
@@ -48,5 +48,17 @@ test "a trade's longer words fit a phone too, though a touch screen has larger c
   take_hint(tab)
   tab.click("Show me")
   expect hint_words(tab)[0].starts_with("Leaves 1 and 2")
+  expect_one_screen(tab)
+}
+
+test "so does the news that pinned leaves weren't tried" {
+  set_time_limit(120s)
+  tab = open_blank_tab()
+  tab.add_touch_screen()
+  tab.visit("/")
+  tab.resize(390, 800)
+  for key in "p w p w p w p h".words() { tab.press(key) }
+  wait_for_hint(tab)
+  expect hint_words(tab)[1] == "Pinned leaves weren't tried."
   expect_one_screen(tab)
 }
