@@ -106,6 +106,12 @@ pub fn see_answer(tab: BrowserTab) {
 // What the hint says, a paragraph at a time.
 pub fn hint_words(tab: BrowserTab) -> List<Text> { tab.texts(css(".hint [role=status] p")) }
 
+// The total in a hint's words, if one is shown.
+pub fn promised(tab: BrowserTab) -> Int? {
+  rest = try (try hint_words(tab).first()).cut_text("could catch ").1
+  rest.cut(' ').0.replace(",", "").to_int()
+}
+
 pub fn wait_for_hint(tab: BrowserTab) {
   expect becomes_true(30s, () => hint_words(tab) != ["Looking for a better place…"])
 }

@@ -2,8 +2,8 @@ import json
 import random
 import test_tabs { BrowserTab, css, open_tab, wait }
 import ../helpers {
-  Unmeasured, arrange, hint_words, posed, readings, run_day, see_answer, start_day, take_hint,
-  toggle_pin, top, wait_for_goal, wait_for_hint,
+  Unmeasured, arrange, hint_words, posed, promised, readings, run_day, see_answer, start_day,
+  take_hint, toggle_pin, top, wait_for_goal, wait_for_hint,
 }
 import ../rules/day
 import ../rules/leaf { Pose }
@@ -401,12 +401,6 @@ test "a pin that's set or pulled while the page is looking is allowed for" {
 }
 
 fn worth(poses: List<Pose>) -> Int { day.run(levels.plot_for(:sprout, 1), poses).score.total }
-
-// The total in a hint's words, if one is shown.
-fn promised(tab: BrowserTab) -> Int? {
-  rest = try (try hint_words(tab).first()).cut_text("could catch ").1
-  rest.cut(' ').0.replace(",", "").to_int()
-}
 
 test "whatever two tabs do, a hint keeps its promise and a best day shows the help before it" {
   set_time_limit(400s)

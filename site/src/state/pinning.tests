@@ -1,10 +1,14 @@
 import json
+import random
 import test_tabs { BrowserTab, css, open_tab, wait }
 import ../helpers {
   Unmeasured, arrange, column, fills, see_answer, is_pin_pressed, pins_shown, posed, poses_shown,
-  readings, run_day, set_leaf, start_day, stars, toggle_pin, top, wait_for_goal,
+  readings, run_day, set_leaf, start_day, stars, toggle_pin, top, wait_for_goal, wait_for_hint,
+  promised, selected_leaf,
 }
+import ../rules/day
 import ../rules/leaf { Pose }
+import ../rules/levels
 import ../rules/progress { Progress }
 import ../views/layout { Layout }
 
@@ -191,4 +195,119 @@ test "pins alone don't make sowing ask, and the new seedling has none" {
   wait(100ms)
   expect not sower.is_visible("Dig up this seedling?")
   expect pins_shown(tab).is_empty() and tab.is_disabled("Undo")
+}
+
+const untouched = posed([(290, 0), (345, 0), (40, 0), (315, 0)])
+const spiral = posed([(300, 0), (78, 0), (215, 0), (353, 0)])
+
+fn saved_plant(tab: BrowserTab) -> List<Pose> {
+  text = tab.stored(:local, "progress") else return untouched
+  json.try_decode<Progress>(text)?.arrangement(:sprout) else untouched
+}
+
+fn worth(poses: List<Pose>) -> Int { day.run(levels.plot_for(:sprout, 1), poses).score.total }
+
+// A plain model of one tab's First Leaves: each state that Undo or Redo can reach, and which it's
+// at.
+data Scene { poses: List<Pose>, pins: List<Int> = [] }
+data Model { scenes: List<Scene>, at: Int = 0 }
+
+fn Model.now(self) -> Scene { @scenes[@at] }
+
+fn Model.step_to(edit self, next: Scene) {
+  if next == @now() { return }
+  @scenes = @scenes[..@at + 1] + [next]
+  @at += 1
+}
+
+fn Model.ask_for(edit self, wanted: [Pose]) {
+  var next = @now()
+  for i, pose in wanted {
+    if not next.pins.has(i + 1) { next.poses[i] = pose }
+  }
+
+  @step_to(next)
+}
+
+fn take_a_step(tab: BrowserTab, edit model: Model, kind: Int) {
+  (leaf, now) = (selected_leaf(tab), model.now())
+  match kind {
+    0..=2 => {
+      tab.press("p")
+      pins = [1, 2, 3, 4].filter(it => now.pins.has(it) != (it == leaf))
+      model.step_to(Scene { ..now, pins })
+    }
+    3 => {
+      tab.press_in("The garden", "right")
+      var wanted = copy now.poses
+      wanted[leaf - 1] = wanted[leaf - 1].moved(turn: 5)
+      model.ask_for(wanted)
+    }
+    4 => {
+      tab.click("Start over")
+      model.ask_for(untouched)
+    }
+    5 => {
+      for button in ["Spiral", "Start from this spiral"] { tab.click(button) }
+      model.ask_for(spiral)
+    }
+    6 | 7 => if model.at > 0 {
+      tab.press("control+z")
+      model.at -= 1
+    }
+    8 => if model.at < model.scenes.size - 1 {
+      tab.press("control+shift+z")
+      model.at += 1
+    }
+    else => if promised(tab) is some(promise) {
+      if tab.is_visible("Show me") { tab.click("Show me") }
+      tab.click("Move it")
+      expect worth(saved_plant(tab)) == promise
+      model.ask_for(saved_plant(tab))
+    } else {
+      tab.click("Hint")
+      wait_for_hint(tab)
+    }
+  }
+}
+
+test "whatever two tabs do, a pinned leaf stays still, Undo follows the model and hints are true" {
+  set_time_limit(400s)
+  var rng = random.new(each(0..4))
+  tabs = [open_tab("/"), open_tab("/")]
+  for tab in tabs { wait_for_goal(tab) }
+  var models = List.filled(2, Model { scenes: [Scene { poses: untouched }] })
+  var who = 0, moves_beside_pins = 0
+  for _ in 0..70 {
+    if rng.below(10) == 0 { who = 1 - who }
+    (tab, before) = (tabs[who], saved_plant(tabs[who]))
+    pins_before = tabs.map(pins_shown)
+
+    // Moves alone are kept for as long as the other tab might put the leaves back.
+    var own = copy models[who]
+    if own.now().poses != before { own = Model { scenes: [Scene { poses: before }] } }
+    at_first = copy own
+    if rng.below(2) == 0 { tab.press("w") }
+    take_a_step(tab, edit own, rng.below(12))
+    if own != at_first { models[who] = own }
+    wait(10ms)
+
+    after = saved_plant(tab)
+    if after != before and models[1 - who].scenes.any(scene => not scene.pins.is_empty()) {
+      models[1 - who] = Model { scenes: [Scene { poses: after }] }
+    }
+
+    expect Scene { poses: after, pins: pins_shown(tab) } == own.now()
+    expect tab.is_enabled("Undo") == (own.at > 0)
+    expect tab.is_enabled("Redo") == (own.at < own.scenes.size - 1)
+    expect pins_shown(tabs[1 - who]) == if after == before { pins_before[1 - who] } else { [] }
+    for leaf in pins_before[who] + pins_shown(tab) { expect after[leaf - 1] == before[leaf - 1] }
+    for either in tabs {
+      if promised(either) is some(promise) { expect promise > worth(after) }
+    }
+
+    if after != before and not pins_before[who].is_empty() { moves_beside_pins += 1 }
+  }
+
+  expect moves_beside_pins > 0
 }
