@@ -93,7 +93,7 @@ Two rules always hold.
 - It ends silently when another leaf moves, by any means or in another tab and even in a drag that's canceled, when the plot is left or dug up, and at a reload.
 - While a day plays or another plant is shown, it's hidden and its steps are off.
 - The page doesn't freeze while it looks, which should take about a second at most with twelve leaves. If any leaf moves or the plot changes meanwhile, the hint is dropped, and isn't counted. A press meanwhile does nothing. A hint that's ready during a day, or while another plant is shown, waits to be seen before it's counted.
-- At 390 by 800, a hint fits on one screen with the picture, Turn, Tilt and "Run the day". The page scrolls as far as it takes to show a hint's words.
+- At 390 by 800, a hint fits on one screen with the picture, "Pin", Turn, Tilt and "Run the day". The page scrolls as far as it takes to show a hint's words.
 
 **Help is counted.**
 
@@ -112,7 +112,8 @@ These hold for every plot and arrangement, whenever the code returns an answer. 
 - **No ray goes missing** (day.stet). Over a day, a leaf's caught, stolen and blocked rays add up to those that were headed for it. Each other leaf is charged just the ones that end on it, which leaves the rest as blocked.
 - **The goal is real** (challenge.stet, spiral.stet). The spiral's and the best arrangement's scores are what that plot's sun gives them, hour by hour, by the same rules as the player's. Each of the spiral's leaves is within half a degree of where steps of 137.5° from the lowest would put it, and all have one tilt. The goal is two thirds of the way between the two scores, and never above the best. Stars are given at just those marks.
 - **Your best day is kept** (progress.stet). A saved record or arrangement is used if, and only if, it has a pose for each leaf. A day becomes the plot's record unless such a record's arrangement really scores at least as much, whatever total was saved, or its wild seedling has been dug up. A record that's scored again keeps its poses and its help, and gets their true total and that total's stars. None of that, nor a move or a sowing, changes another plot's record or arrangement. That the page saves each day as it starts, scores records again when it should, uses the plot's own goal for their stars and shows the result is only tested.
-- **A hint keeps its promise** (hint.stet). A day scores exactly what a hint promises for the plant that it leads to, which differs from yours by one leaf's pose or by a trade. That a new hint beats your plant is checked on every call. After a move, it's still open if, and only if, the plot and the other leaves are as they were and the plant catches less than was promised, so following it gains light. That it's the best move or trade, that ties go as they should, and that none helps when the page says so is only tested. So is that the page shows only an open hint, and that "Move it" gives its plant.
+- **A hint keeps its promise** (hint.stet). A day scores exactly what a hint promises for the plant that it leads to, which differs from yours by one leaf's pose or by a trade, and a new hint names no pinned leaf. That a new hint beats your plant is checked on every call. After a move or a pinning, it's still open if, and only if, the plot and the other leaves are as they were, the plant catches less than was promised, and no leaf is pinned away from where the hint has it. So following it gains light, and no pin is in its way. That it's the best move or trade, that ties go as they should, and that none helps when the page says so is only tested. So is that the page shows only an open hint, and that "Move it" gives its plant.
+- **Arranging leaves spares the pinned ones** (pins.stet). Whatever plant is asked for, each pinned leaf keeps its turn and tilt, and each free one gets what was asked, so with no pins that's the whole plant. Pinning or unpinning a leaf changes no other's pin. That every move on the page is made this way, that Undo, Redo and other tabs never move a leaf that stays pinned, and that the rest of the game is as it was without pins is only tested.
 - **Help is kept** (progress.stet). New help is added to what's saved for its plot, unless its wild seedling has been dug up. A count of hints stops at the largest Int, which only a hand edit could reach. A day that becomes the best gets just the help that's saved then, and later help changes no record. Moves, days and scoring again leave every plot's help alone, and sowing clears only the wild patch's. That the page counts each hint and each look, asks first, and shows a best day's own help is only tested.
 - **Another tab's work is kept** (progress.stet). A move is saved unless its wild seedling has been dug up, or it would replace an arrangement that the player hadn't seen. Sowing digs up only the seedling that the player chose. That the page says truly what the player saw is only tested.
 - **One bad value spoils no other plot** (progress.stet). Every arrangement, record and plot's help that Stet's JSON reader can read by itself is kept, except the wild patch's when its seed can't be read. That the reader can take damaged text apart into those values is only tested.
@@ -121,16 +122,17 @@ These hold for every plot and arrangement, whenever the code returns an answer. 
 
 - The geometry: the sun's path, the rays' spacing, the shapes of leaves, fences and neighbors, and where rays cross them. Hourly scores are compared with a slow model that follows each ray by itself, and the drawn shadows with the rays that are stopped.
 - That a hint is the best move or trade. It's compared with a slow model that runs a whole day for each one.
+- Pins on the page. Random play in two tabs is compared with a plain model of pins and Undo, and checks that no pinned leaf moves and that hints keep their promises.
 - That the search finds good arrangements, and that the spiral gets its best start. The page's best isn't known to be the best there is.
 - The tints, that nothing hides the sun, and that the nearest leaf is the one that shows. Only blades count for that, so a stalk or a length of stem can be painted on the wrong side of a leaf.
 - That nothing panics. Indexes, sums and the number of poses are checked at run time wherever they aren't proved.
-- The page itself: that it gives the rules the open plot, its poses and the hour, that it shows their figures and draws those poses, and its dragging, keys, hints, focus, scrolling, undo, saving and sharing between tabs.
+- The page itself: that it gives the rules the open plot, its poses and the hour, that it shows their figures and draws those poses, and its dragging, keys, pins, hints, focus, scrolling, undo, saving and sharing between tabs.
 
 ## The code
 
 | In site/src | What it has |
 |-|-|
-| rules/ | Leaves, sun, rays, scores, plots, the search, hints and saved progress, with no vars or views |
+| rules/ | Leaves, sun, rays, scores, plots, the search, pins, hints and saved progress, with no vars or views |
 | picture/ | The camera, the order of painting and its holes, shadows and tints, also as plain functions |
 | state/ | The page's vars, and the moves that change them |
 | views/ | The markup, and the scrolling that has to measure it |

@@ -42,6 +42,8 @@ view Rules() {
     "drag the ground to walk around. Move the slider to see where each hour's shadows fall, or "
     "borrow the sun's eye: what it can see, it lights."
   </p>
+  <h3>"Pins"</h3>
+  <p>"Pin a leaf that's in a good place, and drags, hints and Start over will leave it there."</p>
   <h3>"Every ray counts once"</h3>
   <p>
     "The sun sends a grid of rays each hour from 7:00 to 17:00, and fewer when it's low. A ray feeds "
