@@ -139,6 +139,9 @@ pub fn nudge(turn: Int = 0, tilt: Int = 0) {
 
 pub fn rearrange(all: [Pose]) {
   settle()
+
+  // Saving a move that was under way can show that another tab has sown a different seedling.
+  if all.size != @settled.size { return }
   try_poses(all)
   settle()
 }

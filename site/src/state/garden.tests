@@ -1,5 +1,5 @@
 import random
-import test_tabs { open_tab, wait }
+import test_tabs { css, open_tab, wait }
 import ../helpers { Unmeasured, readings }
 import ../views/layout { Layout }
 
@@ -87,4 +87,20 @@ test "neither Undo nor a move that's under way carries over to a seedling that a
   tab.store(:local, "progress", "\{\"wild_seed\":{seed}\}")
   wait(100ms)
   expect readings(tab)[1] == "290° W" and tab.is_disabled("Undo")
+}
+
+// A second finger can press Start over in the middle of a move.
+test "Start over does nothing if finishing a move shows that another tab has sown" {
+  set_time_limit(120s)
+  tab = open_tab("/")
+  tab.click("Wild Patch")
+  tab.hover(css(".knob.tilt"))
+  tab.pointer_down()
+  tab.point_at(css(".scene"), 0.0, -200.0)
+  expect readings(tab)[2] == "45° up"
+  sown = `{"last_level":"wild","wild_seed":2}`
+  tab.store(:local, "progress", sown, is_heard: false)
+  tab.fire_event("Start over", "click")
+  expect tab.count(css(".scene .leaf")) == 10 and tab.is_disabled("Undo")
+  expect not (tab.stored(:local, "progress") else "").contains("turn")
 }
