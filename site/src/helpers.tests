@@ -69,7 +69,8 @@ pub fn is_pin_pressed(tab: BrowserTab) -> Bool { tab.attribute("Pin", "aria-pres
 pub fn pins_shown(tab: BrowserTab) -> List<Int> {
   leaves = List.filled_by(tab.count(css(".scene .leaf")), i => i + 1)
   drawn = leaves.filter(leaf => tab.count(css("[data-pinned='{leaf}'] .pin")) == 1)
-  expect drawn == leaves.filter(leaf => tab.count(css("[aria-label='Select leaf {leaf}'] + .pin")) == 1)
+  expect drawn
+    == leaves.filter(leaf => tab.count(css("[aria-label='Select leaf {leaf}'] + .pin")) == 1)
   drawn
 }
 
