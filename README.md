@@ -106,17 +106,31 @@ Two rules always hold.
 
 These hold for every plot and arrangement, whenever the code returns an answer. The claims are in site/src/rules.
 
+They're about the game's rules, and not the page. That the page uses each rule at the right time, gives it the right facts and shows its answer is only tested. So is writing to the browser's storage, so "saved" below means put into the progress that the page then tries to write. If storage is full, the page says so. If two tabs write in the same instant, one's change can be lost.
+
+**Light and scores**
+
 - **The right sun, on the whole plot** (day.stet, plot.stet, beam.stet). Each hour is scored with the rays of that hour and the plot's season. They're tried against every leaf in its own pose, every fence's boards, and every neighbor's leaves and flower, and against nothing else. No ray crosses one surface twice. Where the sun and those shapes are, and finding the places where rays cross them, is only tested.
 - **First leaf only** (light.stet, day.stet). Given those crossings, each ray ends at its nearest one, and nowhere if it has none. A leaf scores exactly the rays that end on it, so no ray feeds two. A dead heat goes to the leaf that's listed first, and to a leaf before a fence or a neighbor. That a seedling lists its leaves from the lowest up is only tested.
-- **The scores add up** (light.stet, day.stet). The leaves' scores sum to the plant's, for an hour, for part of a day and for a whole one. A day's scores are the sums of its eleven hours', leaf by leaf. The running score, which gives the "Yours" total and the table's Caught column, is the sum of the hours up to a given one. It's never above the day's score, and equals it at evening.
-- **No ray goes missing** (day.stet). Over a day, a leaf's caught, stolen and blocked rays add up to those that were headed for it. Each other leaf is charged just the ones that end on it, which leaves the rest as blocked.
-- **The goal is real** (challenge.stet, spiral.stet). The spiral's and the best arrangement's scores are what that plot's sun gives them, hour by hour, by the same rules as the player's. Each of the spiral's leaves is within half a degree of where steps of 137.5° from the lowest would put it, and all have one tilt. The goal is two thirds of the way between the two scores, and never above the best. Stars are given at just those marks.
-- **Your best day is kept** (progress.stet). A saved record or arrangement is used if, and only if, it has a pose for each leaf. A day becomes the plot's record unless such a record's arrangement really scores at least as much, whatever total was saved, or its wild seedling has been dug up. A record that's scored again keeps its poses and its help, and gets their true total and that total's stars. None of that, nor a move or a sowing, changes another plot's record or arrangement. That the page saves each day as it starts, scores records again when it should, uses the plot's own goal for their stars and shows the result is only tested.
-- **A hint keeps its promise** (hint.stet). A day scores exactly what a hint promises for the plant that it leads to, which differs from yours by one leaf's pose or by a trade, and a new hint names no pinned leaf. That a new hint beats your plant is checked on every call. After a move or a pinning, it's still open if, and only if, the plot and the other leaves are as they were, the plant catches less than was promised, and no leaf is pinned away from where the hint has it. So following it gains light, and no pin is in its way. That it's the best move or trade, that ties go as they should, and that none helps when the page says so is only tested. So is that the page shows only an open hint, and that "Move it" gives its plant.
-- **Arranging leaves spares the pinned ones** (pins.stet). Whatever plant is asked for, each pinned leaf keeps its turn and tilt, and each free one gets what was asked, so with no pins that's the whole plant. Pinning or unpinning a leaf changes no other's pin. That every move on the page is made this way, that Undo, Redo and other tabs never move a leaf that stays pinned, and that the rest of the game is as it was without pins is only tested.
-- **Help is kept** (progress.stet). New help is added to what's saved for its plot, unless its wild seedling has been dug up. A count of hints stops at the largest Int, which only a hand edit could reach. A day that becomes the best gets just the help that's saved then, and later help changes no record. Moves, days and scoring again leave every plot's help alone, and sowing clears only the wild patch's. That the page counts each hint and each look, asks first, and shows a best day's own help is only tested.
-- **Another tab's work is kept** (progress.stet). A move is saved unless its wild seedling has been dug up, or it would replace an arrangement that the player hadn't seen. Sowing digs up only the seedling that the player chose. That the page says truly what the player saw is only tested.
-- **One bad value spoils no other plot** (progress.stet). Every arrangement, record and plot's help that Stet's JSON reader can read by itself is kept, except the wild patch's when its seed can't be read. That the reader can take damaged text apart into those values is only tested.
+- **The scores add up** (light.stet, day.stet). The leaves' scores sum to the plant's, for an hour, for part of a day and for a whole one. A day's scores are the sums of its eleven hours', leaf by leaf. While a day plays, its running score is the sum of the hours so far. That's never above the day's score, and equals it at evening.
+- **No ray goes missing** (day.stet). Over a day, a leaf's caught, stolen and blocked rays add up to those that were headed for it. A ray counts as stolen by the other leaf that it ends on, and the rest of those lost count as blocked.
+- **The goal is real** (challenge.stet, spiral.stet). The spiral and the page's best are scored under the plot's own sun, by the same rules as your plant. The spiral's leaves have one tilt, and each is within half a degree of where steps of 137.5° from the lowest would put it. The goal is two thirds of the way from the spiral's score to the best, and never above the best. Stars are given at just those marks.
+
+**Hints and pins**
+
+- **A hint keeps its promise** (hint.stet). It moves one leaf or trades two, and a day then scores exactly what it promised. A new hint names no pinned leaf. That it beats your plant is checked on every call. That it's the best move or trade, that ties go as they should, and that none helps when the page says so is only tested.
+- **A hint ends when it should** (hint.stet). It stays open just as long as the plot and the other leaves are as they were, your plant catches less than was promised, and no leaf is pinned away from where the hint would put it. So following an open hint gains light, and no pin is in its way.
+- **Arranging leaves spares the pinned ones** (pins.stet). Whatever plant is asked for, each pinned leaf keeps its turn and tilt, and each free one gets what was asked. Pinning or unpinning a leaf changes no other's pin. That Undo, Redo and other tabs never move a leaf that stays pinned, and that a player with no pins gets the same game as before, is only tested.
+
+**Saved progress** (progress.stet)
+
+A move, a day or help isn't saved for a wild seedling that another tab has dug up. Otherwise:
+
+- **Your best day is kept.** A day becomes the plot's best unless the saved best really scores at least as much, whatever total was saved with it. A best day that's scored again keeps its poses and its help, and gets its true total and stars. A saved best day or arrangement counts if, and only if, it has a pose for each leaf.
+- **Help is kept.** New help is added to what's saved for its plot, and only digging up the wild seedling clears any. A new best day gets just the help that's saved then, and later help doesn't change it. A count of hints stops at the largest Int, which only a hand edit could reach.
+- **A tab doesn't replace work that it hasn't seen.** A move is saved unless it would replace an arrangement that the player hadn't seen. Sowing digs up only the seedling that the player chose.
+- **Plots are kept apart.** Nothing that's done in one plot changes another's arrangement, best day or help.
+- **One bad value spoils no other plot.** As long as the saved text can be taken apart into its values, every arrangement, best day and plot's help that can be read by itself is kept. The wild patch's go if its seed can't be read. Taking the text apart is only tested, and text that's cut short loses everything.
 
 ## What's only tested
 
