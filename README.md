@@ -129,7 +129,7 @@ A move, a day or help isn't saved for a wild seedling that another tab has dug u
 - **Your best day is kept.** A day becomes the plot's best unless the saved best really scores at least as much, whatever total was saved with it. A best day that's scored again keeps its poses and its help, and gets its true total and stars. A saved best day or arrangement counts if, and only if, it has a pose for each leaf.
 - **Help is kept.** New help is added to what's saved for its plot, and only digging up the wild seedling clears any. A new best day gets just the help that's saved then, and later help doesn't change it. A count of hints stops at the largest Int, which only a hand edit could reach.
 - **A tab doesn't replace work that it hasn't seen.** A move is saved unless it would replace an arrangement that the player hadn't seen. Sowing digs up only the seedling that the player chose.
-- **Plots are kept apart.** Nothing that's done in one plot changes another's arrangement, best day or help.
+- **Plots are kept apart.** A move, a day, help, scoring again or sowing in one plot never changes another's arrangement, best day or help.
 - **One bad value spoils no other plot.** As long as the saved text can be taken apart into its values, every arrangement, best day and plot's help that can be read by itself is kept. The wild patch's go if its seed can't be read. Taking the text apart is only tested, and text that's cut short loses everything.
 
 ## What's only tested
