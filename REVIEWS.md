@@ -47,3 +47,41 @@ Each starts with nothing saved. Poses are turn/tilt, and the window is 1280 by 9
 - **Saved text that's cut short loses every plot's progress without a word.** README.md says that the page starts afresh. The old text stays in the browser as `progress.unread`, but nothing offers it.
 - **A record whose stars can't be read is dropped,** poses and all, as with `"stars":9`, though stars are never believed anyway. It takes a hand edit.
 - **The table's Blocked column is nearly all out of view** in Crowded Corner at 360 by 640 and 1024 by 768, until it's scrolled sideways. The table was as wide before pins.
+
+## 2027-01-09, at 512baf9 (a second look, at the same code)
+
+Two more small bugs, both in the controls. I saw no wrong score, goal or hint. I didn't try the four bugs above again.
+
+I tried the built page in Chromium. Phones were emulated, and touches were sent through its debugging protocol.
+
+- A ray tracer outside Stet, which copies the shapes and the rays' grid, but works out the sun and the crossings in another way. It matched every leaf's Caught, Stolen and Blocked exactly for 120 plants, in the seven plots and eight wild ones. Those included leaves that are stacked, crossed or fully tilted, and each plot's spiral and best.
+- Hints, followed from an untouched plant until none helped, in all eight plots. All 116, of which 7 were trades, were the best that the tracer could find, and each spiral was the best of its 84 starts.
+- Sun's eye against the tracer, at every hour in eight plots with fences or neighbors. It never showed a part of a leaf that they shade.
+- Double clicks, a held Enter, the order of Tab, the focus in a sorted table through a day, drags that end outside the picture, and where the ↕ knob lands at five screen sizes.
+- Blocked storage, storage that another tab clears, a search script that fails to load, going offline, a processor six times slower, and dark mode. Sixty rounds of moves, days and hints showed no leak.
+
+### Bugs, worst first
+
+Each starts with nothing saved, in First Leaves. Poses are turn/tilt.
+
+**1. On a phone, a swipe to scroll the page moves a leaf if it starts on a slider.**
+
+- Input: at 390 by 800, run a day. Put a finger on the middle of the Turn slider's track, away from its thumb, and swipe 180 px straight up to reach the table.
+- Right: the page scrolls, and leaf 1 stays at 290/0. The player only scrolled, and the picture doesn't scroll, so the controls under it are where a thumb has to go.
+- Seen: the page scrolls, and leaf 1 jumps to 180/0. The day's figures go out of date, and the move is saved, so it's still there after a reload. Tilt does the same, and a hint for another leaf ends without a word. A bare slider in Chromium also jumps, but here that changes saved work.
+
+**2. In the Close view, a leaf's knobs can leave the picture.**
+
+- Input: at 1280 by 900, choose Close, set leaf 1's Turn to 340, drag its ↕ knob 120 px down, and let go.
+- Right: the knob is still there to drag back up. README.md and the help say to tilt a leaf by it, and only a pin should hide it.
+- Seen: the leaf is at 340/-45, and both knobs are out of sight below the picture, as they are from 25° down. Leaf 4's ↕ knob goes off the top at 150/45. At 390 by 800, leaf 1's is under the "Above" button at 30/-45. The sliders and the keys still work.
+
+### Gaps for the owner to decide
+
+- **A phone on its side is hard to play on.** At 667 by 300 the picture can fill the screen's height, and a swipe on it doesn't scroll, which leaves 11 px of page at each side. The knobs are 14 px wide there. At 844 by 390 the buttons cover the ↕ knob for some poses in all four views, and cover the sun in Above at 11:00.
+- **Sun's eye shows less light than a fence lets through.** The boards' drawn edges narrow the gaps. In an untouched The Alley at 7:00, they cover 18 of the 53 rays' dots.
+- **High contrast loses some of the figures.** With forced colors, the plant's hourly bars, the bars toward each star and the tints' scale are blank, and the selected row's name is dark on dark.
+- **The letter keys do nothing on a Russian layout.** I tried W and Ctrl+Z.
+- **A slow double tap on "Start from this spiral" can start over,** since that button takes its place. It did with 450 ms between taps, and not with 300 ms. With the browser's text at 24 px, the end of "Start over" is also cut off at 390 by 800.
+- **If the search's script stalls, and doesn't fail, there's no goal,** and so no day can be run. The page was still waiting after 20 seconds.
+- **If a mouse button's release never reaches the page, the leaf follows the bare pointer,** and the move isn't saved meanwhile. I left the release out by script, and don't know that a player can.
