@@ -1,9 +1,11 @@
 // Steps and readings that the page tests share.
 import colors { Color }
+import json
 import page { Rect }
-import test_tabs { BrowserTab, becomes_true, css }
+import test_tabs { BrowserTab, becomes_true, css, open_blank_tab }
 import ./picture/camera { Point }
 import ./rules/leaf { Pose }
+import ./rules/progress { Progress }
 import ./views/layout { Layout }
 
 // With this, the page measures nothing, so a test can stay in the simulated browser.
@@ -17,9 +19,26 @@ pub fn posed(angles: [(Int, Int)]) -> List<Pose> {
   angles.map(((turn, tilt)) => Pose { turn, tilt })
 }
 
+// How First Leaves starts.
+pub const untouched = posed([(290, 0), (345, 0), (40, 0), (315, 0)])
+
 // In First Leaves, these score 4,204 for no stars, and 4,527 for three.
 pub const cross = posed([(0, 0), (90, 0), (180, 0), (270, 0)])
 pub const top = posed([(150, 0), (255, -15), (45, 15), (300, 0)])
+
+pub fn open_phone(width: Int = 390, height: Int = 800) -> BrowserTab {
+  tab = open_blank_tab()
+  tab.add_touch_screen()
+  tab.visit("/")
+  tab.resize(width, height)
+  tab
+}
+
+// First Leaves, as it's saved.
+pub fn saved_plant(tab: BrowserTab) -> List<Pose> {
+  text = tab.stored(:local, "progress") else return untouched
+  json.try_decode<Progress>(text)?.arrangement(:sprout) else untouched
+}
 
 // Poses every leaf with the sliders. The lowest has to be selected, and is again afterward.
 pub fn arrange(tab: BrowserTab, poses: [Pose]) {

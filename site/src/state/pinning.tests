@@ -4,7 +4,7 @@ import test_tabs { BrowserTab, css, open_tab, wait }
 import ../helpers {
   Unmeasured, arrange, column, fills, see_answer, is_pin_pressed, pins_shown, posed, poses_shown,
   readings, run_day, set_leaf, start_day, stars, toggle_pin, top, wait_for_goal, wait_for_hint,
-  promised, selected_leaf,
+  promised, saved_plant, selected_leaf, untouched,
 }
 import ../rules/day
 import ../rules/leaf { Pose }
@@ -197,13 +197,7 @@ test "pins alone don't make sowing ask, and the new seedling has none" {
   expect pins_shown(tab).is_empty() and tab.is_disabled("Undo")
 }
 
-const untouched = posed([(290, 0), (345, 0), (40, 0), (315, 0)])
 const spiral = posed([(300, 0), (78, 0), (215, 0), (353, 0)])
-
-fn saved_plant(tab: BrowserTab) -> List<Pose> {
-  text = tab.stored(:local, "progress") else return untouched
-  json.try_decode<Progress>(text)?.arrangement(:sprout) else untouched
-}
 
 fn worth(poses: List<Pose>) -> Int { day.run(levels.plot_for(:sprout, 1), poses).score.total }
 
