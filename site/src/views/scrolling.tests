@@ -1,6 +1,7 @@
-import test_tabs { BrowserTab, css, wait }
+import random
+import test_tabs { BrowserTab, css, open_tab, wait }
 import ../helpers {
-  hint_words, open_phone, posed, readings, run_day, saved_plant, take_hint, untouched,
+  blade, hint_words, open_phone, posed, readings, run_day, saved_plant, take_hint, untouched,
 }
 
 with test_tabs
@@ -55,4 +56,68 @@ test "a finger can drag a slider, and a swipe from one doesn't end a hint for an
   expect saved_plant(tab) == posed([(180, 0), (270, 0), (40, 0), (315, 0)])
   run_day(tab)
   expect tab.texts(css(".total strong")) == ["4,438"]
+}
+
+// All that the page says and has saved, and the lowest leaf's place in the picture.
+fn everything(tab: BrowserTab) -> List<Text> {
+  [tab.screen(), tab.stored(:local, "progress") else "", blade(tab, 1)]
+    + ["Turn", "Tilt", "Hour"].map(slider => tab.value(slider))
+    + ["{tab.is_enabled("Undo")} {tab.is_enabled("Redo")} {tab.count(css(".outdated"))}"]
+}
+
+// Any change would show, since this has a day's figures, a hint for another leaf, and a Redo.
+fn play_a_little(tab: BrowserTab) {
+  tab.press_in("The garden", "right")
+  tab.click("Undo")
+  run_day(tab)
+  take_hint(tab)
+  tab.press("w")
+}
+
+test "wherever a swipe starts and however it slants, nothing changes even while the page scrolls" {
+  set_time_limit(300s)
+  var rng = random.new(1), swipes = 0
+  tab = open_phone()
+  play_a_little(tab)
+  before = everything(tab)
+
+  // A swipe on the picture itself is a drag, and doesn't scroll.
+  controls = css("main :is(input, button)")
+  for place in 0..tab.count(controls) {
+    for direction in [-1.0, 1.0] {
+      tab.scroll_by(css(".timeline"), 0.0, 250.0 - scrolled(tab))
+      wait(100ms)
+      (box, page) = (tab.bounding_boxes(controls)[place], tab.bounding_box(css("html")))
+      (x, y) = (box.x + box.width * (0.1 + 0.8 * rng.float()), box.y + box.height / 2.0)
+      if not (0.0 < y < 800.0) { continue }
+      tab.finger_down(css("html"), x, y - page.y)
+      expect everything(tab) == before
+      tab.finger_move(css("html"), x + 120.0 * (rng.float() - 0.5), y - page.y + 80.0 * direction)
+      tab.finger_up()
+      wait(100ms)
+      expect everything(tab) == before and tab.bounding_box(css("html")).y != page.y
+      swipes += 1
+    }
+  }
+
+  expect swipes >= 20
+}
+
+test "the wheel changes nothing, over a slider or while a knob is held" {
+  set_time_limit(120s)
+  tab = open_tab("/")
+  tab.resize(800, 700)
+  play_a_little(tab)
+  before = everything(tab)
+  target = each("Hour", "Turn", "Tilt", css(".knob.turn"), css(".knob.tilt"))
+  tab.hover(target)
+  (box, start) = (tab.bounding_box(target), scrolled(tab))
+  if target.contains("knob") { tab.pointer_down() }
+  tab.scroll_by(target, 0.0, 60.0)
+  wait(500ms)
+
+  // The hand stirs, by far less than a degree's worth.
+  y = box.y + box.height / 2.0 - tab.bounding_box(css("html")).y
+  tab.point_at(css("html"), box.x + box.width / 2.0 + 0.1, y)
+  expect scrolled(tab) > start and everything(tab) == before
 }
