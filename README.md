@@ -48,6 +48,17 @@ The brief left the rest open, so these are this page's own choices.
 - Each plot has its own Undo, which lasts until the page is reloaded, and no longer. It's off once another tab has moved that plot's leaves or dug it up.
 - A tab that has missed another's moves in a plot drops its own next move there, and shows theirs.
 
+## Drags and scrolling
+
+One rule always holds.
+
+1. Scrolling the page never changes your plant.
+
+**A finger on a slider does nothing until it lifts or slides along it.** That goes for Turn, Tilt and the hour.
+
+- A swipe that scrolls changes no pose, figure, hint or step of Undo. Nor does a touch that only stops a coasting page.
+- Scrolling with a leaf or a knob held, as by the wheel, is no part of that drag.
+
 ## Pins
 
 Two rules always hold.

@@ -13,8 +13,8 @@ pub type Target = blade(Int) | turn_knob | tilt_knob | ground
 // A leaf turns with the pointer, as if both were on a level table at the height where it's held.
 type Motion = turning(level: F64) | tilting | walking
 
-// One pointer's drag, and how things stood when it began.
-data Grip { pointer: Int, motion: Motion, start: Point, pose: Pose, bearing: F64 }
+// One pointer's drag, and how things stood when it began. `corner` is the picture's, in the window.
+data Grip { pointer: Int, motion: Motion, corner: Point, start: Point, pose: Pose, bearing: F64 }
 
 var grip: Grip? = none
 
@@ -25,8 +25,10 @@ pub live is_dragging = @grip is not none
 
 pub fn press(target: Target) { @pressed = target }
 
-fn point_of(event: PointerEvent) -> Point {
-  camera.point_in_picture(Point { x: event.x, y: event.y }, event.width, event.height)
+// A drag is measured from where the picture was at first, so that scrolling is no part of it.
+fn point_of(event: PointerEvent, corner: Point) -> Point {
+  pixels = Point { x: event.client_x, y: event.client_y } - corner
+  camera.point_in_picture(pixels, event.width, event.height)
 }
 
 pub fn begin(event: PointerEvent) {
@@ -34,11 +36,13 @@ pub fn begin(event: PointerEvent) {
   if event.button != 0 or (@grip is some(held) and held.pointer != event.id) { return }
   if target is :blade(leaf) { garden.select(leaf) }
 
+  corner = Point { x: event.client_x - event.x, y: event.client_y - event.y }
+  start = point_of(event, corner)
   pose = garden.poses[garden.selected]
   placed = garden.plot.leaves[garden.selected].placed(pose)
   motion: Motion = match target {
     _ if not shown.can_edit => :walking
-    :blade(_) => :turning(viewpoint.eye.level_on(placed, point_of(event)))
+    :blade(_) => :turning(viewpoint.eye.level_on(placed, start))
     :turn_knob => :turning(placed.tip().z)
     :tilt_knob => :tilting
     :ground => :walking
@@ -49,13 +53,7 @@ pub fn begin(event: PointerEvent) {
     garden.try_pose(pose)
   }
 
-  @grip = Grip {
-    pointer: event.id,
-    motion,
-    start: point_of(event),
-    pose,
-    bearing: viewpoint.bearing,
-  }
+  @grip = Grip { pointer: event.id, motion, corner, start, pose, bearing: viewpoint.bearing }
 }
 
 pub fn follow(event: PointerEvent) {
@@ -64,7 +62,7 @@ pub fn follow(event: PointerEvent) {
   // Something else may have settled the leaf, such as Undo or another finger.
   if event.id != held.pointer or (held.motion != :walking and not garden.is_trying) { return }
 
-  point = point_of(event)
+  point = point_of(event, held.corner)
   match held.motion {
     :turning(level) => {
       swept = viewpoint.eye.bearing_at(point, level) - viewpoint.eye.bearing_at(held.start, level)

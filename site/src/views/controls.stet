@@ -3,6 +3,7 @@ import icons { Icon }
 import ../rules/leaf { max_tilt }
 import ../state/garden
 import ../state/shown
+import ./slider { Slider }
 import ./words
 
 pub view LeafControls() {
@@ -45,7 +46,7 @@ pub view LeafControls() {
         <Icon name={icons.chevron_up}/>
       </button>
     </header>
-    <Slider
+    <AngleSlider
       id="turn"
       label="Turn"
       low={0}
@@ -54,7 +55,7 @@ pub view LeafControls() {
       reading={words.turn(@pose.turn)}
       on.slide={garden.try_pose(@pose.moved(turn: value - @pose.turn))}
     />
-    <Slider
+    <AngleSlider
       id="tilt"
       label="Tilt"
       low={-max_tilt}
@@ -67,7 +68,7 @@ pub view LeafControls() {
   </section>
 }
 
-view Slider(
+view AngleSlider(
   id: Literal,
   label: Str,
   low: Int,
@@ -78,17 +79,17 @@ view Slider(
 ) {
   <div class="slider">
     <span aria-hidden="true">{label}</span>
-    <input
-      type="range"
+    <Slider
       id={id}
       aria-label={label}
       aria-valuetext={reading}
       min={low}
       max={high}
       disabled={not shown.can_edit or garden.is_selected_pinned}
-      value={degrees}
-      on.input={on.slide(value)}
-      on.change={garden.settle()}
+      position={degrees}
+      on.slide={on.slide(value)}
+      on.release={garden.settle()}
+      on.interrupt={garden.abandon()}
     />
     <span class="reading" aria-hidden="true">{reading}</span>
   </div>

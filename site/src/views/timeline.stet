@@ -7,6 +7,7 @@ import ../state/rivals
 import ../state/shown
 import ../state/sky
 import ../state/trial
+import ./slider { Slider }
 import ./words
 
 pub view Timeline() {
@@ -17,15 +18,14 @@ pub view Timeline() {
     </p>
     <div class="hours">
       <Chart/>
-      <input
-        type="range"
+      <Slider
         id="hour"
         aria-label="Hour"
         min={first_hour}
         max={last_hour}
         disabled={trial.is_running}
-        value={Int(sky.hour)}
-        on.input={sky.set_hour(value)}
+        position={Int(sky.hour)}
+        on.slide={sky.set_hour(value)}
       />
       <p class="key" aria-hidden="true">
         <span>"Morning"</span>

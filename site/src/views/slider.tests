@@ -1,0 +1,41 @@
+import test_tabs { css }
+import ../helpers { open_phone, readings }
+
+with test_tabs
+
+test "a finger sets the hour by a tap or a drag, even one that ends where the thumb was" {
+  set_time_limit(120s)
+  tab = open_phone()
+  tab.tap("Hour")
+  expect tab.texts(css(".clock strong")) == ["12:00"]
+  width = tab.bounding_box("Hour").width
+  for (from, to, hour) in [(0.58, 0.5, 12), (0.5, 1.0, 17)] {
+    tab.finger_down("Hour", from * width, 12.0)
+    tab.finger_move("Hour", to * width, 12.0)
+    tab.finger_up()
+    expect tab.texts(css(".clock strong")) == ["{hour}:00"] and tab.value("Hour") == "{hour}"
+  }
+}
+
+test "a touch that stops a coasting page is no tap" {
+  set_time_limit(120s)
+  tab = open_phone()
+  tab.finger_down("Turn", 20.0, 12.0)
+
+  // A test's page never coasts, so this stands in for the touch that a page can't refuse.
+  tab.fire_event("Turn", "touchstart")
+  tab.finger_up()
+  expect readings(tab)[1] == "290° W" and tab.is_disabled("Undo")
+}
+
+test "an interrupted touch puts the leaf back, and the slider's keys still work" {
+  set_time_limit(120s)
+  tab = open_phone()
+  tab.finger_down("Turn", 100.0, 12.0)
+  tab.finger_move("Turn", 0.0, 12.0)
+  expect readings(tab)[1] == "0° N"
+  tab.cancel_touch()
+  expect readings(tab)[1] == "290° W" and tab.value("Turn") == "290" and tab.is_disabled("Undo")
+  tab.press_in("Turn", "right")
+  expect readings(tab)[1] == "291° W"
+}
