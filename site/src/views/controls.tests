@@ -1,5 +1,5 @@
-import test_tabs { css, open_tab }
-import ../helpers { Unmeasured, blade, readings }
+import test_tabs { BrowserTab, css, open_tab }
+import ../helpers { Unmeasured, blade, posed, readings, saved_plant, untouched, wait_for_hint }
 import ./layout { Layout }
 
 with test_tabs, Layout = Unmeasured {}
@@ -48,6 +48,54 @@ test "pinning in the middle of a slide finishes it, and the thumb goes no furthe
   expect readings(tab)[1] == "0° N" and tab.is_enabled("Turn")
   tab.click("Undo")
   expect readings(tab)[1] == "290° W" and tab.is_disabled("Undo")
+}
+
+// Moves the mouse to some pixels past the middle of Turn.
+fn point_along_turn(tab: BrowserTab, pixels: F64) {
+  tab.point_at("Turn", tab.bounding_box("Turn").width / 2.0 + pixels, 8.0)
+}
+
+// Drags Turn to 180, and leaves the button down.
+fn hold_turn(tab: BrowserTab) {
+  point_along_turn(tab, 50.0)
+  tab.pointer_down()
+  point_along_turn(tab, 0.0)
+  expect readings(tab)[1] == "180° S"
+}
+
+test "H or W in the middle of a slide finishes it, and the next leaf waits for a fresh one" {
+  set_time_limit(120s)
+  tab = open_tab("/")
+  tab.resize(1280, 900)
+  hold_turn(tab)
+  tab.press(each("h", "w"))
+  wait_for_hint(tab)
+  point_along_turn(tab, 20.0)
+  expect readings(tab) == ["Leaf 2", "345° N", "flat"] and tab.value("Turn") == "345"
+  tab.pointer_up()
+  expect readings(tab) == ["Leaf 2", "345° N", "flat"] and tab.value("Turn") == "345"
+  expect saved_plant(tab) == posed([(180, 0), (345, 0), (40, 0), (315, 0)])
+  tab.click("Undo")
+  expect saved_plant(tab) == untouched and tab.is_disabled("Undo")
+
+  hold_turn(tab)
+  tab.pointer_up()
+  expect saved_plant(tab) == posed([(290, 0), (180, 0), (40, 0), (315, 0)])
+}
+
+test "Escape or Undo in the middle of a slide puts the leaf back for good" {
+  set_time_limit(120s)
+  tab = open_tab("/")
+  tab.resize(1280, 900)
+  hold_turn(tab)
+  key = each("escape", "control+z")
+  tab.press(key)
+  point_along_turn(tab, 20.0)
+  tab.pointer_up()
+  expect readings(tab) == ["Leaf 1", "290° W", "flat"] and tab.value("Turn") == "290"
+  expect tab.is_disabled("Undo") and tab.is_disabled("Redo") == (key == "escape")
+  tab.press("control+shift+z")
+  expect readings(tab)[1] == if key == "escape" { "290° W" } else { "180° S" }
 }
 
 test "starting over can be undone, and doing it twice is one step" {
