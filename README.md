@@ -50,9 +50,16 @@ The brief left the rest open, so these are this page's own choices.
 
 ## Drags and scrolling
 
-One rule always holds.
+Two rules always hold.
 
-1. Scrolling the page never changes your plant.
+1. A slider's drag moves only the leaf that it began on, and only until that drag ends.
+2. Scrolling the page never changes your plant.
+
+**A leaf's drag ends in the same ways on a slider as in the picture.** After that, the pointer moves no leaf until it's pressed again.
+
+- Escape or an interrupted touch puts the leaf back, and is no step of Undo. Another tab's move in that plot drops the drag too, for good.
+- Letting go finishes the move, as one step of Undo. So does selecting a leaf, pinning, an arrow key, a hint's step, a day, Undo, Redo, or showing another plant or plot. Undo then takes that move back, and Redo restores it.
+- While one pointer is dragging, another can't start a drag in the picture or on Turn or Tilt.
 
 **A finger on a slider does nothing until it lifts or slides along it.** That goes for Turn, Tilt and the hour.
 

@@ -46,6 +46,13 @@ live snapshot = Snapshot { plot: @plot, poses: @settled }
 live tried = if @draft?.start == @snapshot { @draft?.poses } else { none }
 pub live poses = @tried else @settled
 
+// A drag that another tab has ended doesn't go on if that tab puts the leaves back.
+task forget_draft {
+  run while @draft is not none and @tried is none
+
+  @draft = none
+}
+
 live trail = if @trails.get(@level) is some(kept) and kept.end == @snapshot {
   kept
 } else {

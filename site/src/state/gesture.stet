@@ -1,4 +1,4 @@
-// Dragging in the picture, to turn a leaf, to tilt it or to walk around the plant.
+// Dragging, in the picture or on a slider, to turn a leaf, to tilt it or to walk around the plant.
 import ../picture/camera { Point }
 import ../rules/leaf { Pose }
 import ./garden
@@ -9,9 +9,10 @@ const tilt_per_unit = 0.45
 const walk_per_unit = 0.4
 
 pub type Target = blade(Int) | turn_knob | tilt_knob | ground
+pub type Angle = turn | tilt
 
 // A leaf turns with the pointer, as if both were on a level table at the height where it's held.
-type Motion = turning(level: F64) | tilting | walking
+type Motion = turning(level: F64) | tilting | walking | sliding(Angle)
 
 // One pointer's drag, and how things stood when it began. `corner` is the picture's, in the window.
 data Grip { pointer: Int, motion: Motion, corner: Point, start: Point, pose: Pose, bearing: F64 }
@@ -21,7 +22,16 @@ var grip: Grip? = none
 // A press is heard by what's under it, and then by the picture, which knows where it is.
 var pressed = Target.ground
 
-pub live is_dragging = @grip is not none
+// Whatever settles the leaf ends its drag, though the pointer is still down. A key can do that, and
+// so can a hint, another finger or another tab.
+pub live is_dragging = @grip is some(held) and (held.motion == :walking or garden.is_trying)
+
+// The slider that's being dragged.
+pub live sliding: Angle? = if @is_dragging and @grip?.motion is some(:sliding(angle)) {
+  angle
+} else {
+  none
+}
 
 pub fn press(target: Target) { @pressed = target }
 
@@ -31,36 +41,58 @@ fn point_of(event: PointerEvent, corner: Point) -> Point {
   camera.point_in_picture(pixels, event.width, event.height)
 }
 
+fn corner_of(event: PointerEvent) -> Point {
+  Point { x: event.client_x - event.x, y: event.client_y - event.y }
+}
+
+fn can_begin(event: PointerEvent) -> Bool {
+  event.button == 0 and (not @is_dragging or @grip?.pointer == event.id)
+}
+
 pub fn begin(event: PointerEvent) {
   target = replace(edit @pressed, :ground)
-  if event.button != 0 or (@grip is some(held) and held.pointer != event.id) { return }
+  if not can_begin(event) { return }
   if target is :blade(leaf) { garden.select(leaf) }
 
-  corner = Point { x: event.client_x - event.x, y: event.client_y - event.y }
-  start = point_of(event, corner)
-  pose = garden.poses[garden.selected]
-  placed = garden.plot.leaves[garden.selected].placed(pose)
+  placed = garden.plot.leaves[garden.selected].placed(garden.poses[garden.selected])
   motion: Motion = match target {
     _ if not shown.can_edit => :walking
-    :blade(_) => :turning(viewpoint.eye.level_on(placed, start))
+    :blade(_) => :turning(viewpoint.eye.level_on(placed, point_of(event, corner_of(event))))
     :turn_knob => :turning(placed.tip().z)
     :tilt_knob => :tilting
     :ground => :walking
   }
 
+  take_hold(event, motion)
+}
+
+pub fn begin_slide(angle: Angle, event: PointerEvent) {
+  if can_begin(event) and shown.can_edit { take_hold(event, :sliding(angle)) }
+}
+
+fn take_hold(event: PointerEvent, motion: Motion) {
+  pose = garden.poses[garden.selected]
   if motion != :walking {
     if garden.is_selected_pinned { return }
     garden.try_pose(pose)
   }
 
+  corner = corner_of(event)
+  start = point_of(event, corner)
   @grip = Grip { pointer: event.id, motion, corner, start, pose, bearing: viewpoint.bearing }
+}
+
+pub fn try_angle(angle: Angle, degrees: Int) {
+  pose = garden.poses[garden.selected]
+  garden.try_pose(match angle {
+    :turn => pose.moved(turn: degrees - pose.turn)
+    :tilt => pose.moved(tilt: degrees - pose.tilt)
+  })
 }
 
 pub fn follow(event: PointerEvent) {
   held = @grip else return
-
-  // Something else may have settled the leaf, such as Undo or another finger.
-  if event.id != held.pointer or (held.motion != :walking and not garden.is_trying) { return }
+  if event.id != held.pointer or not @is_dragging { return }
 
   point = point_of(event, held.corner)
   match held.motion {
@@ -71,6 +103,7 @@ pub fn follow(event: PointerEvent) {
     :tilting =>
       garden.try_pose(held.pose.moved(tilt: whole((held.start.y - point.y) * tilt_per_unit)))
     :walking => viewpoint.walk_to(held.bearing + (point.x - held.start.x) * walk_per_unit)
+    :sliding(_) => {}
   }
 }
 

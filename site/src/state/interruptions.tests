@@ -56,7 +56,7 @@ fn Drag.begin(self, tab: BrowserTab) {
 // Goes well past the top of the range for 1, and the bottom for -1.
 fn Drag.go(self, tab: BrowserTab, way: F64) {
   (target, x, y) = if @is_on_slider {
-    ("Tilt", 110.0 + 150.0 * way, 8.0)
+    (css(".slider:has(#tilt)"), 150.0 + 150.0 * way, 8.0)
   } else {
     (css(".scene"), 0.0, 30.0 - 280.0 * way)
   }

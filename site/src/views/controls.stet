@@ -2,6 +2,7 @@
 import icons { Icon }
 import ../rules/leaf { max_tilt }
 import ../state/garden
+import ../state/gesture { Angle }
 import ../state/shown
 import ./slider { Slider }
 import ./words
@@ -47,49 +48,43 @@ pub view LeafControls() {
       </button>
     </header>
     <AngleSlider
-      id="turn"
+      angle={:turn}
       label="Turn"
       low={0}
       high={359}
       degrees={@pose.turn}
       reading={words.turn(@pose.turn)}
-      on.slide={garden.try_pose(@pose.moved(turn: value - @pose.turn))}
     />
     <AngleSlider
-      id="tilt"
+      angle={:tilt}
       label="Tilt"
       low={-max_tilt}
       high={max_tilt}
       degrees={@pose.tilt}
       reading={words.tilt(@pose.tilt)}
-      on.slide={garden.try_pose(@pose.moved(tilt: value - @pose.tilt))}
     />
     <p class="thief">{@hint}</p>
   </section>
 }
 
-view AngleSlider(
-  id: Literal,
-  label: Str,
-  low: Int,
-  high: Int,
-  degrees: Int,
-  reading: Str,
-  on.slide: Int,
-) {
+view AngleSlider(angle: Angle, label: Str, low: Int, high: Int, degrees: Int, reading: Str) {
   <div class="slider">
     <span aria-hidden="true">{label}</span>
     <Slider
-      id={id}
+      id={angle.name}
       aria-label={label}
       aria-valuetext={reading}
       min={low}
       max={high}
       disabled={not shown.can_edit or garden.is_selected_pinned}
       position={degrees}
-      on.slide={on.slide(value)}
-      on.release={garden.settle()}
-      on.interrupt={garden.abandon()}
+      can_slide={gesture.sliding == angle}
+      on.set={gesture.try_angle(angle, value)}
+      on.change={garden.settle()}
+      on.grab={gesture.begin_slide(angle, value)}
+      on.slide={gesture.try_angle(angle, value)}
+      on.release={gesture.end(value)}
+      on.interrupt={gesture.interrupt(value)}
     />
     <span class="reading" aria-hidden="true">{reading}</span>
   </div>

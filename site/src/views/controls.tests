@@ -98,6 +98,30 @@ test "Escape or Undo in the middle of a slide puts the leaf back for good" {
   expect readings(tab)[1] == if key == "escape" { "290° W" } else { "180° S" }
 }
 
+test "an arrow key ends a slide too, and goes on working while the button is down" {
+  set_time_limit(120s)
+  tab = open_tab("/")
+  hold_turn(tab)
+  for turn in [181, 182] {
+    tab.press("right")
+    point_along_turn(tab, F64(turn - 150))
+    expect saved_plant(tab)[0].turn == turn and tab.value("Turn") == "{turn}"
+  }
+}
+
+test "a second finger on the other slider does nothing" {
+  set_time_limit(120s)
+  tab = open_tab("/")
+  tab.finger_down("Turn", 100.0, 8.0)
+  tab.finger_move("Turn", 0.0, 8.0)
+  tab.finger_down("Tilt", 20.0, 8.0, finger: 2)
+  tab.finger_up(finger: 2)
+  expect readings(tab) == ["Leaf 1", "0° N", "flat"] and tab.value("Tilt") == "0"
+  tab.press("escape")
+  tab.finger_up()
+  expect saved_plant(tab) == untouched and tab.is_disabled("Undo")
+}
+
 test "starting over can be undone, and doing it twice is one step" {
   tab = open_tab("/")
   tab.type("Turn", "90")

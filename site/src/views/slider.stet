@@ -1,5 +1,6 @@
-// The browser's slider, which jumps to a finger as soon as it lands, even one that has come to
-// scroll the page. This one waits to see what the finger does.
+// The browser's slider follows a pointer until it lets go, whatever has happened meanwhile, and
+// jumps to a finger as soon as it lands, even one that has come to scroll the page. This one waits
+// to see what a finger does, and leaves it to its caller whether a drag still counts.
 import browser
 
 type Touch =
@@ -11,9 +12,30 @@ type Touch =
   | moving
   | canceled
 
-// `on.slide` asks for a value, for now. `on.release` keeps it, and `on.interrupt` takes it back.
-pub view Slider(position: Int, on.slide: Int, on.release, on.interrupt, ...input) {
+// A pointer asks for a value by `on.slide`, between an `on.grab` and an `on.release` or
+// `on.interrupt`, and only while `can_slide`. A key or a screen reader asks by `on.set`.
+pub view Slider(
+  position: Int,
+  can_slide: Bool = true,
+  on.set: Int,
+  on.slide: Int,
+  on.grab: PointerEvent,
+  on.release: PointerEvent,
+  on.interrupt: PointerEvent,
+  ...input,
+) {
   var touch: Touch? = none
+  var is_button_down = false
+
+  // A key has been pressed since the pointer last moved.
+  var is_keyed = false
+
+  // A slider that's turned off in the middle of a drag doesn't hear the button come up.
+  task hear_button {
+    run while @is_button_down
+
+    document.on_pointerup(event => if event.pointer_type != "touch" { @is_button_down = false })
+  }
 
   fn land(handle: EventHandle) {
     // The browser won't let a page refuse a touch while it's scrolling.
@@ -21,7 +43,8 @@ pub view Slider(position: Int, on.slide: Int, on.release, on.interrupt, ...input
   }
 
   fn hear(wanted: Int, handle: EventHandle) {
-    if @touch is some(:moving) | none { return on.slide(wanted) }
+    if @is_keyed or (@touch is none and not @is_button_down) { return on.set(wanted) }
+    if can_slide and @touch is some(:moving) | none { return on.slide(wanted) }
     if @touch is some(:landed(_)) { @touch = :landed(wanted) }
 
     // The browser has moved the thumb already.
@@ -30,23 +53,30 @@ pub view Slider(position: Int, on.slide: Int, on.release, on.interrupt, ...input
     }
   }
 
-  fn lift() {
-    if @touch is some(:landed(some(wanted))) { on.slide(wanted) }
-    on.release()
-  }
-
   <input
     type="range"
     value={position}
     on.input={hear(value, event.handle)}
-    on.change={on.release()}
-    on.pointerup={lift()}
+    on.keydown={@is_keyed = true}
+    on.pointerdown={
+      @is_keyed = false
+      on.grab(event)
+    }
+    on.pointerup={
+      if can_slide and @touch is some(:landed(some(wanted))) { on.slide(wanted) }
+      on.release(event)
+    }
     on.pointercancel={
       if @touch is not none { @touch = :canceled }
-      on.interrupt()
+      on.interrupt(event)
     }
+    on.mousedown={if event.button == 0 { @is_button_down = true }}
+    on.mousemove={@is_keyed = false}
     on.touchstart={land(event.handle)}
-    on.touchmove={if @touch != :canceled { @touch = :moving }}
+    on.touchmove={
+      @is_keyed = false
+      if @touch != :canceled { @touch = :moving }
+    }
     on.touchend={@touch = none}
     on.touchcancel={@touch = none}
     ...

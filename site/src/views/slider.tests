@@ -7,7 +7,7 @@ test "a finger sets the hour by a tap or a drag, even one that ends where the th
   set_time_limit(120s)
   tab = open_phone()
   tab.tap("Hour")
-  expect tab.texts(css(".clock strong")) == ["12:00"]
+  expect tab.texts(css(".clock strong")) == ["12:00"] and tab.value("Hour") == "12"
   width = tab.bounding_box("Hour").width
   for (from, to, hour) in [(0.58, 0.5, 12), (0.5, 1.0, 17)] {
     tab.finger_down("Hour", from * width, 12.0)

@@ -25,6 +25,7 @@ pub view Timeline() {
         max={last_hour}
         disabled={trial.is_running}
         position={Int(sky.hour)}
+        on.set={sky.set_hour(value)}
         on.slide={sky.set_hour(value)}
       />
       <p class="key" aria-hidden="true">
