@@ -1,0 +1,35 @@
+import test_tabs { BrowserTab, css, open_tab }
+import ../helpers { pins_shown, run_day, toggle_pin }
+
+with test_tabs
+
+// Nothing is cut off or has to be scrolled to, and no pin lies on a figure.
+fn expect_whole_columns(tab: BrowserTab) {
+  expect not tab.overflows_horizontally(css("html, .ledger, #leaf-table"))
+  frame = tab.bounding_box(css("#leaf-table"))
+  for box in tab.bounding_boxes(css("#leaf-table :is(th, td, .table-sort > *, .leaf-name > *)")) {
+    expect frame.x <= box.x and box.x + box.width <= frame.x + frame.width
+  }
+
+  if tab.count(css("#leaf-table .pin")) == 0 { return }
+  figures = tab.bounding_boxes(css("#leaf-table b"))
+  for pin in tab.bounding_boxes(css("#leaf-table .pin")) {
+    expect not figures.any(figure => figure.overlaps(pin))
+  }
+}
+
+test "Crowded Corner's table shows all its digits in a narrow column, with pins or without" {
+  set_time_limit(120s)
+  (width, height) = each((360, 640), (950, 700), (1024, 768))
+  tab = open_tab("/")
+  tab.resize(width, height)
+  tab.click("Crowded Corner")
+  run_day(tab)
+  expect_whole_columns(tab)
+  for leaf in [10, 11, 12] { toggle_pin(tab, leaf) }
+  expect pins_shown(tab) == [10, 11, 12]
+  expect_whole_columns(tab)
+  expect tab.texts(css("#leaf-table th")) == ["Leaf", "Caught", "Stolen", "Blocked"]
+  expect tab.texts(css("tr:has([aria-label='Select leaf 1']) td"))[1..] == ["355", "139", "254"]
+  expect tab.texts(css(".totals td"))[1..] == ["3,319", "4,166", "973"]
+}
