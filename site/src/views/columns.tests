@@ -1,5 +1,6 @@
 import test_tabs { BrowserTab, css, open_tab }
-import ../helpers { pins_shown, run_day, toggle_pin }
+import ../helpers { open_phone, pins_shown, run_day, see_answer, toggle_pin }
+import ../rules/levels { Level }
 
 with test_tabs
 
@@ -32,4 +33,33 @@ test "Crowded Corner's table shows all its digits in a narrow column, with pins 
   expect tab.texts(css("#leaf-table th")) == ["Leaf", "Caught", "Stolen", "Blocked"]
   expect tab.texts(css("tr:has([aria-label='Select leaf 1']) td"))[1..] == ["355", "139", "254"]
   expect tab.texts(css(".totals td"))[1..] == ["3,319", "4,166", "973"]
+}
+
+// The table is narrowest at the start of each of the page's layouts, and in a short window, where
+// it and the notebook both have scroll bars.
+const windows = [(360, 640), (390, 800), (561, 800), (941, 600), (1151, 600), (1700, 1100)]
+
+fn expect_whole_in_any_window(tab: BrowserTab) {
+  for (width, height) in windows {
+    tab.resize(width, height)
+    expect_whole_columns(tab)
+  }
+}
+
+test "every plot's columns show whole from 360 px up, with every leaf pinned and for the best" {
+  set_time_limit(400s)
+
+  // A touch screen has larger text.
+  tab = if each(false, true) { open_phone() } else { open_tab("/") }
+  for level in Level.all {
+    tab.click(level.title)
+    run_day(tab)
+    for _ in 0..tab.count(css(".scene .leaf")) {
+      for key in ["p", "w"] { tab.press(key) }
+    }
+
+    expect_whole_in_any_window(tab)
+    see_answer(tab)
+    expect_whole_in_any_window(tab)
+  }
 }
