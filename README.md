@@ -21,7 +21,7 @@ It's a web page of HTML and SVG, written in Stet. Stet's pages are experimental,
 
 A control that had the focus when a day started has it again when the day ends or is skipped, unless you've put it elsewhere. A click on "Skip to evening" doesn't move it.
 
-On an upright phone, the picture, "Pin", Turn, Tilt and "Run the day" fit on one screen, and the bar keeps the open plot's name in view.
+The page is laid out for windows that are at least 360 px wide. In those, every column of the table shows whole, without scrolling sideways. On an upright phone, the picture, "Pin", Turn, Tilt and "Run the day" fit on one screen, and the bar keeps the open plot's name in view.
 
 Your arrangements, your best days and the help that you've had are saved in the browser.
 

@@ -345,9 +345,14 @@ body { background: var(--paper) }
 .ledger > div { min-height: 0 }
 .ledger .totals td { position: sticky; bottom: 0; z-index: 1; background: var(--background) }
 .ledger table :is(td, th) { height: 27px; padding-block: 0; white-space: nowrap }
+/* Four columns have to fit a phone, or the narrow notebook with two scroll bars. Any room that's
+   left is shared among them, and in a wide font the headings' arrows can take a line of their own. */
+.ledger table :is(td, th) { padding-inline: 2px 0 }
+.ledger table :is(td, th):first-child { padding-inline: 0 18px }
+.ledger th button { flex-wrap: wrap; gap: 0 1px; height: auto; min-height: 27px }
 .ledger .row-link { display: flex; align-items: center; gap: 6px; min-height: 0; padding: 0 }
 .leaf-name { display: flex; align-items: center; gap: 4px }
-/* The pin hangs out of its column, since a phone has no room for a wider table. */
+/* The pin hangs in its cell's padding, so that pinning doesn't move the columns. */
 .leaf-name .pin { display: flex; margin-right: -18px; color: light-dark(#b3261e, #ff8a80) }
 .leaf-name svg { width: 14px; height: 14px; fill: currentColor }
 .ledger th:first-child { text-align: start }

@@ -4,7 +4,7 @@ import ../rules/levels { Level }
 
 with test_tabs
 
-// Nothing is cut off or has to be scrolled to, and no pin lies on a figure.
+// Nothing is cut off or has to be scrolled to, and no pin reaches under the next cell.
 fn expect_whole_columns(tab: BrowserTab) {
   expect not tab.overflows_horizontally(css("html, .ledger, #leaf-table"))
   frame = tab.bounding_box(css("#leaf-table"))
@@ -13,9 +13,9 @@ fn expect_whole_columns(tab: BrowserTab) {
   }
 
   if tab.count(css("#leaf-table .pin")) == 0 { return }
-  figures = tab.bounding_boxes(css("#leaf-table b"))
+  next_column = tab.bounding_box(css("#leaf-table th:nth-child(2)"))
   for pin in tab.bounding_boxes(css("#leaf-table .pin")) {
-    expect not figures.any(figure => figure.overlaps(pin))
+    expect pin.x + pin.width <= next_column.x + 0.1
   }
 }
 
