@@ -66,6 +66,8 @@ Two rules always hold.
 - A swipe that scrolls changes no pose, figure, hint or step of Undo. Nor does a touch that only stops a coasting page.
 - Scrolling with a leaf or a knob held, as by the wheel, is no part of that drag.
 
+**The knobs sit just beyond the selected leaf's tip,** unless they'd then leave the picture or meet its buttons or the tints' scale. In that case they take the nearest place that's clear. A picture too small to have one, which no upright phone or computer has, leaves them by the tip.
+
 ## Pins
 
 Two rules always hold.
@@ -122,7 +124,7 @@ Two rules always hold.
 
 ## What's proved
 
-These hold for every plot and arrangement, whenever the code returns an answer. The claims are in site/src/rules.
+These hold for every plot and arrangement, whenever the code returns an answer. The claims are in site/src/rules, and the knobs' in site/src/picture.
 
 They're about the game's rules, and not the page. That the page uses each rule at the right time, gives it the right facts and shows its answer is only tested. So is writing to the browser's storage, so "saved" below means put into the progress that the page then tries to write. If storage is full, the page says so. If two tabs write in the same instant, one's change can be lost.
 
@@ -139,6 +141,10 @@ They're about the game's rules, and not the page. That the page uses each rule a
 - **A hint keeps its promise** (hint.stet). It moves one leaf or trades two, and a day then scores exactly what it promised. A new hint names no pinned leaf. That it beats your plant is checked on every call. That it's the best move or trade, that ties go as they should, and that none helps when the page says so is only tested.
 - **A hint ends when it should** (hint.stet). It stays open just as long as the plot and the other leaves are as they were, your plant catches less than was promised, and no leaf is pinned away from where the hint would put it. So following an open hint gains light, and no pin is in its way.
 - **Arranging leaves spares the pinned ones** (pins.stet). Whatever plant is asked for, each pinned leaf keeps its turn and tilt, and each free one gets what was asked. Pinning or unpinning a leaf changes no other's pin. That Undo, Redo and other tabs never move a leaf that stays pinned, and that a player with no pins gets the same game as before, is only tested.
+
+**The knobs** (area.stet)
+
+- **A place that's found for them is clear.** Given rectangles for the knobs, the picture and what's in the way, the place is wholly in the picture and overlaps none of the rest. If they're clear already, they don't move. Measuring those rectangles, that a place is found whenever there is one, and that it's the nearest, is only tested.
 
 **Saved progress** (progress.stet)
 
@@ -165,9 +171,9 @@ A move, a day or help isn't saved for a wild seedling that another tab has dug u
 | In site/src | What it has |
 |-|-|
 | rules/ | Leaves, sun, rays, scores, plots, the search, pins, hints and saved progress, with no vars or views |
-| picture/ | The camera, the order of painting and its holes, shadows and tints, also as plain functions |
+| picture/ | The camera, the order of painting and its holes, shadows, tints and room for the knobs, also as plain functions |
 | state/ | The page's vars, and the moves that change them |
-| views/ | The markup, and the scrolling that has to measure it |
+| views/ | The markup, and the scrolling and knobs that have to measure it |
 
 Before a release changes a plot or its goal, note that an open tab of the old release and one of the new would each keep scoring that plot's record again, until one is reloaded. A release from before there were hints drops all saved help the next time that it saves, whether it's in a tab that was left open or has been rolled back to. The owner has accepted that limit.
 

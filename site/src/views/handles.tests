@@ -31,6 +31,7 @@ fn expect_clear_knobs(tab: BrowserTab) {
 
 // Drags with the mouse, straight down from an element's middle.
 fn drag_down(tab: BrowserTab, target: Str, pixels: F64) {
+  tab.hover(css(".scene"))
   (box, page) = (tab.bounding_box(target), tab.bounding_box(css("html")))
   (x, y) = (box.x + box.width / 2.0, box.y + box.height / 2.0 - page.y)
   tab.point_at(css("html"), x, y)
