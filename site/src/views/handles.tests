@@ -1,7 +1,7 @@
 import json
 import random { Rng }
 import test_tabs { BoundingBox, BrowserTab, css, open_tab, wait }
-import ../helpers { open_phone, points_of, set_leaf, wait_for_goal }
+import ../helpers { open_phone, points_of, readings, set_leaf, toggle_pin, wait_for_goal }
 import ../picture/camera { Point }
 import ../rules/leaf { Pose }
 import ../rules/levels
@@ -50,6 +50,23 @@ test "in the Close view, a fully tilted leaf's knobs show, and can drag it back"
   expect_clear_knobs(tab)
   drag_down(tab, css(".knob.tilt"), F64(tilt))
   expect tab.value("Turn") == "{turn}" and (tab.value("Tilt").to_int() else tilt).abs() < 30
+}
+
+test "the knobs keep off a pinned leaf's number, so a drag from there tilts nothing" {
+  set_time_limit(120s)
+  tab = open_phone()
+  tab.click("Open Bed")
+  toggle_pin(tab, 1)
+  tab.click("Select leaf 4")
+  expect_clear_knobs(tab)
+  tag = tab.bounding_box(css(".pinned-tag .tag > circle"))
+  pin = tab.bounding_box(css(".pinned-tag .pin"))
+  expect tab.bounding_boxes(css(".knob"))
+    .all(knob => not knob.overlaps(tag) and not knob.overlaps(pin))
+  drag_down(tab, css(".pinned-tag text"), -30.0)
+  expect readings(tab) == ["Leaf 1", "290° W", "flat"]
+  tab.click("Select leaf 4")
+  expect readings(tab) == ["Leaf 4", "315° NW", "flat"]
 }
 
 fn points_in(tab: BrowserTab, selector: Str, attribute: Str) -> List<Point> {

@@ -1,7 +1,7 @@
 import json
 import random
 import test_tabs { css, open_tab }
-import ../helpers { arrange, posed, readings, run_day }
+import ../helpers { arrange, posed, readings, run_day, toggle_pin, wait_for_goal }
 import ../picture/camera { Point }
 import ../rules/beam { Beam, Crossing }
 import ../rules/leaf { Pose }
@@ -94,4 +94,27 @@ test "in every view of twelve tangled leaves, the pointer finds the one that's n
   }
 
   expect checked >= 15
+}
+
+test "where two pinned numbers overlap, the selected leaf's shows and takes a press" {
+  set_time_limit(120s)
+  tab = open_tab("/")
+  tab.resize(1280, 900)
+  tab.click("Crowded Corner")
+  wait_for_goal(tab)
+  toggle_pin(tab, 1)
+  for button in ["Spiral", "Start from this spiral"] { tab.click(button) }
+  toggle_pin(tab, 9)
+  tab.click("Above")
+  for (leaf, tilt) in [(1, "flat"), (9, "15° up")] {
+    tab.click("Select leaf {leaf}")
+    for part in [".pin", "text"] {
+      tab.hover(css("[data-pinned='{leaf}'] {part}"))
+      expect tab.attribute(css(".pinned-tag:hover"), "data-pinned") == "{leaf}"
+    }
+
+    tab.pointer_down()
+    tab.pointer_up()
+    expect readings(tab) == ["Leaf {leaf}", "290° W", tilt]
+  }
 }
