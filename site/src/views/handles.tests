@@ -20,7 +20,8 @@ fn holds(outer: BoundingBox, inner: BoundingBox) -> Bool {
 // Whether this is wholly in the picture, and clear of all that a knob mustn't meet.
 fn is_clear(tab: BrowserTab, box: BoundingBox) -> Bool {
   holds(tab.bounding_box(css(".scene")), box)
-    and not tab.bounding_boxes(css(".overlay > *")).any(other => other.overlaps(box))
+    and not tab.bounding_boxes(css(".overlay > *, .pinned-tag circle"))
+      .any(other => other.overlaps(box))
 }
 
 fn expect_clear_knobs(tab: BrowserTab) {
@@ -59,10 +60,6 @@ test "the knobs keep off a pinned leaf's number, so a drag from there tilts noth
   toggle_pin(tab, 1)
   tab.click("Select leaf 4")
   expect_clear_knobs(tab)
-  tag = tab.bounding_box(css(".pinned-tag .tag > circle"))
-  pin = tab.bounding_box(css(".pinned-tag .pin"))
-  expect tab.bounding_boxes(css(".knob"))
-    .all(knob => not knob.overlaps(tag) and not knob.overlaps(pin))
   drag_down(tab, css(".pinned-tag text"), -30.0)
   expect readings(tab) == ["Leaf 1", "290° W", "flat"]
   tab.click("Select leaf 4")
@@ -110,7 +107,7 @@ fn random_pose(edit rng: Rng) -> Pose {
 }
 
 // The knobs are larger up to 560 px, and the tints' scale takes a row of its own at 360.
-test "in any window, view and pose, from any side, the knobs are clear, and by the tip if they can be" {
+test "whatever the window, view, side, pose and pins, the knobs are clear, and by the tip if they can be" {
   set_time_limit(400s)
   (width, height, has_touch) = each(
     (360, 560, true),
@@ -136,8 +133,10 @@ test "in any window, view and pose, from any side, the knobs are clear, and by t
       for key in ["r", "r"] { tab.press(key) }
     }
 
+    // The pins pile up until the next plant takes them away.
     for leaf in 1..=8 {
       if check_knobs(tab, leaf) { moved += 1 } else { stayed += 1 }
+      if rng.below(3) > 0 { tab.press("p") }
       for key in ["w", ["q", "q", "a", "d"][rng.below(4)]] { tab.press(key) }
     }
   }

@@ -1,7 +1,9 @@
 import json
 import random
-import test_tabs { css, open_tab }
-import ../helpers { arrange, posed, readings, run_day, toggle_pin, wait_for_goal }
+import test_tabs { BrowserTab, css, open_tab }
+import ../helpers {
+  arrange, open_phone, posed, readings, run_day, selected_leaf, toggle_pin, wait_for_goal,
+}
 import ../picture/camera { Point }
 import ../rules/beam { Beam, Crossing }
 import ../rules/leaf { Pose }
@@ -117,4 +119,64 @@ test "where two pinned numbers overlap, the selected leaf's shows and takes a pr
     tab.pointer_up()
     expect readings(tab) == ["Leaf {leaf}", "290° W", tilt]
   }
+}
+
+// The pinned leaf whose number or pin is painted last at a point of the page. It's none if that's
+// too near an edge to tell.
+fn painted_last(tab: BrowserTab, at: Point) -> Text? {
+  (page, numbers) = (tab.bounding_box(css("html")), tab.texts(css(".pinned-tag text")))
+  for i, circle in reverse tab.bounding_boxes(css(".pinned-tag circle")) {
+    radius = circle.width / 2.0
+    distance = (Point { x: circle.x + radius, y: circle.y + radius - page.y } - at).length()
+    if distance < radius - 1.5 { return numbers[i / 2] }
+    if distance < radius + 1.5 { return none }
+  }
+
+  none
+}
+
+fn middle_of(tab: BrowserTab, selector: Str) -> Point {
+  (box, page) = (tab.bounding_box(css(selector)), tab.bounding_box(css("html")))
+  Point { x: box.x + box.width / 2.0, y: box.y + box.height / 2.0 - page.y }
+}
+
+test "in a heap of pinned numbers, the selected leaf's is on top, and a press takes what shows" {
+  set_time_limit(400s)
+  is_phone = each(false, true)
+  var rng = random.new(5), heaped = Progress { last_level: "corner" }, presses = 0
+  heaped.arrangements["corner"] = List.filled_by(12, _ => Pose { turn: 270 + rng.below(40) })
+  tab = if is_phone { open_phone() } else { open_tab("/") }
+  tab.store(:local, "progress", json.encode(heaped))
+  tab.reload()
+  for _ in 0..12 {
+    for key in ["p", "w"] { tab.press(key) }
+  }
+
+  for viewpoint in Viewpoint.all {
+    tab.click(viewpoint.label)
+    for _ in 0..8 {
+      tab.press("w")
+      leaf = selected_leaf(tab)
+      for part in [".tag > circle", ".pin circle"] {
+        expect painted_last(tab, middle_of(tab, "[data-pinned='{leaf}'] {part}")) == "{leaf}"
+      }
+
+      at = middle_of(tab, "[data-pinned='{1 + rng.below(12)}'] .tag > circle")
+      showing = painted_last(tab, at) else continue
+      tab.focus("Hour")
+      if is_phone {
+        tab.finger_down(css("html"), at.x, at.y)
+        tab.finger_up()
+      } else {
+        tab.point_at(css("html"), at.x, at.y)
+        tab.pointer_down()
+        tab.pointer_up()
+      }
+
+      expect readings(tab)[0] == "Leaf {showing}" and tab.is_focused("The garden")
+      presses += 1
+    }
+  }
+
+  expect presses >= 12
 }
