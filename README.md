@@ -66,7 +66,7 @@ Two rules always hold.
 - A swipe that scrolls changes no pose, figure, hint or step of Undo. Nor does a touch that only stops a coasting page.
 - Scrolling with a leaf or a knob held, as by the wheel, is no part of that drag.
 
-**The knobs sit just beyond the selected leaf's tip,** unless they'd then leave the picture or meet its buttons or the tints' scale. In that case they take the nearest place that's clear. A picture too small to have one, which no upright phone or computer has, leaves them by the tip.
+**The knobs sit just beyond the selected leaf's tip,** unless they'd then leave the picture or meet its buttons, the tints' scale, or a pinned leaf's number or pin. In that case they take the nearest place that's clear. A picture too small to have one, which no upright phone or computer has, leaves them by the tip.
 
 ## Pins
 
@@ -77,7 +77,8 @@ Two rules always hold.
 
 **"Pin", or P, pins or unpins the selected leaf.** Any number may be pinned.
 
-- A pinned leaf has a small pin by its number in all four views, and in its row of the table, where a screen reader says so too. Its number and pin are drawn over the other leaves, so that none hides them, and a press on them selects it.
+- A pinned leaf has a small pin by its number in all four views, and in its row of the table, where a screen reader says so too. Its number and pin are drawn over the other leaves, so that none hides them, and a press on them selects it. The knobs keep clear of them.
+- There may be no room for all the pinned numbers, so one can cover another. The selected leaf's is then on top, and a press takes the one that shows.
 - Pinning is off while a day plays or another plant is shown, and other plants show no pins.
 - A pinned leaf can still be selected. Its sliders are off, its knobs are hidden, and drags and arrow keys don't move it. A slider that had the focus has it again once it's back on, unless you've put it elsewhere.
 - Whatever else arranges leaves, such as "Start over", "Start from this spiral" or "Go back to it", sets only the free ones. If that moves nothing, it's no step of Undo.

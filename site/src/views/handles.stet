@@ -6,6 +6,7 @@ import ../rules/leaf { Placed }
 import ../state/gesture
 import ../state/shown
 import ./layout { Layout }
+import ./plant
 
 pub view Selection(placed: Placed, eye: Camera) {
   live tip = placed.tip()
@@ -25,8 +26,8 @@ const knob_offset = 16.0
 const gap = 3.0
 
 // What the style sheet has made of the picture: the part that shows, what lies over that, and how
-// large a knob is.
-data Room { frame: Area, covers: List<Area>, knob_scale: F64 }
+// large a knob and a leaf's number are.
+data Room { frame: Area, covers: List<Area>, knob_scale: F64, tag_scale: F64 }
 
 fn measure_room() -> Room? {
   scene = try Layout.rect(".scene")
@@ -40,7 +41,8 @@ fn measure_room() -> Room? {
   }
 
   knob_scale = scale_of(try Layout.rect(".knob circle"), knob_radius, scene)
-  Room { frame: area_of(scene, scene), covers, knob_scale }
+  tag_scale = scale_of(try Layout.rect(".tag > circle"), plant.number_radius, scene)
+  Room { frame: area_of(scene, scene), covers, knob_scale, tag_scale }
 }
 
 fn in_picture(x: F64, y: F64, scene: Rect) -> Point {
@@ -59,15 +61,16 @@ fn scale_of(circle: Rect, radius: F64, scene: Rect) -> F64 {
   (across.x / (2.0 * radius)).round_to(2)
 }
 
-// The nearest place to `wanted` where both knobs show whole.
-fn Room.place_knobs(self, wanted: Point) -> Point {
+// The nearest place to `wanted` where both knobs show whole, and cover no pinned leaf's number.
+fn Room.place_knobs(self, wanted: Point, pinned: [Placed], eye: Camera) -> Point {
+  obstacles = @covers + pinned.flat_map(leaf => plant.tag_areas(leaf, eye, @tag_scale))
   reach = Point { x: knob_offset + knob_radius, y: knob_radius } * @knob_scale
     + Point { x: gap, y: gap }
-  shift = Area.around(wanted - reach, wanted + reach).way_clear(@frame, @covers) else Shift {}
+  shift = Area.around(wanted - reach, wanted + reach).way_clear(@frame, obstacles) else Shift {}
   wanted + Point { x: F64(shift.x), y: F64(shift.y) }
 }
 
-pub view Knobs(placed: Placed, eye: Camera) {
+pub view Knobs(placed: Placed, pinned: List<Placed>, eye: Camera) {
   var room: Room? = none
 
   // The tints' scale comes and goes.
@@ -83,7 +86,7 @@ pub view Knobs(placed: Placed, eye: Camera) {
     outward = tip - eye.project(placed.joint)
     step = outward / max(outward.length(), 1.0)
     wanted = tip + Point { x: 40.0 * step.x, y: 24.0 * step.y }
-    @room?.place_knobs(wanted) else wanted
+    @room?.place_knobs(wanted, pinned, eye) else wanted
   }
 
   <g class="knobs" aria-hidden="true" transform="translate({@at.text()})">

@@ -1,11 +1,13 @@
 // The seedling.
 import icons { Icon }
-import ../picture/camera { Camera }
+import ../picture/area { Area }
+import ../picture/camera { Camera, Point }
 import ../picture/layers
 import ../picture/tint
 import ../rules/leaf { Placed }
 import ../rules/outline { Spot }
 import ../rules/space { Vector }
+import ../state/garden
 import ../state/gesture
 import ../state/shown
 import ../state/sky
@@ -72,15 +74,30 @@ view Leaf(index: Int, placed: Placed, shade: List<List<Vector>>, camera: Camera)
   </g>
 }
 
-view Tag(index: Int, placed: Placed, camera: Camera, has_pin: Bool = false) {
-  live at = camera.project(placed.point_at(Spot { along: 0.7, across: 0.0 }))
+pub const number_radius = 9.0
+const pin_radius = 8.0
+const pin_offset = Point { x: 13.0, y: -8.0 }
 
-  <g class="tag" transform="translate({@at.text()})">
-    <circle r="9"/>
+fn tag_place(placed: Placed, camera: Camera) -> Point {
+  camera.project(placed.point_at(Spot { along: 0.7, across: 0.0 }))
+}
+
+// Where a pinned leaf's number and pin are, if the style sheet draws them at this scale.
+pub fn tag_areas(placed: Placed, camera: Camera, scale: F64) -> List<Area> {
+  [(Point {}, number_radius), (pin_offset, pin_radius)].map(((offset, radius)) => {
+    middle = tag_place(placed, camera) + offset * scale
+    reach = Point { x: radius, y: radius } * scale
+    Area.around(middle - reach, middle + reach)
+  })
+}
+
+view Tag(index: Int, placed: Placed, camera: Camera, has_pin: Bool = false) {
+  <g class="tag" transform="translate({tag_place(placed, camera).text()})">
+    <circle r={number_radius}/>
     <text>"{index + 1}"</text>
     if has_pin {
       <g class="pin">
-        <circle cx="13" cy="-8" r="8"/>
+        <circle cx={pin_offset.x} cy={pin_offset.y} r={pin_radius}/>
         <Icon name={icons.pin} x="7" y="-14" width="12" height="12"/>
       </g>
     }
@@ -88,16 +105,17 @@ view Tag(index: Int, placed: Placed, camera: Camera, has_pin: Bool = false) {
 }
 
 // Each pinned leaf's number and pin, to draw over the plant, where no other leaf can hide them.
-pub view PinnedTags(leaves: List<Placed>, camera: Camera) {
-  for index, placed in leaves key index {
-    if not shown.pinned.has(index) { continue }
+pub view PinnedTags(leaves: List<Placed>, pinned: List<Int>, camera: Camera) {
+  // The selected leaf's goes on top. They're keyed by layer, since an element that's moved while
+  // it's being pressed wouldn't give the picture the focus.
+  for layer, index in pinned.sorted_by(i => i == garden.selected) key layer {
     <g
       class="pinned-tag"
       aria-hidden="true"
       data-pinned={index + 1}
       on.pointerdown={gesture.press(:blade(index))}
     >
-      <Tag index={index} placed={placed} camera={camera} has_pin={true}/>
+      <Tag index={index} placed={leaves[index]} camera={camera} has_pin={true}/>
     </g>
   }
 }

@@ -20,6 +20,7 @@ import ./sun { Sun, SunPath }
 pub view Scene() {
   live eye = viewpoint.eye
   live leaves = garden.plot.placed(shown.poses)
+  live pinned = List.filled_by(@leaves.size, i => i).filter(i => shown.pinned.has(i))
   live surfaces = garden.plot.surfaces(shown.poses)
   live stems =
     [layers.stem_ends(@leaves, @leaves.size).1] + garden.plot.neighbors.map(it => it.top())
@@ -66,9 +67,9 @@ pub view Scene() {
       if shown.can_edit {
         <Selection placed={@leaves[garden.selected]} eye={@eye}/>
       }
-      <PinnedTags leaves={@leaves} camera={@eye}/>
+      <PinnedTags leaves={@leaves} pinned={@pinned} camera={@eye}/>
       if shown.can_edit and not garden.is_selected_pinned {
-        <Knobs placed={@leaves[garden.selected]} eye={@eye}/>
+        <Knobs placed={@leaves[garden.selected]} pinned={@pinned.map(i => @leaves[i])} eye={@eye}/>
       }
     </svg>
     <Overlay/>
