@@ -12,6 +12,20 @@ type Touch =
   | moving
   | canceled
 
+var scrolled_at: MonotonicTime? = none
+
+task hear_scrolls {
+  document.on_scroll(_ => @scrolled_at = Clock.monotonic(), capture: true)
+}
+
+// The browser won't let a page refuse a touch while it's coasting. That's also so of one that has
+// just missed the slider, which is why the page has to have moved in the last few frames too.
+fn is_braking(handle: EventHandle) -> Bool {
+  event_of(handle)?.cancelable == false
+    and @scrolled_at is some(scrolled_at)
+    and Clock.monotonic() - scrolled_at < 200ms
+}
+
 // A pointer asks for a value by `on.slide`, between an `on.grab` and an `on.release` or
 // `on.interrupt`, and only while `can_slide`. A key or a screen reader asks by `on.set`.
 pub view Slider(
@@ -37,11 +51,6 @@ pub view Slider(
     document.on_pointerup(event => if event.pointer_type != "touch" { @is_button_down = false })
   }
 
-  fn land(handle: EventHandle) {
-    // The browser won't let a page refuse a touch while it's scrolling.
-    @touch = if event_of(handle)?.cancelable == false { :braking } else { :landed(none) }
-  }
-
   fn hear(wanted: Int, handle: EventHandle) {
     if @is_keyed or (@touch is none and not @is_button_down) { return on.set(wanted) }
     if can_slide and @touch is some(:moving) | none { return on.slide(wanted) }
@@ -60,6 +69,7 @@ pub view Slider(
     on.keydown={@is_keyed = true}
     on.pointerdown={
       @is_keyed = false
+      if not event.touch and event.button == 0 { @is_button_down = true }
       on.grab(event)
     }
     on.pointerup={
@@ -67,12 +77,12 @@ pub view Slider(
       on.release(event)
     }
     on.pointercancel={
+      if not event.touch { @is_button_down = false }
       if @touch is not none { @touch = :canceled }
       on.interrupt(event)
     }
-    on.mousedown={if event.button == 0 { @is_button_down = true }}
     on.mousemove={@is_keyed = false}
-    on.touchstart={land(event.handle)}
+    on.touchstart={@touch = if is_braking(event.handle) { :braking } else { :landed(none) }}
     on.touchmove={
       @is_keyed = false
       if @touch != :canceled { @touch = :moving }

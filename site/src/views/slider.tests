@@ -1,5 +1,5 @@
-import test_tabs { css }
-import ../helpers { open_phone, readings }
+import test_tabs { css, wait }
+import ../helpers { open_phone, readings, saved_plant }
 
 with test_tabs
 
@@ -17,12 +17,25 @@ test "a finger sets the hour by a tap or a drag, even one that ends where the th
   }
 }
 
+// The browser gives a finger to a control that's near it.
+test "a tap that just misses a slider sets it too" {
+  set_time_limit(120s)
+  tab = open_phone()
+  tab.scroll_by(css(".timeline"), 0.0, 200.0)
+  wait(1s)
+  (box, page) = (tab.bounding_box("Tilt"), tab.bounding_box(css("html")))
+  tab.finger_down(css("html"), box.x + 0.8 * box.width, box.y + box.height + 3.0 - page.y)
+  tab.finger_up()
+  expect readings(tab)[2] == "29° up" and saved_plant(tab)[0].tilt == 29
+}
+
 test "a touch that stops a coasting page is no tap" {
   set_time_limit(120s)
   tab = open_phone()
   tab.finger_down("Turn", 20.0, 12.0)
 
-  // A test's page never coasts, so this stands in for the touch that a page can't refuse.
+  // A test's page never coasts, so these stand in for that, and for a touch that can't be refused.
+  tab.fire_event(css("main"), "scroll")
   tab.fire_event("Turn", "touchstart")
   tab.finger_up()
   expect readings(tab)[1] == "290° W" and tab.is_disabled("Undo")
