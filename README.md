@@ -58,7 +58,7 @@ Two rules always hold.
 **A leaf's drag ends in the same ways on a slider as in the picture.** After that, the pointer moves no leaf until it's pressed again.
 
 - Escape or an interrupted touch puts the leaf back, and is no step of Undo. Another tab's move in that plot drops the drag too, for good.
-- Letting go finishes the move, as one step of Undo. So does selecting a leaf, pinning, an arrow key, a hint's step, a day, Undo, Redo, or showing another plant or plot. Undo then takes that move back, and Redo restores it.
+- Letting go finishes the move, as one step of Undo. So does selecting a leaf, pinning, an arrow key, a hint's step, a day, "Start over", Undo, Redo, or showing another plant or plot. So Undo in the middle of a drag takes back that drag, and Redo then restores it.
 - While one pointer is dragging, another can't start a drag in the picture or on Turn or Tilt.
 
 **A finger on a slider does nothing until it lifts or slides along it.** That goes for Turn, Tilt and the hour.
@@ -162,10 +162,11 @@ A move, a day or help isn't saved for a wild seedling that another tab has dug u
 - The geometry: the sun's path, the rays' spacing, the shapes of leaves, fences and neighbors, and where rays cross them. Hourly scores are compared with a slow model that follows each ray by itself, and the drawn shadows with the rays that are stopped.
 - That a hint is the best move or trade. It's compared with a slow model that runs a whole day for each one.
 - Pins on the page. Random play in two tabs is compared with a plain model of pins and Undo, and checks that no pinned leaf moves and that hints keep their promises.
+- The rules for drags and scrolling. Each kind of interruption is tried on a knob and a slider, by mouse and by finger, and swipes start from every control. Touches are emulated, and a coasting page is only imitated.
 - That the search finds good arrangements, and that the spiral gets its best start. The page's best isn't known to be the best there is.
 - The tints, that nothing hides the sun, and that the nearest leaf is the one that shows. Only blades count for that, so a stalk or a length of stem can be painted on the wrong side of a leaf.
 - That nothing panics. Indexes, sums and the number of poses are checked at run time wherever they aren't proved.
-- The page itself: that it gives the rules the open plot, its poses and the hour, that it shows their figures and draws those poses, and its dragging, keys, pins, hints, focus, scrolling, undo, saving and sharing between tabs.
+- The page itself: that it gives the rules the open plot, its poses and the hour, that it shows their figures and draws those poses, and its dragging, sliders, layout, keys, pins, hints, focus, scrolling, undo, saving and sharing between tabs.
 
 ## The code
 
