@@ -4,7 +4,6 @@ import test_tabs { BoundingBox, BrowserTab, css, open_tab, wait }
 import ../helpers { open_phone, points_of, readings, set_leaf, toggle_pin, wait_for_goal }
 import ../picture/camera { Point }
 import ../rules/leaf { Pose }
-import ../rules/levels
 import ../rules/progress { Progress }
 import ../state/viewpoint { Viewpoint }
 
