@@ -123,6 +123,13 @@ Two rules always hold.
 - Undo, Start over and reloads take nothing back. Only digging up the wild seedling clears its help, and that asks first if there's any.
 - A best day keeps the help that had been taken when it started, even when it's scored again. Later help, or an equal day, doesn't change that. It reads "Your best is 4,103, with 1 hint.", or "Your best is 4,527, after seeing the answer." whatever the hints.
 
+## Limits
+
+- Undo keeps the last 1,000 steps in each plot.
+- A phone on its side has very small knobs.
+- In the Close view, a low leaf's number can lie under the picture's buttons.
+- In Sun's eye, a fence's drawn edges can cover some lit dots.
+
 ## What's proved
 
 These hold for every plot and arrangement, whenever the code returns an answer. The claims are in site/src/rules, and the knobs' in site/src/picture.
