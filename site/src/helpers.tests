@@ -4,7 +4,9 @@ import json
 import page { Rect }
 import test_tabs { BrowserTab, becomes_true, css, open_blank_tab }
 import ./picture/camera { Point }
+import ./rules/day
 import ./rules/leaf { Pose }
+import ./rules/levels { Level }
 import ./rules/progress { Progress }
 import ./views/layout { Layout }
 
@@ -26,6 +28,16 @@ pub const untouched = posed([(290, 0), (345, 0), (40, 0), (315, 0)])
 pub const cross = posed([(0, 0), (90, 0), (180, 0), (270, 0)])
 pub const top = posed([(150, 0), (255, -15), (45, 15), (300, 0)])
 
+// In First Leaves, no single move helps this plant, but leaves 1 and 2 can trade poses.
+pub const needs_a_trade = posed([(285, 0), (180, -15), (105, 0), (0, 15)])
+pub const after_the_trade = posed([(180, -15), (285, 0), (105, 0), (0, 15)])
+
+// The spiral in First Leaves.
+pub const first_spiral = posed([(300, 0), (78, 0), (215, 0), (353, 0)])
+
+// What a day scores in First Leaves.
+pub fn worth(poses: List<Pose>) -> Int { day.run(levels.plot_for(:sprout, 1), poses).score.total }
+
 pub fn open_phone(width: Int = 390, height: Int = 800) -> BrowserTab {
   tab = open_blank_tab()
   tab.add_touch_screen()
@@ -34,10 +46,33 @@ pub fn open_phone(width: Int = 390, height: Int = 800) -> BrowserTab {
   tab
 }
 
+pub fn saved_text(tab: BrowserTab) -> Text? { tab.stored(:local, "progress") }
+
+pub fn saved_progress(tab: BrowserTab) -> Progress {
+  text = saved_text(tab) else return Progress {}
+  json.try_decode<Progress>(text) else panic("it can't be read")
+}
+
 // First Leaves, as it's saved.
 pub fn saved_plant(tab: BrowserTab) -> List<Pose> {
-  text = tab.stored(:local, "progress") else return untouched
-  json.try_decode<Progress>(text)?.arrangement(:sprout) else untouched
+  saved_progress(tab).arrangement(:sprout) else untouched
+}
+
+// These replace all that's saved, as another tab or a hand edit might. A tab that's frozen doesn't
+// hear of it.
+pub fn save_text(tab: BrowserTab, text: Str?, is_heard: Bool = true) {
+  tab.store(:local, "progress", text, is_heard: is_heard)
+}
+
+pub fn save_progress(tab: BrowserTab, progress: Progress, is_heard: Bool = true) {
+  save_text(tab, json.encode(progress), is_heard: is_heard)
+}
+
+// The progress of a player who has opened one plot and arranged it.
+pub fn progress_with(level: Level, poses: List<Pose>) -> Progress {
+  var progress = Progress { last_level: level.name }
+  progress.arrangements[level.name] = poses
+  progress
 }
 
 // Poses every leaf with the sliders. The lowest has to be selected, and is again afterward.

@@ -1,5 +1,5 @@
 import random
-import ../helpers { posed, top }
+import ../helpers { after_the_trade, first_spiral, needs_a_trade, posed, top, untouched, worth }
 import ./leaf { Leaf }
 import ./levels
 import ./seedling
@@ -12,33 +12,29 @@ fn advice(plot: Plot, poses: List<Pose>, pinned: Pins = Set()) -> Advice? {
     .map(it => Advice { leaves: it.leaves, poses: it.poses, total: it.total })
 }
 
-fn in_sprout(angles: [(Int, Int)]) -> Advice? { advice(levels.plot_for(:sprout, 1), posed(angles)) }
+fn in_sprout(poses: List<Pose>) -> Advice? { advice(levels.plot_for(:sprout, 1), poses) }
 
 test "a hint moves the leaf that gains the most, and the next goes on from there" {
-  expect in_sprout([(290, 0), (345, 0), (40, 0), (315, 0)])
+  expect in_sprout(untouched)
     == Advice { leaves: [1], poses: posed([(290, 0), (165, -15), (40, 0), (315, 0)]), total: 4103 }
-  next = in_sprout([(290, 0), (165, -15), (40, 0), (315, 0)])
+  next = in_sprout(posed([(290, 0), (165, -15), (40, 0), (315, 0)]))
   expect next?.leaves == [0] and next?.total == 4358
 }
 
 test "the other leaves stay as they are, though they aren't at multiples of 15°" {
-  expect in_sprout([(300, 0), (78, 0), (215, 0), (353, 0)])
+  expect in_sprout(first_spiral)
     == Advice { leaves: [2], poses: posed([(300, 0), (78, 0), (180, -15), (353, 0)]), total: 4400 }
 }
 
 test "a tie goes to the lowest leaf" {
   rival = posed([(45, 0), (300, 0), (225, 0), (135, 0)])
-  expect day.run(levels.plot_for(:sprout, 1), rival).score.total == 4264
-  expect in_sprout([(45, 0), (45, 0), (225, 0), (135, 0)])
+  expect worth(rival) == 4264
+  expect in_sprout(posed([(45, 0), (45, 0), (225, 0), (135, 0)]))
     == Advice { leaves: [0], poses: posed([(330, 15), (45, 0), (225, 0), (135, 0)]), total: 4264 }
 }
 
 test "two leaves trade poses when no single move helps" {
-  expect in_sprout([(285, 0), (180, -15), (105, 0), (0, 15)]) == Advice {
-    leaves: [0, 1],
-    poses: posed([(180, -15), (285, 0), (105, 0), (0, 15)]),
-    total: 4473,
-  }
+  expect in_sprout(needs_a_trade) == Advice { leaves: [0, 1], poses: after_the_trade, total: 4473 }
 }
 
 test "there's no hint when no trade helps either" {
@@ -72,7 +68,7 @@ test "a hint is open until its own leaf catches as much, or another leaf or the 
 
 test "a pin loses a hint only by holding one of its own leaves away from its place" {
   plot = levels.plot_for(:sprout, 1)
-  trade = find(plot, posed([(285, 0), (180, -15), (105, 0), (0, 15)])) else panic("there's no hint")
+  trade = find(plot, needs_a_trade) else panic("there's no hint")
   half_done = posed([(180, -15), (180, -15), (105, 0), (0, 15)])
   expect trade.standing(plot, half_done, pinned: Set.of([0, 2, 3])) == :open
   expect trade.standing(plot, half_done, pinned: Set.of([1])) == :lost
@@ -141,14 +137,14 @@ test "ties between turns and tilts go as in the slow model" {
 
 test "a trade is the slow model's too" {
   set_time_limit(120s)
-  (plot, poses) = (levels.plot_for(:sprout, 1), posed([(285, 0), (180, -15), (105, 0), (0, 15)]))
+  (plot, poses) = (levels.plot_for(:sprout, 1), needs_a_trade)
   expect advice(plot, poses) == slow_advice(plot, poses)
 }
 
 test "whichever leaves are pinned, the hint is the slow model's among the rest" {
   set_time_limit(120s)
   plot = levels.plot_for(:sprout, 1)
-  poses = each(seedling.huddle(4), posed([(285, 0), (180, -15), (105, 0), (0, 15)]))
+  poses = each(seedling.huddle(4), needs_a_trade)
   pinned = Set.of(each<List<Int>>([0], [1], [2], [0, 1, 3], [0, 1, 2, 3]))
   expect advice(plot, poses, pinned: pinned) == slow_advice(plot, poses, pinned: pinned)
 }

@@ -1,6 +1,9 @@
 import json
 import test_tabs { BrowserTab, becomes_true, css, open_tab, wait }
-import ../helpers { Unmeasured, arrange, cross, run_day, stars, start_day, top, wait_for_goal }
+import ../helpers {
+  Unmeasured, arrange, cross, run_day, save_progress, save_text, saved_progress, stars, start_day,
+  top, wait_for_goal,
+}
 import ../rules/progress { Help, Progress, Record }
 import ../views/layout { Layout }
 
@@ -94,16 +97,11 @@ test "however a day ends, the best is that of all the days that were started" {
   }
 }
 
-fn stored(tab: BrowserTab) -> Progress {
-  json.try_decode<Progress>(tab.stored(:local, "progress") else "\{}")
-    else panic("it can't be read")
-}
-
 // Saves a record for First Leaves, as a hand edit or another release might.
 fn plant_record(tab: BrowserTab, record: Record, is_heard: Bool = true) {
-  var progress = stored(tab)
+  var progress = saved_progress(tab)
   progress.records["sprout"] = record
-  tab.store(:local, "progress", json.encode(progress), is_heard: is_heard)
+  save_progress(tab, progress, is_heard: is_heard)
 }
 
 test "a record that claims too much is scored again, and doesn't keep out a real day" {
@@ -153,7 +151,7 @@ test "however a false record arrives, a plot that's been opened shows and saves 
     }
 
     if arrival == :before_a_glance { tab.click("Open Bed") }
-    expect becomes_true(1s, () => stored(tab).record(:sprout) == real)
+    expect becomes_true(1s, () => saved_progress(tab).record(:sprout) == real)
     expect stars(tab, "First Leaves") == real.stars
   }
 }
@@ -166,7 +164,8 @@ test "a day is measured against the true worth of a record that this tab hasn't 
   wait_for_goal(tab)
   plant_record(tab, planted, is_heard: false)
   run_day(tab)
-  expect best(tab) == ("Your best is 4,527.", 3) and stored(tab).record(:sprout)?.poses == top
+  expect best(tab) == ("Your best is 4,527.", 3)
+    and saved_progress(tab).record(:sprout)?.poses == top
 }
 
 test "when two tabs play days at once, the better is kept, whichever starts or ends first" {
@@ -187,11 +186,7 @@ test "when two tabs play days at once, the better is kept, whichever starts or e
 test "progress from before there were hints opens with no help" {
   set_time_limit(120s)
   tab = open_tab("/")
-  tab.store(
-    :local,
-    "progress",
-    json.fill(`{"records":{"sprout":{"poses":?,"total":4204,"stars":0}}}`, cross),
-  )
+  save_text(tab, json.fill(`{"records":{"sprout":{"poses":?,"total":4204,"stars":0}}}`, cross))
   reload(tab)
   expect best(tab) == ("Your best is 4,204.", 0)
   arrange(tab, top)
@@ -205,21 +200,21 @@ test "a record keeps its own help when it's scored again" {
   var progress = Progress {}
   progress.records["sprout"] = Record { poses: top, total: 10, stars: 0, help: Help { hints: 2 } }
   progress.help_taken["sprout"] = Help { hints: 5, has_seen_answer: true }
-  tab.store(:local, "progress", json.encode(progress))
+  save_progress(tab, progress)
   reload(tab)
-  expect becomes_true(1s, () => stored(tab).record(:sprout)?.total == 4527)
+  expect becomes_true(1s, () => saved_progress(tab).record(:sprout)?.total == 4527)
   expect best(tab) == ("Your best is 4,527, with 2 hints.", 3)
 }
 
 test "a day has the help that this tab hadn't heard of, but shows the old best's until evening" {
   set_time_limit(120s)
   tab = open_tab("/")
-  tab.store(:local, "progress", `{"help_taken":{"sprout":{"hints":1}}}`)
+  save_text(tab, `{"help_taken":{"sprout":{"hints":1}}}`)
   run_day(tab)
   arrange(tab, top)
-  var progress = stored(tab)
+  var progress = saved_progress(tab)
   progress.add_help(:sprout, 1, Help { hints: 2 })
-  tab.store(:local, "progress", json.encode(progress), is_heard: false)
+  save_progress(tab, progress, is_heard: false)
   start_day(tab)
   expect best(tab) == ("Your best is 3,546, with 1 hint.", 0)
   tab.click("Skip to evening")

@@ -1,6 +1,6 @@
 import random
 import test_tabs { css, open_tab, wait }
-import ../helpers { Unmeasured, readings }
+import ../helpers { Unmeasured, readings, save_text, saved_text }
 import ../views/layout { Layout }
 
 with test_tabs, Layout = Unmeasured {}
@@ -84,7 +84,7 @@ test "neither Undo nor a move that's under way carries over to a seedling that a
   tab.type("Turn", "10")
   tab.click("Start over")
   tab.type("Turn", "20")
-  tab.store(:local, "progress", "\{\"wild_seed\":{seed}\}")
+  save_text(tab, "\{\"wild_seed\":{seed}\}")
   wait(100ms)
   expect readings(tab)[1] == "290° W" and tab.is_disabled("Undo")
 }
@@ -99,8 +99,8 @@ test "Start over does nothing if finishing a move shows that another tab has sow
   tab.point_at(css(".scene"), 0.0, -200.0)
   expect readings(tab)[2] == "45° up"
   sown = `{"last_level":"wild","wild_seed":2}`
-  tab.store(:local, "progress", sown, is_heard: false)
+  save_text(tab, sown, is_heard: false)
   tab.fire_event("Start over", "click")
   expect tab.count(css(".scene .leaf")) == 10 and tab.is_disabled("Undo")
-  expect not (tab.stored(:local, "progress") else "").contains("turn")
+  expect not (saved_text(tab) else "").contains("turn")
 }

@@ -2,29 +2,17 @@ import json
 import random
 import test_tabs { BrowserTab, css, open_tab, wait }
 import ../helpers {
-  Unmeasured, arrange, hint_words, posed, promised, readings, run_day, see_answer, start_day,
-  take_hint, toggle_pin, top, wait_for_goal, wait_for_hint,
+  Unmeasured, after_the_trade, arrange, hint_words, needs_a_trade, posed, promised, readings,
+  run_day, save_progress, save_text, saved_plant, saved_progress, see_answer, start_day, take_hint,
+  toggle_pin, top, untouched, wait_for_goal, wait_for_hint, worth,
 }
-import ../rules/day
 import ../rules/leaf { Pose }
-import ../rules/levels
-import ../rules/progress { Progress }
 import ../views/layout { Layout }
 
 with test_tabs, Layout = Unmeasured {}
 
 const first_hint = "Leaf 2 has a better place. The plant could catch 4,103 rays."
-const untouched = posed([(290, 0), (345, 0), (40, 0), (315, 0)])
 const helped = posed([(290, 0), (165, -15), (40, 0), (315, 0)])
-const needs_a_trade = posed([(285, 0), (180, -15), (105, 0), (0, 15)])
-
-fn stored(tab: BrowserTab) -> Progress {
-  json.try_decode<Progress>(tab.stored(:local, "progress") else "\{}")
-    else panic("it can't be read")
-}
-
-// The plant that's saved for First Leaves.
-fn plant(tab: BrowserTab) -> List<Pose> { stored(tab).arrangement(:sprout) else untouched }
 
 fn offered(tab: BrowserTab) -> Text { tab.name_of(css(".hint button")) }
 
@@ -40,12 +28,12 @@ test "a hint names a leaf, then its place, and then moves it, and the best day c
   expect tab.is_focused("Show me")
   tab.click("Show me")
   expect hint_words(tab) == [first_hint, "Put leaf 2 at 165° S, 15° down."]
-  expect tab.is_focused("Move it") and plant(tab) == untouched
+  expect tab.is_focused("Move it") and saved_plant(tab) == untouched
   tab.click("Move it")
   expect has_no_hint(tab) and tab.is_focused("Hint")
-  expect plant(tab) == helped and tab.is_visible("Ready for a day")
+  expect saved_plant(tab) == helped and tab.is_visible("Ready for a day")
   tab.click("Undo")
-  expect plant(tab) == untouched and tab.is_disabled("Undo") and has_no_hint(tab)
+  expect saved_plant(tab) == untouched and tab.is_disabled("Undo") and has_no_hint(tab)
 
   tab.click("Redo")
   run_day(tab)
@@ -72,7 +60,7 @@ test "H presses each step, just once if it's held, and leaves the focus where it
   tab.key_up("h")
   expect hint_words(tab) == ["Leaf 3 has a better place. The plant could catch 4,400 rays."]
   for key in ["h", "h"] { tab.press(key) }
-  expect plant(tab) == posed([(300, 0), (78, 0), (180, -15), (353, 0)])
+  expect saved_plant(tab) == posed([(300, 0), (78, 0), (180, -15), (353, 0)])
   expect tab.is_focused("The garden")
 }
 
@@ -89,9 +77,9 @@ test "a trade moves both leaves, as one step of Undo" {
     "Put leaf 1 at 180° S, 15° down, and leaf 2 at 285° W, flat.",
   ]
   tab.click("Move it")
-  expect plant(tab) == posed([(180, -15), (285, 0), (105, 0), (0, 15)])
+  expect saved_plant(tab) == after_the_trade
   tab.click("Undo")
-  expect plant(tab) == needs_a_trade
+  expect saved_plant(tab) == needs_a_trade
 }
 
 test "being told that nothing helps isn't counted, and lasts until a leaf moves" {
@@ -131,7 +119,7 @@ test "while a day plays or another plant is shown, the hint is hidden and its st
     expect tab.count(css(".outline")) == 0
     tab.press("h")
     tab.click(back)
-    expect hint_words(tab) == given and plant(tab) == untouched
+    expect hint_words(tab) == given and saved_plant(tab) == untouched
     expect tab.count(css(".outline")) == 1
   }
 }
@@ -139,10 +127,10 @@ test "while a day plays or another plant is shown, the hint is hidden and its st
 test "a hint still comes when the count is the largest that could be saved" {
   set_time_limit(120s)
   tab = open_tab("/")
-  tab.store(:local, "progress", json.fill(`{"help_taken":{"sprout":{"hints":?}}}`, Int.max_value()))
+  save_text(tab, json.fill(`{"help_taken":{"sprout":{"hints":?}}}`, Int.max_value()))
   tab.reload()
   take_hint(tab)
-  expect hint_words(tab) == [first_hint] and stored(tab).help(:sprout).hints > 1_000_000
+  expect hint_words(tab) == [first_hint] and saved_progress(tab).help(:sprout).hints > 1_000_000
 }
 
 test "a hint stays while its own leaf moves, until that catches as much as it promised" {
@@ -187,8 +175,9 @@ test "a better move is found once it's finished, and a step in the middle of it 
   hold_tilt_at(tab, -10)
   expect offered(tab) == "Move it"
   if each(true, false) { tab.pointer_up() } else { tab.press("h") }
-  expect hint_words(tab) == ["You found it."] and plant(tab)[1] == Pose { turn: 155, tilt: -10 }
-  expect stored(tab).help(:sprout).hints == 1
+  expect hint_words(tab) == ["You found it."]
+    and saved_plant(tab)[1] == Pose { turn: 155, tilt: -10 }
+  expect saved_progress(tab).help(:sprout).hints == 1
 }
 
 test "a trade's hint stays while either leaf moves, and still leads to the same plant" {
@@ -198,7 +187,7 @@ test "a trade's hint stays while either leaf moves, and still leads to the same 
   take_hint(tab)
   arrange(tab, posed([(10, 5), (20, 30)]))
   for step in ["Show me", "Move it"] { tab.click(step) }
-  expect plant(tab) == posed([(180, -15), (285, 0), (105, 0), (0, 15)])
+  expect saved_plant(tab) == after_the_trade
 }
 
 type Upset =
@@ -249,15 +238,15 @@ test "whatever moves another leaf or leaves the plot ends a hint, silently and f
   expect has_no_hint(tab)
   tab.click("Select leaf 1")
   arrange(tab, posed([(290, 0), (345, 0), (41, 0), (315, 0)]))
-  expect has_no_hint(tab) and stored(tab).help(:sprout).hints == 1
+  expect has_no_hint(tab) and saved_progress(tab).help(:sprout).hints == 1
 }
 
 // Saves another plant for First Leaves, as a second tab would.
 fn move_elsewhere(tab: BrowserTab, leaf: Int, pose: Pose, is_heard: Bool) {
-  var progress = stored(tab), poses = plant(tab)
+  var progress = saved_progress(tab), poses = saved_plant(tab)
   poses[leaf] = pose
   progress.arrangements["sprout"] = poses
-  tab.store(:local, "progress", json.encode(progress), is_heard: is_heard)
+  save_progress(tab, progress, is_heard: is_heard)
 }
 
 test "Move it allows for another tab's move, whether or not this one had heard of it" {
@@ -272,12 +261,13 @@ test "Move it allows for another tab's move, whether or not this one had heard o
   take_hint(tab)
   tab.click("Show me")
   move_elsewhere(tab, leaf, pose, is_heard)
-  theirs = plant(tab)
+  theirs = saved_plant(tab)
   wait(100ms)
   is_open = pose.turn == 90
   expect (offered(tab) == "Move it") == (is_open or not is_heard)
   if offered(tab) == "Move it" { tab.click("Move it") }
-  expect hint_words(tab).join("") == words and plant(tab) == if is_open { helped } else { theirs }
+  expect hint_words(tab).join("") == words
+    and saved_plant(tab) == if is_open { helped } else { theirs }
 }
 
 test "a hint is dropped uncounted if a leaf moves or the plot changes before it comes" {
@@ -295,7 +285,7 @@ test "a hint is dropped uncounted if a leaf moves or the plot changes before it 
 
   wait_for_hint(tab)
   wait(5s)
-  expect has_no_hint(tab) and stored(tab).help_taken.is_empty()
+  expect has_no_hint(tab) and saved_progress(tab).help_taken.is_empty()
 }
 
 test "a hint that comes in the middle of a day waits for evening, and doesn't count for that day" {
@@ -306,10 +296,10 @@ test "a hint that comes in the middle of a day waits for evening, and doesn't co
   tab.click("Hint")
   start_day(tab)
   wait(2s)
-  expect hint_words(tab).is_empty() and stored(tab).help_taken.is_empty()
+  expect hint_words(tab).is_empty() and saved_progress(tab).help_taken.is_empty()
   tab.click("Skip to evening")
   wait_for_hint(tab)
-  expect hint_words(tab) == [first_hint] and stored(tab).help(:sprout).hints == 1
+  expect hint_words(tab) == [first_hint] and saved_progress(tab).help(:sprout).hints == 1
   expect tab.is_visible("Your best is 3,546.")
 }
 
@@ -322,7 +312,7 @@ test "a hint works around a pinned leaf, and keeps its promise" {
   expect readings(tab)[0] != "Leaf 2" and 3546 < promise < 4103
   for step in ["Show me", "Move it"] { tab.click(step) }
   run_day(tab)
-  expect plant(tab)[1] == untouched[1]
+  expect saved_plant(tab)[1] == untouched[1]
   expect tab.is_visible("Your best is {promise.with_commas()}, with 1 hint.")
 }
 
@@ -345,7 +335,9 @@ test "pinning a hint's own leaf ends it for good, and other pins leave it alone"
 
   expect has_no_hint(tab)
   toggle_pin(tab, 2)
-  expect has_no_hint(tab) and plant(tab) == untouched and stored(tab).help(:sprout).hints == 1
+  expect has_no_hint(tab)
+    and saved_plant(tab) == untouched
+    and saved_progress(tab).help(:sprout).hints == 1
 }
 
 test "half of a trade can be done and pinned, and Move it does the rest" {
@@ -356,7 +348,7 @@ test "half of a trade can be done and pinned, and Move it does the rest" {
   arrange(tab, posed([(180, -15)]))
   toggle_pin(tab, 1)
   for step in ["Show me", "Move it"] { tab.click(step) }
-  expect plant(tab) == posed([(180, -15), (285, 0), (105, 0), (0, 15)])
+  expect saved_plant(tab) == after_the_trade
 }
 
 test "a leaf that's pinned in a place as good as the hint's has been found" {
@@ -378,7 +370,7 @@ test "when pins leave nothing that helps, the page says so until one of them is 
   take_hint(tab)
   expect hint_words(tab)
     == ["No single move or trade helps. Try a fresh start.", "Pinned leaves weren't tried."]
-  expect stored(tab).help_taken.is_empty()
+  expect saved_progress(tab).help_taken.is_empty()
   for _ in 0..2 {
     tab.click("Pin")
     expect has_no_hint(tab)
@@ -397,10 +389,8 @@ test "a pin that's set or pulled while the page is looking is allowed for" {
   expect hint_words(tab) == ["Looking for a better place…"]
   wait_for_hint(tab)
   expect offered(tab) == "Show me" and (hint_words(tab) == [first_hint]) != is_pinning
-  expect stored(tab).help(:sprout).hints == 1
+  expect saved_progress(tab).help(:sprout).hints == 1
 }
-
-fn worth(poses: List<Pose>) -> Int { day.run(levels.plot_for(:sprout, 1), poses).score.total }
 
 test "whatever two tabs do, a hint keeps its promise and a best day shows the help before it" {
   set_time_limit(400s)
@@ -417,7 +407,9 @@ test "whatever two tabs do, a hint keeps its promise and a best day shows the he
       3 => tab.click("Start over")
       4 => {
         run_day(tab)
-        if worth(plant(tab)) > best { (best, hints_before_best) = (worth(plant(tab)), hints_given) }
+        if worth(saved_plant(tab)) > best {
+          (best, hints_before_best) = (worth(saved_plant(tab)), hints_given)
+        }
       }
       else => {
         (label, promise) = (offered(tab), promised(tab))
@@ -425,7 +417,7 @@ test "whatever two tabs do, a hint keeps its promise and a best day shows the he
         wait_for_hint(tab)
         if label == "Hint" and promised(tab) is not none { hints_given += 1 }
         if label == "Move it" {
-          expect promise == worth(plant(tab))
+          expect promise == worth(saved_plant(tab))
           hints_followed += 1
         }
       }
@@ -433,7 +425,7 @@ test "whatever two tabs do, a hint keeps its promise and a best day shows the he
 
     wait(10ms)
     for either in tabs {
-      if promised(either) is some(promise) { expect promise > worth(plant(either)) }
+      if promised(either) is some(promise) { expect promise > worth(saved_plant(either)) }
       if best > 0 {
         help = if hints_before_best == 0 {
           ""
@@ -446,5 +438,7 @@ test "whatever two tabs do, a hint keeps its promise and a best day shows the he
     }
   }
 
-  expect hints_followed > 0 and best > 0 and stored(tabs[0]).help(:sprout).hints == hints_given
+  expect hints_followed > 0
+    and best > 0
+    and saved_progress(tabs[0]).help(:sprout).hints == hints_given
 }

@@ -1,6 +1,9 @@
 import json
 import test_tabs { BrowserTab, css, open_tab, wait }
-import ../helpers { poses_shown, saved_plant, untouched, wait_for_goal, wait_for_hint }
+import ../helpers {
+  poses_shown, progress_with, save_progress, save_text, saved_plant, saved_text, untouched,
+  wait_for_goal, wait_for_hint,
+}
 import ../rules/leaf { Pose }
 import ../rules/progress { Progress }
 
@@ -27,13 +30,9 @@ table Interruption | steps: Str                   | tilt: Int {
 
 // A button can be pressed by the keys, or by another finger.
 fn happen(tab: BrowserTab, step: Str) {
-  var theirs = Progress {}
-  if step == "move" {
-    theirs.arrangements["sprout"] = List.filled(4, Pose { turn: 77 })
-  }
-
   match step {
-    "move" | "put back" => tab.store(:local, "progress", json.encode(theirs))
+    "move" => save_progress(tab, progress_with(:sprout, List.filled(4, Pose { turn: 77 })))
+    "put back" => save_progress(tab, Progress {})
     _ if step[0] is 'A'..='Z' => tab.fire_event(step, "click")
     else => tab.press(step)
   }
@@ -74,7 +73,7 @@ test "whatever happens in a drag, of a knob or a slider, it moves one leaf and e
   tab = open_tab("/")
   tab.resize(1280, 900)
   for interruption in Interruption.all {
-    tab.store(:local, "progress", none)
+    save_text(tab, none)
     tab.reload()
     wait_for_goal(tab)
     drag.begin(tab)
@@ -86,7 +85,7 @@ test "whatever happens in a drag, of a knob or a slider, it moves one leaf and e
 
     expected = [Pose { turn: 290, tilt: interruption.tilt }] + untouched[1..]
     expect (interruption, saved_plant(tab)) == (interruption, expected)
-    expect not (tab.stored(:local, "progress") else "").contains(`"open_bed":`)
+    expect not (saved_text(tab) else "").contains(`"open_bed":`)
     tab.click("First Leaves")
     expect poses_shown(tab) == expected
 

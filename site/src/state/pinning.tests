@@ -2,9 +2,10 @@ import json
 import random
 import test_tabs { BrowserTab, css, open_tab, wait }
 import ../helpers {
-  Unmeasured, arrange, column, fills, see_answer, is_pin_pressed, pins_shown, posed, poses_shown,
-  readings, run_day, set_leaf, start_day, stars, toggle_pin, top, wait_for_goal, wait_for_hint,
-  promised, saved_plant, selected_leaf, untouched,
+  Unmeasured, arrange, column, fills, first_spiral, is_pin_pressed, pins_shown, posed, poses_shown,
+  progress_with, promised, readings, run_day, save_progress, saved_plant, saved_text, see_answer,
+  selected_leaf, set_leaf, stars, start_day, toggle_pin, top, untouched, wait_for_goal,
+  wait_for_hint, worth,
 }
 import ../rules/day
 import ../rules/leaf { Pose }
@@ -84,7 +85,7 @@ test "the spiral is shown whole, but starting from it sets only the free leaves"
   set_leaf(tab, 3, 170, -10)
   tab.click("Pin")
   tab.click("Spiral")
-  expect poses_shown(tab) == posed([(300, 0), (78, 0), (215, 0), (353, 0)])
+  expect poses_shown(tab) == first_spiral
   expect tab.texts(css(".totals td"))[1] == "4,270"
   expect tab.is_disabled("Pin") and not is_pin_pressed(tab) and pins_shown(tab).is_empty()
   tab.press("p")
@@ -135,7 +136,7 @@ test "pins belong to one plot in one tab, and go when another tab moves a leaf o
   set_time_limit(120s)
   tab = open_tab("/")
   tab.click("Pin")
-  expect tab.stored(:local, "progress") is none
+  expect saved_text(tab) is none
   tab.click("Open Bed")
   expect pins_shown(tab).is_empty() and tab.is_disabled("Undo")
   tab.click("First Leaves")
@@ -177,9 +178,7 @@ test "pins that have gone don't come back when another tab undoes its move, even
 test "a tab that missed another's move loses its pins as it shows that move" {
   set_time_limit(120s)
   tab = open_tab("/")
-  var worked = Progress {}
-  worked.arrangements["sprout"] = List.filled(4, Pose { turn: 77 })
-  tab.store(:local, "progress", json.encode(worked), is_heard: false)
+  save_progress(tab, progress_with(:sprout, List.filled(4, Pose { turn: 77 })), is_heard: false)
   for key in ["p", "w", "right"] { tab.press_in("The garden", key) }
   expect poses_shown(tab) == List.filled(4, Pose { turn: 77 }) and pins_shown(tab).is_empty()
 }
@@ -196,10 +195,6 @@ test "pins alone don't make sowing ask, and the new seedling has none" {
   expect not sower.is_visible("Dig up this seedling?")
   expect pins_shown(tab).is_empty() and tab.is_disabled("Undo")
 }
-
-const spiral = posed([(300, 0), (78, 0), (215, 0), (353, 0)])
-
-fn worth(poses: List<Pose>) -> Int { day.run(levels.plot_for(:sprout, 1), poses).score.total }
 
 // A plain model of one tab's First Leaves: each state that Undo or Redo can reach, and which it's
 // at.
@@ -243,7 +238,7 @@ fn take_a_step(tab: BrowserTab, edit model: Model, kind: Int) {
     }
     5 => {
       for button in ["Spiral", "Start from this spiral"] { tab.click(button) }
-      model.ask_for(spiral)
+      model.ask_for(first_spiral)
     }
     6 | 7 => if model.at > 0 {
       tab.press("control+z")

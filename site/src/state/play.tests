@@ -1,6 +1,7 @@
 import test_tabs { BrowserTab, css, open_tab, wait }
 import ../helpers {
-  Unmeasured, arrange, readings, run_day, see_answer, stars, start_day, top, wait_for_goal,
+  Unmeasured, arrange, readings, run_day, save_text, see_answer, stars, start_day, top,
+  wait_for_goal,
 }
 import ../views/layout { Layout }
 
@@ -70,7 +71,7 @@ test "when another tab sows, neither a look nor an open question gives away the 
   expect asks_first(tab)
   has_agreed = each(true, false)
   if has_agreed { tab.click("Show it") }
-  tab.store(:local, "progress", `{"last_level":"wild","wild_seed":2}`, is_heard: has_agreed)
+  save_text(tab, `{"last_level":"wild","wild_seed":2}`, is_heard: has_agreed)
   if not has_agreed { tab.click("Show it") }
   wait(100ms)
   wait_for_goal(tab)

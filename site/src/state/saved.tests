@@ -1,7 +1,8 @@
 import json
 import test_tabs { css, open_tab, wait }
 import ../helpers {
-  Unmeasured, arrange, blade, readings, run_day, stars, start_day, top, wait_for_goal,
+  Unmeasured, arrange, blade, progress_with, readings, run_day, save_progress, save_text,
+  saved_progress, stars, start_day, top, wait_for_goal,
 }
 import ../rules/challenge { Challenge }
 import ../rules/day
@@ -59,9 +60,8 @@ test "another tab's move shows here, and Undo can't wipe it out" {
 
 test "a saved arrangement that doesn't fit the seedling is set aside" {
   tab = open_tab("/")
-  tab.store(
-    :local,
-    "progress",
+  save_text(
+    tab,
     each(
       `{"arrangements":{"sprout":[{"turn":5}]},"records":{"sprout":{"poses":[],"total":9,"stars":1}}}`,
       `{"arrangements":{"sprout":[{"turn":999},{"turn":1},{"turn":1},{"turn":1}]}}`,
@@ -75,7 +75,7 @@ test "a saved arrangement that doesn't fit the seedling is set aside" {
 test "a saved record that doesn't fit the seedling has no stars, and a real day takes its place" {
   set_time_limit(120s)
   tab = open_tab("/")
-  tab.store(:local, "progress", `{"records":{"sprout":{"poses":[],"total":9999,"stars":1}}}`)
+  save_text(tab, `{"records":{"sprout":{"poses":[],"total":9999,"stars":1}}}`)
   tab.reload()
   expect stars(tab, "First Leaves") == 0 and not tab.has_text(css(".record"), "Your best")
 
@@ -88,11 +88,7 @@ test "a plot that isn't open shows its record's stars only if that fits its own 
   tab = open_tab("/")
   four = Record { poses: seedling.huddle(4), total: 9999, stars: 2 }
   seven = Record { ..four, poses: seedling.huddle(7) }
-  tab.store(
-    :local,
-    "progress",
-    json.fill(`{"records":{"open_bed":?,"fence":?,"wild":?}}`, four, seven, four),
-  )
+  save_text(tab, json.fill(`{"records":{"open_bed":?,"fence":?,"wild":?}}`, four, seven, four))
   tab.reload()
   expect ["Open Bed", "Morning Fence", "Wild Patch"].map(plot => stars(tab, plot)) == [0, 2, 0]
 }
@@ -108,7 +104,7 @@ test "one plot's bad arrangement loses nothing else, even once the page has save
     Record { poses: top, total: 4527, stars: 3 },
     in_fence,
   )
-  tab.store(:local, "progress", damaged)
+  save_text(tab, damaged)
   tab.reload()
   expect readings(tab)[1] == "290° W" and tab.is_visible("Your best is 4,527.")
 
@@ -125,9 +121,8 @@ test "the largest and smallest numbers that could be saved don't break the page"
   set_time_limit(120s)
   tab = open_tab("/")
   extreme = each(Int.max_value(), Int.min_value())
-  tab.store(
-    :local,
-    "progress",
+  save_text(
+    tab,
     json.fill(
       `{"last_level":"wild","wild_seed":?,"records":{"sprout":{"poses":?,"total":?,"stars":1},"fence":?}}`,
       extreme,
@@ -181,7 +176,7 @@ test "a move that's under way is dropped when another tab sows a seedling of ano
   tab.click("Wild Patch")
   tab.type("Turn", "10")
   expect tab.count(css(".scene .leaf")) == 8
-  tab.store(:local, "progress", `{"last_level":"wild","wild_seed":2}`)
+  save_text(tab, `{"last_level":"wild","wild_seed":2}`)
   wait(100ms)
   expect tab.count(css(".scene .leaf")) == 10 and readings(tab)[1] == "290° W"
 }
@@ -197,24 +192,21 @@ test "a tab that missed a sowing saves neither its day nor its move over the new
   if is_moving { run_day(tab) }
 
   poses = List.filled(levels.plot_for(:wild, 2).leaves.size, Pose { turn: 77 })
-  var sown = Progress { last_level: "wild", wild_seed: 2 }
-  sown.arrangements["wild"] = poses
+  var sown = Progress { ..progress_with(:wild, poses), wild_seed: 2 }
   total = day.run(levels.plot_for(:wild, 2), poses).score.total
   sown.records["wild"] = Record { poses, total, stars: 0 }
-  tab.store(:local, "progress", json.encode(sown), is_heard: false)
+  save_progress(tab, sown, is_heard: false)
 
   if is_moving { tab.click("Start over") } else { run_day(tab) }
-  expect json.try_decode<Progress>(tab.stored(:local, "progress") else "") == sown
+  expect saved_progress(tab) == sown
   expect readings(tab)[1] == "77° E" and tab.is_visible("Your best is {total.with_commas()}.")
 }
 
 test "a tab that missed another's work on the wild seedling still asks before digging it up" {
   tab = open_tab("/")
   tab.click("Wild Patch")
-  var worked = Progress { last_level: "wild" }
-  worked.arrangements["wild"] =
-    List.filled(levels.plot_for(:wild, 1).leaves.size, Pose { turn: 77 })
-  tab.store(:local, "progress", json.encode(worked), is_heard: false)
+  poses = List.filled(levels.plot_for(:wild, 1).leaves.size, Pose { turn: 77 })
+  save_progress(tab, progress_with(:wild, poses), is_heard: false)
   tab.click("Sow another")
   tab.click("Cancel")
   expect readings(tab)[1] == "77° E"
@@ -230,11 +222,10 @@ test "the game can be played in a browser that won't save it" {
 
 test "a tab that missed another's arrangement doesn't save its own old one over it" {
   tab = open_tab("/")
-  var worked = Progress {}
-  worked.arrangements["sprout"] = List.filled(4, Pose { turn: 77, tilt: 20 })
-  tab.store(:local, "progress", json.encode(worked), is_heard: false)
+  worked = progress_with(:sprout, List.filled(4, Pose { turn: 77, tilt: 20 }))
+  save_progress(tab, worked, is_heard: false)
   tab.press_in("The garden", "right")
-  expect json.try_decode<Progress>(tab.stored(:local, "progress") else "") == worked
+  expect saved_progress(tab) == worked
   expect readings(tab) == ["Leaf 1", "77° E", "20° up"]
 }
 

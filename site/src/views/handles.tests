@@ -1,10 +1,11 @@
-import json
 import random { Rng }
 import test_tabs { BoundingBox, BrowserTab, css, open_tab, wait }
-import ../helpers { open_phone, points_of, readings, set_leaf, toggle_pin, wait_for_goal }
+import ../helpers {
+  open_phone, points_of, progress_with, readings, save_progress, set_leaf, toggle_pin,
+  wait_for_goal,
+}
 import ../picture/camera { Point }
 import ../rules/leaf { Pose }
-import ../rules/progress { Progress }
 import ../state/viewpoint { Viewpoint }
 
 with test_tabs
@@ -122,9 +123,7 @@ test "whatever the window, view, side, pose and pins, the knobs are clear, and b
   tab.click("Open Bed")
   wait_for_goal(tab)
   for viewpoint in Viewpoint.all[..] + [Viewpoint.close, :close] {
-    var scattered = Progress { last_level: "open_bed" }
-    scattered.arrangements["open_bed"] = List.filled_by(8, _ => random_pose(edit rng))
-    tab.store(:local, "progress", json.encode(scattered))
+    save_progress(tab, progress_with(:open_bed, List.filled_by(8, _ => random_pose(edit rng))))
     tab.click(viewpoint.label)
 
     // A day brings up the tints' scale.

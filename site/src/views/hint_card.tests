@@ -1,5 +1,5 @@
 import test_tabs { BrowserTab, css, open_blank_tab, open_tab, wait }
-import ../helpers { arrange, hint_words, posed, run_day, take_hint, wait_for_hint }
+import ../helpers { arrange, hint_words, needs_a_trade, run_day, take_hint, wait_for_hint }
 
 with test_tabs
 
@@ -44,7 +44,7 @@ test "a trade's longer words fit a phone too, though a touch screen has larger c
   if each(false, true) { tab.add_touch_screen() }
   tab.visit("/")
   tab.resize(390, 800)
-  arrange(tab, posed([(285, 0), (180, -15), (105, 0), (0, 15)]))
+  arrange(tab, needs_a_trade)
   take_hint(tab)
   tab.click("Show me")
   expect hint_words(tab)[0].starts_with("Leaves 1 and 2")

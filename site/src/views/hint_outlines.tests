@@ -1,5 +1,5 @@
 import test_tabs { BrowserTab, css, open_tab }
-import ../helpers { Unmeasured, arrange, blade, points_of, posed, readings, take_hint }
+import ../helpers { Unmeasured, arrange, blade, needs_a_trade, points_of, readings, take_hint }
 import ./layout { Layout }
 
 with test_tabs, Layout = Unmeasured {}
@@ -39,7 +39,7 @@ test "in each view, an outline is just where its leaf will be, and changes no li
 test "a trade has an outline for each leaf" {
   set_time_limit(120s)
   tab = open_tab("/")
-  arrange(tab, posed([(285, 0), (180, -15), (105, 0), (0, 15)]))
+  arrange(tab, needs_a_trade)
   take_hint(tab)
   tab.click("Show me")
   drawn = outlines(tab)
@@ -51,7 +51,7 @@ test "a press on an outline goes to the leaf that's under it" {
   set_time_limit(120s)
   tab = open_tab("/")
   tab.click("Above")
-  arrange(tab, posed([(285, 0), (180, -15), (105, 0), (0, 15)]))
+  arrange(tab, needs_a_trade)
   take_hint(tab)
   tab.click("Show me")
 

@@ -1,15 +1,14 @@
-import json
 import random
 import test_tabs { BrowserTab, css, open_tab }
 import ../helpers {
-  arrange, open_phone, posed, readings, run_day, selected_leaf, toggle_pin, wait_for_goal,
+  arrange, open_phone, posed, progress_with, readings, run_day, save_progress, selected_leaf,
+  toggle_pin, wait_for_goal,
 }
 import ../picture/camera { Point }
 import ../rules/beam { Beam, Crossing }
 import ../rules/leaf { Pose }
 import ../rules/levels
 import ../rules/light
-import ../rules/progress { Progress }
 import ../rules/space { Heading }
 import ../state/viewpoint { Viewpoint }
 import ../rules/plot { Plot }
@@ -71,16 +70,15 @@ table camera_for(viewpoint: Viewpoint, plot: Plot) -> Camera {
 test "in every view of twelve tangled leaves, the pointer finds the one that's nearest the eye" {
   set_time_limit(300s)
   viewpoint = each(Viewpoint.all)
-  var rng = random.new(Int(viewpoint)), tangled = Progress { last_level: "corner" }
+  var rng = random.new(Int(viewpoint))
 
   // The lower leaves rise through the upper ones, which droop.
   poses = List.filled_by(
     12,
     i => Pose { turn: 300, tilt: 30 }.moved(turn: rng.below(90), tilt: rng.below(20) - 7 * i),
   )
-  tangled.arrangements["corner"] = poses
   tab = open_tab("/")
-  tab.store(:local, "progress", json.encode(tangled))
+  save_progress(tab, progress_with(:corner, poses))
   tab.reload()
   tab.click(viewpoint.label)
 
@@ -143,10 +141,10 @@ fn middle_of(tab: BrowserTab, selector: Str) -> Point {
 test "in a heap of pinned numbers, the selected leaf's is on top, and a press takes what shows" {
   set_time_limit(400s)
   is_phone = each(false, true)
-  var rng = random.new(5), heaped = Progress { last_level: "corner" }, presses = 0
-  heaped.arrangements["corner"] = List.filled_by(12, _ => Pose { turn: 270 + rng.below(40) })
+  var rng = random.new(5), presses = 0
+  heaped = List.filled_by(12, _ => Pose { turn: 270 + rng.below(40) })
   tab = if is_phone { open_phone() } else { open_tab("/") }
-  tab.store(:local, "progress", json.encode(heaped))
+  save_progress(tab, progress_with(:corner, heaped))
   tab.reload()
   for _ in 0..12 {
     for key in ["p", "w"] { tab.press(key) }

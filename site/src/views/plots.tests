@@ -1,6 +1,7 @@
-import json
 import test_tabs { BrowserTab, css, open_blank_tab, open_tab, wait }
-import ../helpers { pins_shown, posed, poses_shown, run_day, toggle_pin, wait_for_goal }
+import ../helpers {
+  pins_shown, posed, poses_shown, run_day, save_progress, toggle_pin, wait_for_goal,
+}
 import ../rules/challenge { Challenge }
 import ../rules/progress { Progress, Record }
 
@@ -84,7 +85,7 @@ test "on any narrow screen, each plot's name is in view and its controls fit wit
   tab.resize(width, height)
 
   for level in [Level.wild, :sprout, :autumn, :open_bed] {
-    tab.store(:local, "progress", json.encode(Progress { last_level: level.name }))
+    save_progress(tab, Progress { last_level: level.name })
     tab.reload()
     expect is_name_in_view(tab) and play_height(tab) <= F64(height)
   }
@@ -97,7 +98,7 @@ test "the open plot's name comes into view after Next plot, or when the screen n
   challenge = Challenge(levels.plot_for(:neighbor, 1))
   var won = Progress { last_level: "neighbor" }
   won.records["neighbor"] = Record.of(challenge.best, challenge)
-  tab.store(:local, "progress", json.encode(won))
+  save_progress(tab, won)
   tab.reload()
   wait_for_goal(tab)
   tab.click("Next plot")

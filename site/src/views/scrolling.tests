@@ -1,7 +1,8 @@
 import random
 import test_tabs { BrowserTab, css, open_tab, wait }
 import ../helpers {
-  blade, hint_words, open_phone, posed, readings, run_day, saved_plant, take_hint, untouched,
+  blade, hint_words, open_phone, posed, readings, run_day, saved_plant, saved_text, take_hint,
+  untouched,
 }
 
 with test_tabs
@@ -60,7 +61,7 @@ test "a finger can drag a slider, and a swipe from one doesn't end a hint for an
 
 // All that the page says and has saved, and the lowest leaf's place in the picture.
 fn everything(tab: BrowserTab) -> List<Text> {
-  [tab.screen(), tab.stored(:local, "progress") else "", blade(tab, 1)]
+  [tab.screen(), saved_text(tab) else "", blade(tab, 1)]
     + ["Turn", "Tilt", "Hour"].map(slider => tab.value(slider))
     + ["{tab.is_enabled("Undo")} {tab.is_enabled("Redo")} {tab.count(css(".outdated"))}"]
 }
