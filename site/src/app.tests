@@ -1,5 +1,5 @@
 import test_tabs { BrowserTab, css, open_tab }
-import ./helpers { run_day, sun_x }
+import ./helpers { open_window, run_day, sun_x }
 import ./rules/day
 import ./rules/levels
 import ./rules/seedling
@@ -65,8 +65,7 @@ test "from the sun's eye, a fence is in front of the plant only while it's on th
 
 test "the page fits a phone" {
   set_time_limit(120s)
-  tab = open_tab("/")
-  tab.resize(360, 740)
+  tab = open_window(360, 740)
   tab.click("Morning Fence")
   run_day(tab)
   for part in ["html", ".overlay", ".segmented", ".scoreboard", ".leaf-controls", ".timeline"] {

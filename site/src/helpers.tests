@@ -2,7 +2,7 @@
 import colors { Color }
 import json
 import page { Rect }
-import test_tabs { BrowserTab, becomes_true, css, open_blank_tab }
+import test_tabs { BoundingBox, BrowserTab, becomes_true, css, open_blank_tab, wait }
 import ./picture/camera { Point }
 import ./rules/day
 import ./rules/leaf { Pose }
@@ -38,13 +38,16 @@ pub const first_spiral = posed([(300, 0), (78, 0), (215, 0), (353, 0)])
 // What a day scores in First Leaves.
 pub fn worth(poses: List<Pose>) -> Int { day.run(levels.plot_for(:sprout, 1), poses).score.total }
 
-pub fn open_phone(width: Int = 390, height: Int = 800) -> BrowserTab {
+pub fn open_window(width: Int, height: Int, has_touch: Bool = false) -> BrowserTab {
   tab = open_blank_tab()
-  tab.add_touch_screen()
+  if has_touch { tab.add_touch_screen() }
   tab.visit("/")
   tab.resize(width, height)
   tab
 }
+
+pub fn open_phone() -> BrowserTab { open_window(390, 800, has_touch: true) }
+pub fn open_desktop() -> BrowserTab { open_window(1280, 900) }
 
 pub fn saved_text(tab: BrowserTab) -> Text? { tab.stored(:local, "progress") }
 
@@ -208,3 +211,24 @@ pub fn sun_at(tab: BrowserTab) -> Point {
 }
 
 pub fn sun_x(tab: BrowserTab) -> F64 { sun_at(tab).x }
+
+// A step that's aimed at the whole page reaches whatever is there, as a real pointer would.
+pub const whole_page = css("html")
+
+// The point of the whole page that's some share of the way across a box, and down it.
+pub fn point_in(tab: BrowserTab, box: BoundingBox, across: F64 = 0.5, down: F64 = 0.5) -> Point {
+  page_top = tab.bounding_box(whole_page).y
+  Point { x: box.x + across * box.width, y: box.y + down * box.height - page_top }
+}
+
+pub fn middle_of(tab: BrowserTab, target: Str) -> Point { point_in(tab, tab.bounding_box(target)) }
+
+// As the page is scrolled now, a window this tall shows the picture, all that moves or runs it, and
+// anything in `also`.
+pub fn expect_one_screen(tab: BrowserTab, height: Int, also: List<Text> = []) {
+  wait(500ms)
+  for target in also + [css(".scene"), "Pin", "Turn", "Tilt", "Run the day"] {
+    box = tab.bounding_box(target)
+    expect box.y >= 0.0 and box.y + box.height <= F64(height)
+  }
+}

@@ -1,8 +1,8 @@
 import json
 import test_tabs { BrowserTab, css, open_tab, wait }
 import ../helpers {
-  poses_shown, progress_with, save_progress, save_text, saved_plant, saved_text, untouched,
-  wait_for_goal, wait_for_hint,
+  middle_of, open_desktop, poses_shown, progress_with, save_progress, save_text, saved_plant,
+  saved_text, untouched, wait_for_goal, wait_for_hint, whole_page,
 }
 import ../rules/leaf { Pose }
 import ../rules/progress { Progress }
@@ -44,11 +44,9 @@ fn happen(tab: BrowserTab, step: Str) {
 data Drag { is_on_slider: Bool, is_by_finger: Bool }
 
 fn Drag.begin(self, tab: BrowserTab) {
-  target = if @is_on_slider { "Tilt" } else { css(".knob.tilt") }
-  (box, page) = (tab.bounding_box(target), tab.bounding_box(css("html")))
-  (x, y) = (box.x + box.width / 2.0, box.y + box.height / 2.0 - page.y)
-  if @is_by_finger { return tab.finger_down(css("html"), x, y) }
-  tab.point_at(css("html"), x, y)
+  at = middle_of(tab, if @is_on_slider { "Tilt" } else { css(".knob.tilt") })
+  if @is_by_finger { return tab.finger_down(whole_page, at.x, at.y) }
+  tab.point_at(whole_page, at.x, at.y)
   tab.pointer_down()
 }
 
@@ -70,8 +68,7 @@ fn Drag.end(self, tab: BrowserTab) {
 test "whatever happens in a drag, of a knob or a slider, it moves one leaf and ends the same way" {
   set_time_limit(400s)
   drag = Drag { is_on_slider: each(false, true), is_by_finger: each(false, true) }
-  tab = open_tab("/")
-  tab.resize(1280, 900)
+  tab = open_desktop()
   for interruption in Interruption.all {
     save_text(tab, none)
     tab.reload()

@@ -1,5 +1,5 @@
 import test_tabs { BrowserTab, css, open_tab }
-import ../helpers { open_phone, pins_shown, run_day, see_answer, toggle_pin }
+import ../helpers { open_phone, open_window, pins_shown, run_day, see_answer, toggle_pin }
 import ../rules/levels { Level }
 
 with test_tabs
@@ -22,8 +22,7 @@ fn expect_whole_columns(tab: BrowserTab) {
 test "Crowded Corner's table shows all its digits in a narrow column, with pins or without" {
   set_time_limit(120s)
   (width, height) = each((360, 640), (950, 700), (1024, 768))
-  tab = open_tab("/")
-  tab.resize(width, height)
+  tab = open_window(width, height)
   tab.click("Crowded Corner")
   run_day(tab)
   expect_whole_columns(tab)

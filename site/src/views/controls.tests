@@ -1,5 +1,7 @@
 import test_tabs { BrowserTab, css, open_tab }
-import ../helpers { Unmeasured, blade, posed, readings, saved_plant, untouched, wait_for_hint }
+import ../helpers {
+  Unmeasured, blade, open_desktop, posed, readings, saved_plant, untouched, wait_for_hint,
+}
 import ./layout { Layout }
 
 with test_tabs, Layout = Unmeasured {}
@@ -65,8 +67,7 @@ fn hold_turn(tab: BrowserTab) {
 
 test "H or W in the middle of a slide finishes it, and the next leaf waits for a fresh one" {
   set_time_limit(120s)
-  tab = open_tab("/")
-  tab.resize(1280, 900)
+  tab = open_desktop()
   hold_turn(tab)
   tab.press(each("h", "w"))
   wait_for_hint(tab)
@@ -85,8 +86,7 @@ test "H or W in the middle of a slide finishes it, and the next leaf waits for a
 
 test "Escape or Undo in the middle of a slide puts the leaf back for good" {
   set_time_limit(120s)
-  tab = open_tab("/")
-  tab.resize(1280, 900)
+  tab = open_desktop()
   hold_turn(tab)
   key = each("escape", "control+z")
   tab.press(key)

@@ -1,8 +1,8 @@
 import random { Rng }
 import test_tabs { BoundingBox, BrowserTab, css, open_tab, wait }
 import ../helpers {
-  open_phone, points_of, progress_with, readings, save_progress, set_leaf, toggle_pin,
-  wait_for_goal,
+  middle_of, open_desktop, open_phone, open_window, points_of, progress_with, readings,
+  save_progress, set_leaf, toggle_pin, wait_for_goal, whole_page,
 }
 import ../picture/camera { Point }
 import ../rules/leaf { Pose }
@@ -33,19 +33,17 @@ fn expect_clear_knobs(tab: BrowserTab) {
 // Drags with the mouse, straight down from an element's middle.
 fn drag_down(tab: BrowserTab, target: Str, pixels: F64) {
   tab.hover(css(".scene"))
-  (box, page) = (tab.bounding_box(target), tab.bounding_box(css("html")))
-  (x, y) = (box.x + box.width / 2.0, box.y + box.height / 2.0 - page.y)
-  tab.point_at(css("html"), x, y)
+  at = middle_of(tab, target)
+  tab.point_at(whole_page, at.x, at.y)
   tab.pointer_down()
-  tab.point_at(css("html"), x, y + pixels)
+  tab.point_at(whole_page, at.x, at.y + pixels)
   tab.pointer_up()
 }
 
 test "in the Close view, a fully tilted leaf's knobs show, and can drag it back" {
   set_time_limit(120s)
   (is_phone, leaf, turn, tilt) = each((false, 1, 340, -45), (false, 4, 150, 45), (true, 1, 30, -45))
-  tab = if is_phone { open_phone() } else { open_tab("/") }
-  if not is_phone { tab.resize(1280, 900) }
+  tab = if is_phone { open_phone() } else { open_desktop() }
   tab.click("Close")
   set_leaf(tab, leaf, turn, tilt)
   expect_clear_knobs(tab)
@@ -118,8 +116,7 @@ test "whatever the window, view, side, pose and pins, the knobs are clear, and b
     (1700, 700, false),
   )
   var rng = random.new(width), moved = 0, stayed = 0
-  tab = if has_touch { open_phone() } else { open_tab("/") }
-  tab.resize(width, height)
+  tab = open_window(width, height, has_touch: has_touch)
   tab.click("Open Bed")
   wait_for_goal(tab)
   for viewpoint in Viewpoint.all[..] + [Viewpoint.close, :close] {

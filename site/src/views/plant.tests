@@ -1,8 +1,8 @@
 import random
 import test_tabs { BrowserTab, css, open_tab }
 import ../helpers {
-  arrange, open_phone, posed, progress_with, readings, run_day, save_progress, selected_leaf,
-  toggle_pin, wait_for_goal,
+  arrange, middle_of, open_desktop, open_phone, point_in, posed, progress_with, readings, run_day,
+  save_progress, selected_leaf, toggle_pin, wait_for_goal, whole_page,
 }
 import ../picture/camera { Point }
 import ../rules/beam { Beam, Crossing }
@@ -98,8 +98,7 @@ test "in every view of twelve tangled leaves, the pointer finds the one that's n
 
 test "where two pinned numbers overlap, the selected leaf's shows and takes a press" {
   set_time_limit(120s)
-  tab = open_tab("/")
-  tab.resize(1280, 900)
+  tab = open_desktop()
   tab.click("Crowded Corner")
   wait_for_goal(tab)
   toggle_pin(tab, 1)
@@ -122,20 +121,15 @@ test "where two pinned numbers overlap, the selected leaf's shows and takes a pr
 // The pinned leaf whose number or pin is painted last at a point of the page. It's none if that's
 // too near an edge to tell.
 fn painted_last(tab: BrowserTab, at: Point) -> Text? {
-  (page, numbers) = (tab.bounding_box(css("html")), tab.texts(css(".pinned-tag text")))
+  numbers = tab.texts(css(".pinned-tag text"))
   for i, circle in reverse tab.bounding_boxes(css(".pinned-tag circle")) {
     radius = circle.width / 2.0
-    distance = (Point { x: circle.x + radius, y: circle.y + radius - page.y } - at).length()
+    distance = (point_in(tab, circle) - at).length()
     if distance < radius - 1.5 { return numbers[i / 2] }
     if distance < radius + 1.5 { return none }
   }
 
   none
-}
-
-fn middle_of(tab: BrowserTab, selector: Str) -> Point {
-  (box, page) = (tab.bounding_box(css(selector)), tab.bounding_box(css("html")))
-  Point { x: box.x + box.width / 2.0, y: box.y + box.height / 2.0 - page.y }
 }
 
 test "in a heap of pinned numbers, the selected leaf's is on top, and a press takes what shows" {
@@ -156,17 +150,17 @@ test "in a heap of pinned numbers, the selected leaf's is on top, and a press ta
       tab.press("w")
       leaf = selected_leaf(tab)
       for part in [".tag > circle", ".pin circle"] {
-        expect painted_last(tab, middle_of(tab, "[data-pinned='{leaf}'] {part}")) == "{leaf}"
+        expect painted_last(tab, middle_of(tab, css("[data-pinned='{leaf}'] {part}"))) == "{leaf}"
       }
 
-      at = middle_of(tab, "[data-pinned='{1 + rng.below(12)}'] .tag > circle")
+      at = middle_of(tab, css("[data-pinned='{1 + rng.below(12)}'] .tag > circle"))
       showing = painted_last(tab, at) else continue
       tab.focus("Hour")
       if is_phone {
-        tab.finger_down(css("html"), at.x, at.y)
+        tab.finger_down(whole_page, at.x, at.y)
         tab.finger_up()
       } else {
-        tab.point_at(css("html"), at.x, at.y)
+        tab.point_at(whole_page, at.x, at.y)
         tab.pointer_down()
         tab.pointer_up()
       }

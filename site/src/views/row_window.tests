@@ -1,5 +1,5 @@
 import test_tabs { BrowserTab, css, open_tab, wait }
-import ../helpers { readings }
+import ../helpers { open_window, readings }
 
 with test_tabs
 
@@ -13,8 +13,7 @@ fn is_in_view(tab: BrowserTab, leaf: Int) -> Bool {
 
 test "Crowded Corner's table shows the selected leaf's row" {
   set_time_limit(120s)
-  tab = open_tab("/")
-  tab.resize(1280, 800)
+  tab = open_window(1280, 800)
   tab.click("Crowded Corner")
   expect is_in_view(tab, 1)
   tab.press("s")
@@ -34,8 +33,7 @@ fn expect_true_note(tab: BrowserTab, leaf_count: Int) {
 test "in any window, however a leaf is selected, its row is in view and the page stays still" {
   set_time_limit(300s)
   (width, height) = each((1280, 800), (1000, 640), (1600, 1100), (390, 800))
-  tab = open_tab("/")
-  tab.resize(width, height)
+  tab = open_window(width, height)
   for (plot, leaf_count) in [("Crowded Corner", 12), ("Open Bed", 8), ("Morning Fence", 7)] {
     tab.click(plot)
     heading = tab.bounding_box(css("h2"))

@@ -1,8 +1,8 @@
 import random
 import test_tabs { BrowserTab, css, open_tab, wait }
 import ../helpers {
-  blade, hint_words, open_phone, posed, readings, run_day, saved_plant, saved_text, take_hint,
-  untouched,
+  blade, hint_words, open_phone, open_window, point_in, posed, readings, run_day, saved_plant,
+  saved_text, take_hint, untouched, whole_page,
 }
 
 with test_tabs
@@ -88,15 +88,15 @@ test "wherever a swipe starts and however it slants, nothing changes even while 
     for direction in [-1.0, 1.0] {
       tab.scroll_by(css(".timeline"), 0.0, 250.0 - scrolled(tab))
       wait(100ms)
-      (box, page) = (tab.bounding_boxes(controls)[place], tab.bounding_box(css("html")))
-      (x, y) = (box.x + box.width * (0.1 + 0.8 * rng.float()), box.y + box.height / 2.0)
-      if not (0.0 < y < 800.0) { continue }
-      tab.finger_down(css("html"), x, y - page.y)
+      (box, start) = (tab.bounding_boxes(controls)[place], scrolled(tab))
+      at = point_in(tab, box, across: 0.1 + 0.8 * rng.float())
+      if not (0.0 < box.y + box.height / 2.0 < 800.0) { continue }
+      tab.finger_down(whole_page, at.x, at.y)
       expect everything(tab) == before
-      tab.finger_move(css("html"), x + 120.0 * (rng.float() - 0.5), y - page.y + 80.0 * direction)
+      tab.finger_move(whole_page, at.x + 120.0 * (rng.float() - 0.5), at.y + 80.0 * direction)
       tab.finger_up()
       wait(100ms)
-      expect everything(tab) == before and tab.bounding_box(css("html")).y != page.y
+      expect everything(tab) == before and scrolled(tab) != start
       swipes += 1
     }
   }
@@ -106,8 +106,7 @@ test "wherever a swipe starts and however it slants, nothing changes even while 
 
 test "the wheel changes nothing, over a slider or while a knob is held" {
   set_time_limit(120s)
-  tab = open_tab("/")
-  tab.resize(800, 700)
+  tab = open_window(800, 700)
   play_a_little(tab)
   before = everything(tab)
   target = each("Hour", "Turn", "Tilt", css(".knob.turn"), css(".knob.tilt"))
@@ -118,7 +117,7 @@ test "the wheel changes nothing, over a slider or while a knob is held" {
   wait(500ms)
 
   // The hand stirs, by far less than a degree's worth.
-  y = box.y + box.height / 2.0 - tab.bounding_box(css("html")).y
-  tab.point_at(css("html"), box.x + box.width / 2.0 + 0.1, y)
+  at = point_in(tab, box)
+  tab.point_at(whole_page, at.x + 0.1, at.y)
   expect scrolled(tab) > start and everything(tab) == before
 }

@@ -1,5 +1,5 @@
 import test_tabs { css, wait }
-import ../helpers { open_phone, readings, saved_plant }
+import ../helpers { open_phone, point_in, readings, saved_plant, whole_page }
 
 with test_tabs
 
@@ -23,8 +23,8 @@ test "a tap that just misses a slider sets it too" {
   tab = open_phone()
   tab.scroll_by(css(".timeline"), 0.0, 200.0)
   wait(1s)
-  (box, page) = (tab.bounding_box("Tilt"), tab.bounding_box(css("html")))
-  tab.finger_down(css("html"), box.x + 0.8 * box.width, box.y + box.height + 3.0 - page.y)
+  edge = point_in(tab, tab.bounding_box("Tilt"), across: 0.8, down: 1.0)
+  tab.finger_down(whole_page, edge.x, edge.y + 3.0)
   tab.finger_up()
   expect readings(tab)[2] == "29° up" and saved_plant(tab)[0].tilt == 29
 }
