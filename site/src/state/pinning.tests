@@ -218,37 +218,44 @@ fn Model.ask_for(edit self, wanted: [Pose]) {
   @step_to(next)
 }
 
-fn take_a_step(tab: BrowserTab, edit model: Model, kind: Int) {
+type Step = pin | nudge | start_over | copy_spiral | undo | redo | hint
+
+// Steps are drawn from this, so those that it repeats come more often.
+const steps: List<Step> = [
+  :pin, :pin, :pin, :nudge, :start_over, :copy_spiral, :undo, :undo, :redo, :hint, :hint, :hint,
+]
+
+fn take_a_step(tab: BrowserTab, edit model: Model, step: Step) {
   (leaf, now) = (selected_leaf(tab), model.now())
-  match kind {
-    0..=2 => {
+  match step {
+    :pin => {
       tab.press("p")
       pins = [1, 2, 3, 4].filter(it => now.pins.has(it) != (it == leaf))
       model.step_to(Scene { ..now, pins })
     }
-    3 => {
+    :nudge => {
       tab.press_in("The garden", "right")
       var wanted = copy now.poses
       wanted[leaf - 1] = wanted[leaf - 1].moved(turn: 5)
       model.ask_for(wanted)
     }
-    4 => {
+    :start_over => {
       tab.click("Start over")
       model.ask_for(untouched)
     }
-    5 => {
+    :copy_spiral => {
       for button in ["Spiral", "Start from this spiral"] { tab.click(button) }
       model.ask_for(first_spiral)
     }
-    6 | 7 => if model.at > 0 {
+    :undo => if model.at > 0 {
       tab.press("control+z")
       model.at -= 1
     }
-    8 => if model.at < model.scenes.size - 1 {
+    :redo => if model.at < model.scenes.size - 1 {
       tab.press("control+shift+z")
       model.at += 1
     }
-    else => if promised(tab) is some(promise) {
+    :hint => if promised(tab) is some(promise) {
       if tab.is_visible("Show me") { tab.click("Show me") }
       tab.click("Move it")
       expect worth(saved_plant(tab)) == promise
@@ -277,7 +284,7 @@ test "whatever two tabs do, a pinned leaf stays still, Undo follows the model an
     if own.now().poses != before { own = Model { scenes: [Scene { poses: before }] } }
     at_first = copy own
     if rng.below(2) == 0 { tab.press("w") }
-    take_a_step(tab, edit own, rng.below(12))
+    take_a_step(tab, edit own, steps[rng.below(steps.size)])
     if own != at_first { models[who] = own }
     wait(10ms)
 
