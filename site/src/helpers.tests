@@ -204,6 +204,11 @@ pub fn points_of(path: Str) -> List<Point> {
   List.filled_by(numbers.size / 2, i => Point { x: numbers[2 * i], y: numbers[2 * i + 1] })
 }
 
+// Where the compass's N is drawn, which tells the side that the plant is seen from.
+pub fn north(tab: BrowserTab) -> Text {
+  tab.attribute(css(".compass", text: "N"), "x") else panic("the compass isn't drawn")
+}
+
 // Where the middle of the sun is drawn.
 pub fn sun_at(tab: BrowserTab) -> Point {
   transform = tab.attribute(css(".sun"), "transform") else panic("the sun has no place")

@@ -1,5 +1,8 @@
 import test_tabs { BrowserTab, css, open_tab }
-import ../helpers { arrange, blade, pins_shown, readings }
+import ../helpers {
+  arrange, blade, first_spiral, middle_of, north, open_desktop, pins_shown, point_in, poses_shown,
+  readings, saved_text, untouched, wait_for_goal, whole_page,
+}
 import ../rules/levels
 import ../rules/outline { Spot }
 
@@ -76,6 +79,38 @@ test "dragging the ground walks around the plant, and Garden goes back" {
   expect blade(tab, 1) != at_first and tab.is_disabled("Undo")
   tab.click("Garden")
   expect blade(tab, 1) == at_first
+}
+
+test "Escape ends a drag of the ground, and leaves the view where that has taken it" {
+  set_time_limit(120s)
+  tab = open_desktop()
+  at_first = north(tab)
+  ground = point_in(tab, tab.bounding_box(scene), across: 0.1, down: 0.7)
+  tab.point_at(whole_page, ground.x, ground.y)
+  tab.pointer_down()
+  tab.point_at(whole_page, ground.x + 100.0, ground.y)
+  walked = north(tab)
+  tab.press("escape")
+  expect walked != at_first and north(tab) == walked
+  tab.point_at(whole_page, ground.x + 200.0, ground.y)
+  tab.pointer_up()
+  expect north(tab) == walked
+}
+
+test "dragging a rival's leaf selects it and walks around the plant, and moves no leaf" {
+  set_time_limit(120s)
+  tab = open_desktop()
+  wait_for_goal(tab)
+  tab.click("Spiral")
+  (at_first, number) = (north(tab), middle_of(tab, css("[data-leaf='4'] .tag")))
+  tab.point_at(whole_page, number.x, number.y)
+  tab.pointer_down()
+  tab.point_at(whole_page, number.x + 200.0, number.y)
+  tab.pointer_up()
+  expect north(tab) != at_first and readings(tab)[0] == "Leaf 4"
+  expect poses_shown(tab) == first_spiral
+  tab.click("Yours")
+  expect poses_shown(tab) == untouched and tab.is_disabled("Undo") and saved_text(tab) is none
 }
 
 test "a key in the middle of a drag ends it, and no other leaf follows the pointer" {

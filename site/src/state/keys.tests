@@ -1,5 +1,5 @@
 import test_tabs { BrowserTab, css, open_tab }
-import ../helpers { Unmeasured, readings, wait_for_goal }
+import ../helpers { Unmeasured, blade, north, open_desktop, readings, wait_for_goal }
 import ../views/layout { Layout }
 
 with test_tabs, Layout = Unmeasured {}
@@ -51,10 +51,6 @@ test "the help lists the keys, and closes" {
   expect not tab.is_visible("Turn the leaf clockwise")
 }
 
-fn north(tab: BrowserTab) -> Text {
-  tab.attribute(css(".compass", text: "N"), "x") else panic("the compass isn't drawn")
-}
-
 test "the keys can walk around the plant and back, even around a rival" {
   tab = open_tab("/")
   wait_for_goal(tab)
@@ -64,6 +60,23 @@ test "the keys can walk around the plant and back, even around a rival" {
   expect north(tab) != at_first and readings(tab) == poses
   tab.press("e")
   expect north(tab) == at_first
+}
+
+test "Q doesn't move a fixed view, and A and D stop at the day's ends" {
+  set_time_limit(120s)
+  tab = open_desktop()
+  for viewpoint in ["Above", "Sun's eye"] {
+    tab.click(viewpoint)
+    before = (north(tab), blade(tab, 1))
+    tab.press("q")
+    expect (north(tab), blade(tab, 1)) == before
+  }
+
+  expect tab.texts(css(".clock strong")) == ["10:00"]
+  for (key, presses, clock) in [("a", 5, "7:00"), ("d", 15, "17:00")] {
+    for _ in 0..presses { tab.press(key) }
+    expect tab.texts(css(".clock strong")) == [clock]
+  }
 }
 
 // What a drag or a key might change.

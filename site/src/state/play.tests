@@ -1,7 +1,7 @@
 import test_tabs { BrowserTab, css, open_tab, wait }
 import ../helpers {
-  Unmeasured, arrange, readings, run_day, save_text, see_answer, stars, start_day, top,
-  wait_for_goal,
+  Unmeasured, arrange, north, open_desktop, readings, run_day, save_text, see_answer, stars,
+  start_day, take_hint, top, wait_for_goal,
 }
 import ../views/layout { Layout }
 
@@ -9,6 +9,29 @@ with test_tabs, Layout = Unmeasured {}
 
 fn plant(tab: BrowserTab) -> Text {
   tab.texts(css("[aria-label=Plant] [aria-pressed=true]")).join("")
+}
+
+// The open plot, the hour, the viewpoint and the side that it's seen from.
+fn outlook(tab: BrowserTab) -> List<Text> {
+  tab.texts(css("nav [aria-current=true], [aria-label=Viewpoint] [aria-pressed=true]"))
+    + tab.texts(css(".clock strong"))
+    + [north(tab)]
+}
+
+test "another plot opens at leaf 1 with the same hour and view, which a reload doesn't keep" {
+  set_time_limit(120s)
+  tab = open_desktop()
+  usual_side = north(tab)
+  for button in ["Select leaf 3", "Close"] { tab.click(button) }
+  before_walking = north(tab)
+  tab.press("q")
+  side = north(tab)
+  expect side != before_walking
+  tab.type("Hour", "14")
+  tab.click("Open Bed")
+  expect readings(tab)[0] == "Leaf 1" and outlook(tab) == ["Open Bed", "Close", "14:00", side]
+  tab.reload()
+  expect outlook(tab) == ["Open Bed", "Garden", "10:00", usual_side]
 }
 
 fn asks_first(tab: BrowserTab) -> Bool {
@@ -62,6 +85,20 @@ test "a seedling that has only had help is dug up only after asking, and its hel
   tab.click("Sow another")
   tab.click("Dig it up")
   expect asks_first(tab)
+}
+
+test "the question before sowing names help only if there's been some" {
+  set_time_limit(120s)
+  tab = open_desktop()
+  detail = "Its arrangement, your best day and its stars go with it."
+  tab.click("Wild Patch")
+  tab.type("Turn", "10")
+  tab.click("Sow another")
+  expect tab.texts(css("dialog p")) == [detail]
+  tab.click("Cancel")
+  take_hint(tab)
+  tab.click("Sow another")
+  expect tab.texts(css("dialog p")) == ["{detail} So does the help that you've had."]
 }
 
 test "when another tab sows, neither a look nor an open question gives away the new answer" {

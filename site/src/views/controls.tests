@@ -23,6 +23,22 @@ test "below the lowest leaf comes the highest" {
   expect readings(tab)[0] == "Leaf 4"
 }
 
+test "a slider's keys stop at its ends, and one that moves nothing is no step of Undo" {
+  set_time_limit(120s)
+  tab = open_desktop()
+  for key in ["end", "right"] {
+    tab.press_in("Turn", key)
+    expect readings(tab) == ["Leaf 1", "359° N", "flat"]
+  }
+
+  tab.press_in("Tilt", "home")
+  expect readings(tab) == ["Leaf 1", "359° N", "45° down"]
+  tab.click("Undo")
+  expect readings(tab) == ["Leaf 1", "359° N", "flat"]
+  tab.click("Undo")
+  expect readings(tab) == ["Leaf 1", "290° W", "flat"] and tab.is_disabled("Undo")
+}
+
 test "a slide is one step to undo, however far it goes" {
   tab = open_tab("/")
   expect tab.is_disabled("Undo") and tab.is_disabled("Redo")

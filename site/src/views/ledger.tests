@@ -1,6 +1,6 @@
 import colors
 import test_tabs { css, open_tab, wait }
-import ../helpers { Unmeasured, column, fills, readings, run_day, start_day }
+import ../helpers { Unmeasured, column, fills, open_desktop, readings, run_day, start_day }
 import ../rules/day
 import ../rules/levels
 import ../rules/seedling
@@ -31,6 +31,21 @@ test "in the middle of a day the leaves add up to the score so far, and no losse
   wait(700ms)
   expect column(tab, 2) == so_far.reversed() + [so_far.sum()] and column(tab, 3).is_empty()
   expect tab.texts(css(".total strong")) == [so_far.sum().with_commas()]
+}
+
+test "a heading sorts the leaves either way, and the plant's row stays last" {
+  set_time_limit(120s)
+  tab = open_desktop()
+  run_day(tab)
+  for (leaves, caught) in [
+    (["2", "3", "4", "1"], [205, 866, 1216, 1259, 3546]),
+    (["1", "4", "3", "2"], [1259, 1216, 866, 205, 3546]),
+  ] {
+    tab.click("Caught")
+    names = tab.texts(css(".ledger td:first-child"))
+    expect names[..4].map(name => name.cut(' ').0) == leaves and names[4..] == ["Your plant"]
+    expect column(tab, 2) == caught and tab.count(css(".outdated")) == 0
+  }
 }
 
 test "an open plot has nothing blocked, and no figures before its first day" {

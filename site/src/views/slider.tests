@@ -1,5 +1,5 @@
 import test_tabs { css, wait }
-import ../helpers { open_phone, point_in, readings, saved_plant, whole_page }
+import ../helpers { open_desktop, open_phone, point_in, readings, saved_plant, whole_page }
 
 with test_tabs
 
@@ -15,6 +15,20 @@ test "a finger sets the hour by a tap or a drag, even one that ends where the th
     tab.finger_up()
     expect tab.texts(css(".clock strong")) == ["{hour}:00"] and tab.value("Hour") == "{hour}"
   }
+}
+
+test "Escape doesn't end a drag of the hour, which is no step of Undo" {
+  set_time_limit(120s)
+  tab = open_desktop()
+  tab.hover("Hour")
+  tab.pointer_down()
+  expect tab.texts(css(".clock strong")) == ["12:00"]
+  tab.press("escape")
+  expect tab.texts(css(".clock strong")) == ["12:00"]
+  end = point_in(tab, tab.bounding_box("Hour"), across: 1.0)
+  tab.point_at(whole_page, end.x, end.y)
+  tab.pointer_up()
+  expect tab.texts(css(".clock > *")) == ["17:00", "166 rays caught"] and tab.is_disabled("Undo")
 }
 
 // The browser gives a finger to a control that's near it.
