@@ -1,10 +1,10 @@
 // The plot that's being played, and how its leaves are arranged.
-import extra/undo { History }
 import ../rules/leaf { Pose }
 import ../rules/levels { Level }
-import ../rules/pins { Pins, arrange, toggled }
+import ../rules/pins { arrange }
 import ../rules/plot { Plot }
 import ../rules/seedling
+import ./history
 import ./saved
 
 // How a plot stood at some moment. Another tab can move its leaves or dig it up at any time, so a
@@ -13,12 +13,6 @@ pub data Snapshot { plot: Plot, poses: List<Pose> }
 
 // The arrangement in the middle of a drag. It becomes one step of the history when the drag ends.
 data Draft { start: Snapshot, poses: List<Pose> }
-
-// What a step of Undo brings back.
-data Version { poses: List<Pose>, pinned: Pins }
-
-// This tab's moves and pinnings in one plot, and how they left it.
-data Trail { history: History<Version>, end: Snapshot, pinned: Pins, has_had_pins: Bool = false }
 
 pub var level = saved.last_level
 pub var opened: List<Level> = [saved.last_level]
@@ -29,14 +23,13 @@ var chosen_leaf = 0
 pub var selections = 0
 
 var draft: Draft? = none
-var trails = Map<Level, Trail>()
 
 pub live plot = levels.plot_for(@level, saved.wild_seed)
 
 // The leaf that the sliders and the keys move. Past the top leaf comes the bottom one again.
 pub live selected = @chosen_leaf.floor_mod(@plot.leaves.size)
 
-fn poses_in(place: Level, grown: Plot) -> List<Pose> {
+pub fn poses_in(place: Level, grown: Plot) -> List<Pose> {
   saved.arrangement(place) else seedling.huddle(grown.leaves.size)
 }
 
@@ -53,35 +46,15 @@ task forget_draft {
   @draft = none
 }
 
-live trail = if @trails.get(@level) is some(kept) and kept.end == @snapshot {
-  kept
-} else {
-  Trail { history: History<Version>.new(), end: @snapshot, pinned: Set() }
-}
-
-pub live pinned = @trail.pinned
+pub live pinned = history.current.now.pinned
 pub live is_selected_pinned = @pinned.has(@selected)
-live version = Version { poses: @settled, pinned: @pinned }
-
-fn has_lost_its_pins(place: Level, kept: Trail) -> Bool {
-  if not kept.has_had_pins { return false }
-  grown = levels.plot_for(place, saved.wild_seed)
-  kept.end != Snapshot { plot: grown, poses: poses_in(place, grown) }
-}
-
-// A trail counts again if another tab puts the leaves back, but pins that have gone stay gone.
-task forget_pins {
-  run while @trails.any((place, kept) => has_lost_its_pins(place, kept))
-
-  @trails.retain((place, kept) => not has_lost_its_pins(place, kept))
-}
 
 pub live record = saved.record(@level)
 pub live help = saved.help(@level)
 
 pub live is_trying = @tried is not none
-pub live can_undo = @trail.history.can_undo() or @poses != @settled
-pub live can_redo = @trail.history.can_redo() and @poses == @settled
+pub live can_undo = history.current.can_undo() or @poses != @settled
+pub live can_redo = history.current.can_redo() and @poses == @settled
 
 pub fn open(chosen: Level) {
   settle()
@@ -116,27 +89,12 @@ pub fn abandon() { @draft = none }
 pub fn settle() {
   moved = copy @poses
   @draft = none
-  if moved != @settled { step_to(Version { poses: moved, pinned: @pinned }) }
+  if moved != @settled { history.change(it => it.move_to(moved)) }
 }
 
 pub fn toggle_pin() {
   settle()
-  step_to(Version { poses: @settled, pinned: toggled(@pinned, @selected) })
-}
-
-fn step_to(next: Version) {
-  var steps = copy @trail.history
-  steps.record(@version)
-  save(next, steps)
-}
-
-fn save(next: Version, take steps: History<Version>) {
-  end = Snapshot { plot: @plot, poses: next.poses }
-  has_had_pins = @trail.has_had_pins or not next.pinned.is_empty()
-  @trails[@level] = Trail { history: steps, end, pinned: next.pinned, has_had_pins }
-
-  // Pins aren't saved, and a seedling that has only been pinned is still untouched.
-  if next.poses != @settled { saved.set_arrangement(@level, next.poses) }
+  history.change(it => it.toggle_pin(@selected))
 }
 
 pub fn nudge(turn: Int = 0, tilt: Int = 0) {
@@ -157,12 +115,10 @@ pub fn start_over() { rearrange(seedling.huddle(@plot.leaves.size)) }
 
 pub fn undo() {
   settle()
-  var restored = copy @version, steps = copy @trail.history
-  if steps.undo(edit restored) { save(restored, steps) }
+  history.change(it => it.undo())
 }
 
 pub fn redo() {
   settle()
-  var restored = copy @version, steps = copy @trail.history
-  if steps.redo(edit restored) { save(restored, steps) }
+  history.change(it => it.redo())
 }
