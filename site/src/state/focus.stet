@@ -1,6 +1,6 @@
 // A running day disables or hides some controls, and a pin disables the sliders, which takes the
 // focus from them. This gives it back afterward, to any that has an id.
-import ./garden
+import ./pinning
 import ./trial
 
 var parked: Text? = none
@@ -10,12 +10,12 @@ pub fn park() {
 }
 
 task park_slider {
-  run while garden.is_selected_pinned
+  run while pinning.is_selected_pinned
 
   if not Window.find(".slider :focus", "id").is_empty() { park() }
 }
 
-live waits_for_slider = garden.is_selected_pinned and @parked is some("turn" | "tilt")
+live waits_for_slider = pinning.is_selected_pinned and @parked is some("turn" | "tilt")
 
 // A press on bare page puts the focus nowhere, which is still the player's choice.
 task forget {

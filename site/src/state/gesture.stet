@@ -1,7 +1,10 @@
 // Dragging, in the picture or on a slider, to turn a leaf, to tilt it or to walk around the plant.
 import ../picture/camera { Point }
 import ../rules/leaf { Pose }
+import ./draft
 import ./garden
+import ./pinning
+import ./selection
 import ./shown
 import ./viewpoint
 
@@ -24,7 +27,7 @@ var pressed = Target.ground
 
 // Whatever settles the leaf ends its drag, though the pointer is still down. A key can do that, and
 // so can a hint, another finger or another tab.
-pub live is_dragging = @grip is some(held) and (held.motion == :walking or garden.is_trying)
+pub live is_dragging = @grip is some(held) and (held.motion == :walking or draft.is_under_way)
 
 // The slider that's being dragged.
 pub live sliding: Angle? = if @is_dragging and @grip?.motion is some(:sliding(angle)) {
@@ -52,9 +55,9 @@ fn can_begin(event: PointerEvent) -> Bool {
 pub fn begin(event: PointerEvent) {
   target = replace(edit @pressed, :ground)
   if not can_begin(event) { return }
-  if target is :blade(leaf) { garden.select(leaf) }
+  if target is :blade(leaf) { selection.select(leaf) }
 
-  placed = garden.plot.leaves[garden.selected].placed(garden.poses[garden.selected])
+  placed = garden.plot.leaves[selection.leaf].placed(selection.pose)
   motion: Motion = match target {
     _ if not shown.can_edit => :walking
     :blade(_) => :turning(viewpoint.eye.level_on(placed, point_of(event, corner_of(event))))
@@ -71,10 +74,10 @@ pub fn begin_slide(angle: Angle, event: PointerEvent) {
 }
 
 fn take_hold(event: PointerEvent, motion: Motion) {
-  pose = garden.poses[garden.selected]
+  pose = selection.pose
   if motion != :walking {
-    if garden.is_selected_pinned { return }
-    garden.try_pose(pose)
+    if pinning.is_selected_pinned { return }
+    draft.try_pose(selection.leaf, pose)
   }
 
   corner = corner_of(event)
@@ -83,8 +86,8 @@ fn take_hold(event: PointerEvent, motion: Motion) {
 }
 
 pub fn try_angle(angle: Angle, degrees: Int) {
-  pose = garden.poses[garden.selected]
-  garden.try_pose(match angle {
+  pose = selection.pose
+  draft.try_pose(selection.leaf, match angle {
     :turn => pose.moved(turn: degrees - pose.turn)
     :tilt => pose.moved(tilt: degrees - pose.tilt)
   })
@@ -98,10 +101,12 @@ pub fn follow(event: PointerEvent) {
   match held.motion {
     :turning(level) => {
       swept = viewpoint.eye.bearing_at(point, level) - viewpoint.eye.bearing_at(held.start, level)
-      garden.try_pose(held.pose.moved(turn: whole(swept)))
+      draft.try_pose(selection.leaf, held.pose.moved(turn: whole(swept)))
     }
-    :tilting =>
-      garden.try_pose(held.pose.moved(tilt: whole((held.start.y - point.y) * tilt_per_unit)))
+    :tilting => draft.try_pose(
+      selection.leaf,
+      held.pose.moved(tilt: whole((held.start.y - point.y) * tilt_per_unit)),
+    )
     :walking => viewpoint.walk_to(held.bearing + (point.x - held.start.x) * walk_per_unit)
     :sliding(_) => {}
   }
@@ -112,7 +117,7 @@ fn whole(degrees: F64) -> Int { degrees.round().to_int_clamped(-3600, 3600) }
 pub fn end(event: PointerEvent) {
   if @grip?.pointer != event.id { return }
   @grip = none
-  garden.settle()
+  draft.settle()
 }
 
 pub fn interrupt(event: PointerEvent) {
@@ -122,5 +127,5 @@ pub fn interrupt(event: PointerEvent) {
 // Puts the leaf back where the drag found it.
 pub fn cancel() {
   @grip = none
-  garden.abandon()
+  draft.abandon()
 }

@@ -3,8 +3,12 @@ import worker
 import ../rules/hint { Hint, Standing }
 import ../rules/pins { Pins }
 import ../rules/progress { Help }
+import ./draft
 import ./garden { Snapshot }
+import ./moves
+import ./pinning
 import ./saved
+import ./selection
 import ./shown
 
 // A hint's leaves are `named` first, and then `placed`.
@@ -14,24 +18,24 @@ pub type Stage = idle | searching | stuck(untried: Pins) | named(Hint) | placed(
 var reached = Stage.idle
 var reached_at: Snapshot? = none
 
-live now = Snapshot { plot: garden.plot, poses: garden.poses }
+live now = Snapshot { plot: garden.plot, poses: draft.poses }
 
 // This scores a whole day, so it's kept apart from the poses of a move that's under way.
 live standing: Standing? = match @reached {
   :named(given) | :placed(given) =>
-    given.standing(garden.plot, garden.settled, pinned: garden.pinned)
+    given.standing(garden.plot, garden.settled, pinned: pinning.pinned)
   else => none
 }
 
 // This follows the plant, so that a hint can't be drawn or taken once it's untrue.
 pub live stage: Stage = match @reached {
   :named(given) | :placed(given) => match @standing {
-    _ if not given.fits(garden.plot, garden.poses) => :idle
+    _ if not given.fits(garden.plot, draft.poses) => :idle
     some(:open) => @reached
     some(:found) => :found
     else => :idle
   }
-  :stuck(untried) if not garden.pinned.has_all(untried) => :idle
+  :stuck(untried) if not pinning.pinned.has_all(untried) => :idle
   else => if @reached_at == @now { @reached } else { :idle }
 }
 
@@ -67,14 +71,14 @@ pub fn take_step() {
 
   // A move that's under way, or another tab's that wasn't heard, may end the hint first.
   offered = @step
-  garden.settle()
+  draft.settle()
   saved.catch_up()
   if @step != offered { return }
 
   match copy @stage {
     :named(given) => reach(:placed(given))
     :placed(given) => {
-      garden.rearrange(given.poses)
+      moves.rearrange(given.poses)
       reach(:idle)
     }
     else => reach(:searching)
@@ -83,9 +87,9 @@ pub fn take_step() {
 
 task search {
   run while @stage == :searching
-  restart on @reached_at, garden.pinned
+  restart on @reached_at, pinning.pinned
 
-  (plot, poses, pinned) = (garden.plot, garden.poses, garden.pinned)
+  (plot, poses, pinned) = (garden.plot, draft.poses, pinning.pinned)
   from_worker = await worker.run(() => hint.find(plot, poses, pinned: pinned))
   answer = from_worker else hint.find(plot, poses, pinned: pinned)
 
@@ -96,6 +100,6 @@ task search {
 
   given = answer else return reach(:stuck(pinned))
   saved.add_help(garden.level, saved.wild_seed, Help { hints: 1 })
-  garden.select(given.leaves[0])
+  selection.select(given.leaves[0])
   reach(:named(given))
 }

@@ -1,9 +1,11 @@
 // The keyboard's shortcuts.
 import widgets/shortcuts { Command, Listener }
-import ./garden
 import ./gesture
 import ./hints
+import ./moves
+import ./pinning
 import ./play
+import ./selection
 import ./shown
 import ./sky
 import ./trial
@@ -55,17 +57,17 @@ var listener = Listener()
 pub fn press(event: KeyEvent, commands: [Command<Move>]) {
   move = @listener.press(event, commands) else return
   match move {
-    :select(by) => garden.select(garden.selected + by)
+    :select(by) => selection.select(selection.leaf + by)
     :hour(by) => if not trial.is_running { sky.set_hour(sky.hour + by) }
     :walk(degrees) => viewpoint.walk_to(viewpoint.bearing + F64(degrees))
     :run => if not event.repeat { play.run_or_skip() }
     :hint => if not event.repeat { hints.take_step() }
     :drop => gesture.cancel()
     _ if not shown.can_edit => return
-    :turn(degrees) => garden.nudge(turn: degrees)
-    :tilt(degrees) => garden.nudge(tilt: degrees)
-    :pin => if not event.repeat { garden.toggle_pin() }
-    :undo => garden.undo()
-    :redo => garden.redo()
+    :turn(degrees) => moves.nudge(turn: degrees)
+    :tilt(degrees) => moves.nudge(tilt: degrees)
+    :pin => if not event.repeat { pinning.toggle() }
+    :undo => moves.undo()
+    :redo => moves.redo()
   }
 }

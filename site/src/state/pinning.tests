@@ -1,4 +1,3 @@
-import json
 import random
 import test_tabs { BrowserTab, css, open_tab, wait }
 import ../helpers {
@@ -7,10 +6,7 @@ import ../helpers {
   selected_leaf, set_leaf, stars, start_day, toggle_pin, top, untouched, wait_for_goal,
   wait_for_hint, worth,
 }
-import ../rules/day
 import ../rules/leaf { Pose }
-import ../rules/levels
-import ../rules/progress { Progress }
 import ../views/layout { Layout }
 
 with test_tabs, Layout = Unmeasured {}

@@ -4,14 +4,18 @@ import ../rules/levels { Level }
 import ../rules/progress { Help }
 import ./focus
 import ./garden
+import ./moves
 import ./rivals
 import ./saved
+import ./selection
 import ./shown
 import ./trial
 
 pub fn open(level: Level) {
   shown.choose(:yours)
+  if level == garden.level { return selection.select_again() }
   garden.open(level)
+  selection.select(0)
 }
 
 pub live can_run = rivals.current is not none
@@ -48,13 +52,13 @@ pub action show_answer() {
 pub fn copy_spiral() {
   challenge = rivals.current else return
   shown.choose(:yours)
-  garden.rearrange(challenge.spiral.poses)
+  moves.rearrange(challenge.spiral.poses)
 }
 
 pub fn restore_record() {
   record = garden.record else return
   shown.choose(:yours)
-  garden.rearrange(record.poses)
+  moves.rearrange(record.poses)
 }
 
 pub action sow_another() {

@@ -2,7 +2,9 @@
 import ../picture/tint
 import ../rules/day { Day, Loss }
 import ../rules/pins { Pins }
+import ./draft
 import ./garden
+import ./pinning
 import ./rivals
 import ./trial
 
@@ -28,8 +30,8 @@ task leave_answer {
 }
 
 pub live plant = if @rival is none { Plant.yours } else { @chosen }
-pub live poses = @rival?.poses else garden.poses
-pub live pinned: Pins = if @rival is none { garden.pinned } else { Set() }
+pub live poses = @rival?.poses else draft.poses
+pub live pinned: Pins = if @rival is none { pinning.pinned } else { Set() }
 pub live day = if @rival is none { trial.current?.day } else { @rival }
 pub live score = if @rival is none { trial.score } else { @rival?.score }
 pub live is_outdated = @rival is none and trial.is_outdated
@@ -48,7 +50,7 @@ pub live has_reached_goal = @is_tinted
 pub live can_edit = @plant == :yours and not trial.is_running
 
 pub fn choose(wanted: Plant) {
-  garden.settle()
+  draft.settle()
   trial.finish()
   @chosen = wanted
 }

@@ -4,6 +4,7 @@ import ../rules/day { Day }
 import ../rules/plot { Plot }
 import ../rules/progress { Record }
 import ../rules/sun { Hour, first_hour, last_hour }
+import ./draft
 import ./garden
 import ./rivals
 import ./saved
@@ -25,7 +26,7 @@ pub live is_running = @time is not none
 pub live current = if @latest?.plot == garden.plot { @latest } else { none }
 
 // The figures stay up after a leaf has moved, but they no longer describe the plant.
-pub live is_outdated = @current is some(trial) and trial.day.poses != garden.poses
+pub live is_outdated = @current is some(trial) and trial.day.poses != draft.poses
 
 // While a day plays, only the hours that have passed are counted.
 pub live last_counted: Hour =
@@ -34,9 +35,9 @@ pub live last_counted: Hour =
 pub live score = @current.map(trial => trial.day.score_by(@last_counted))
 
 pub fn start() {
-  garden.settle()
+  draft.settle()
   challenge = rivals.current else return
-  played = day.run(garden.plot, garden.poses)
+  played = day.run(garden.plot, draft.poses)
   total_before = @current.map(trial => trial.day.score.total)
   @latest = Trial { plot: garden.plot, day: played, total_before, best_before: garden.record }
 

@@ -1,29 +1,32 @@
 // The pin and the sliders for the selected leaf.
 import icons { Icon }
 import ../rules/leaf { max_tilt }
+import ../state/draft
 import ../state/garden
 import ../state/gesture { Angle }
+import ../state/pinning
+import ../state/selection
 import ../state/shown
 import ./slider { Slider }
 import ./words
 
 pub view LeafControls() {
-  live leaf = garden.plot.leaves[garden.selected]
-  live pose = shown.poses[garden.selected]
-  live hint = match shown.losses.get(garden.selected) {
+  live leaf = garden.plot.leaves[selection.leaf]
+  live pose = shown.poses[selection.leaf]
+  live hint = match shown.losses.get(selection.leaf) {
     some(loss) => words.worst_loss(loss)
     none => "A day will show what takes this leaf's light."
   }
 
   <section class="leaf-controls" class.outdated={shown.is_outdated} aria-label="Selected leaf">
     <header>
-      <h3>"Leaf {garden.selected + 1}"</h3>
+      <h3>"Leaf {selection.leaf + 1}"</h3>
       <button
         id="pin"
         class="small"
-        aria-pressed={shown.pinned.has(garden.selected)}
+        aria-pressed={shown.pinned.has(selection.leaf)}
         disabled={not shown.can_edit}
-        on.click={garden.toggle_pin()}
+        on.click={pinning.toggle()}
       >
         <Icon name={icons.pin}/>"Pin"
       </button>
@@ -34,7 +37,7 @@ pub view LeafControls() {
         class="ghost icon small"
         aria-label="Next leaf down"
         data-tip="Next leaf down"
-        on.click={garden.select(garden.selected - 1)}
+        on.click={selection.select(selection.leaf - 1)}
       >
         <Icon name={icons.chevron_down}/>
       </button>
@@ -42,7 +45,7 @@ pub view LeafControls() {
         class="ghost icon small"
         aria-label="Next leaf up"
         data-tip="Next leaf up"
-        on.click={garden.select(garden.selected + 1)}
+        on.click={selection.select(selection.leaf + 1)}
       >
         <Icon name={icons.chevron_up}/>
       </button>
@@ -76,11 +79,11 @@ view AngleSlider(angle: Angle, label: Str, low: Int, high: Int, degrees: Int, re
       aria-valuetext={reading}
       min={low}
       max={high}
-      disabled={not shown.can_edit or garden.is_selected_pinned}
+      disabled={not shown.can_edit or pinning.is_selected_pinned}
       position={degrees}
       can_slide={gesture.sliding == angle}
       on.set={gesture.try_angle(angle, value)}
-      on.change={garden.settle()}
+      on.change={draft.settle()}
       on.grab={gesture.begin_slide(angle, value)}
       on.slide={gesture.try_angle(angle, value)}
       on.release={gesture.end(value)}

@@ -4,6 +4,7 @@ import icons { Icon }
 import extra/data_table
 import ../picture/tint
 import ../state/garden
+import ../state/selection
 import ../state/shown
 import ./row_window { RowWindow, count_hidden_rows }
 
@@ -74,8 +75,8 @@ view LeafButton(index: Int) {
       class="plain row-link"
       aria-label="Select leaf {index + 1}"
       aria-description={if is_pinned { "Pinned" } else { none }}
-      aria-current={index == garden.selected}
-      on.click={garden.select(index)}
+      aria-current={index == selection.leaf}
+      on.click={selection.select(index)}
     >
       <span class="swatch" style.background-color="{color}"></span>
       "{index + 1} "

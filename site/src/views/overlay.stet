@@ -1,7 +1,7 @@
 // The buttons and notes that lie over the corners of the picture.
 import icons { Icon }
 import ../picture/tint
-import ../state/garden
+import ../state/moves
 import ../state/play
 import ../state/rivals
 import ../state/shown { Plant }
@@ -43,8 +43,8 @@ view Tools() {
       id="undo"
       aria-label="Undo"
       data-tip="Undo"
-      disabled={not garden.can_undo}
-      on.click={garden.undo()}
+      disabled={not moves.can_undo}
+      on.click={moves.undo()}
     >
       <Icon name={icons.undo_2}/>
     </button>
@@ -53,12 +53,12 @@ view Tools() {
       id="redo"
       aria-label="Redo"
       data-tip="Redo"
-      disabled={not garden.can_redo}
-      on.click={garden.redo()}
+      disabled={not moves.can_redo}
+      on.click={moves.redo()}
     >
       <Icon name={icons.redo_2}/>
     </button>
-    <button class="ghost small" id="start-over" on.click={garden.start_over()}>"Start over"</button>
+    <button class="ghost small" id="start-over" on.click={moves.start_over()}>"Start over"</button>
   </fieldset>
 }
 

@@ -7,8 +7,8 @@ import ../picture/tint
 import ../rules/leaf { Placed }
 import ../rules/outline { Spot }
 import ../rules/space { Vector }
-import ../state/garden
 import ../state/gesture
+import ../state/selection
 import ../state/shown
 import ../state/sky
 import ../state/trial
@@ -108,7 +108,7 @@ view Tag(index: Int, placed: Placed, camera: Camera, has_pin: Bool = false) {
 pub view PinnedTags(leaves: List<Placed>, pinned: List<Int>, camera: Camera) {
   // The selected leaf's goes on top. They're keyed by layer, since an element that's moved while
   // it's being pressed wouldn't give the picture the focus.
-  for layer, index in pinned.sorted_by(i => i == garden.selected) key layer {
+  for layer, index in pinned.sorted_by(i => i == selection.leaf) key layer {
     <g
       class="pinned-tag"
       aria-hidden="true"

@@ -2,6 +2,7 @@
 import icons { Icon }
 import page { Rect }
 import ../state/garden
+import ../state/selection
 import ./layout { Layout }
 
 // The table's header and its totals stay put, and the rows scroll between these two heights.
@@ -52,7 +53,7 @@ pub view RowWindow() {
   }
 
   task follow {
-    restart on garden.plot, garden.selections, @height
+    restart on garden.plot, selection.count, @height
 
     await next_draw()
     show_selected_row()

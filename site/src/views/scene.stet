@@ -6,6 +6,8 @@ import ../state/garden
 import ../state/gesture
 import ../state/hints
 import ../state/keys
+import ../state/pinning
+import ../state/selection
 import ../state/shown
 import ../state/sky
 import ../state/viewpoint
@@ -65,11 +67,11 @@ pub view Scene() {
       />
       if hints.visible is :placed(hint) { <HintOutlines hint={hint} eye={@eye}/> }
       if shown.can_edit {
-        <Selection placed={@leaves[garden.selected]} eye={@eye}/>
+        <Selection placed={@leaves[selection.leaf]} eye={@eye}/>
       }
       <PinnedTags leaves={@leaves} pinned={@pinned} camera={@eye}/>
-      if shown.can_edit and not garden.is_selected_pinned {
-        <Knobs placed={@leaves[garden.selected]} pinned={@pinned.map(i => @leaves[i])} eye={@eye}/>
+      if shown.can_edit and not pinning.is_selected_pinned {
+        <Knobs placed={@leaves[selection.leaf]} pinned={@pinned.map(i => @leaves[i])} eye={@eye}/>
       }
     </svg>
     <Overlay/>

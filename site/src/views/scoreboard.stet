@@ -2,6 +2,7 @@
 import icons { Icon }
 import ../rules/challenge { Challenge }
 import ../state/best
+import ../state/draft
 import ../state/garden
 import ../state/play
 import ../state/rivals
@@ -43,7 +44,7 @@ view NextSteps() {
   <footer>
     if best.current is some(record) {
       <p class="record">{words.best_day(record.score.total, best.help)}</p>
-      if record.poses != garden.poses and not trial.is_running {
+      if record.poses != draft.poses and not trial.is_running {
         <button class="link" id="go-back" on.click={play.restore_record()}>"Go back to it"</button>
       }
       if best.stars is some(2..=3) and garden.level.next() is some(next) {

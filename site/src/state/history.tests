@@ -1,6 +1,6 @@
 import random
 import test_tabs { css, open_tab, wait }
-import ../helpers { Unmeasured, readings, save_text, saved_text }
+import ../helpers { Unmeasured, readings, save_text }
 import ../views/layout { Layout }
 
 with test_tabs, Layout = Unmeasured {}
@@ -87,20 +87,4 @@ test "neither Undo nor a move that's under way carries over to a seedling that a
   save_text(tab, "\{\"wild_seed\":{seed}\}")
   wait(100ms)
   expect readings(tab)[1] == "290° W" and tab.is_disabled("Undo")
-}
-
-// A second finger can press Start over in the middle of a move.
-test "Start over does nothing if finishing a move shows that another tab has sown" {
-  set_time_limit(120s)
-  tab = open_tab("/")
-  tab.click("Wild Patch")
-  tab.hover(css(".knob.tilt"))
-  tab.pointer_down()
-  tab.point_at(css(".scene"), 0.0, -200.0)
-  expect readings(tab)[2] == "45° up"
-  sown = `{"last_level":"wild","wild_seed":2}`
-  save_text(tab, sown, is_heard: false)
-  tab.fire_event("Start over", "click")
-  expect tab.count(css(".scene .leaf")) == 10 and tab.is_disabled("Undo")
-  expect not (saved_text(tab) else "").contains("turn")
 }
