@@ -85,7 +85,6 @@ view AngleSlider(angle: Angle, label: Str, low: Int, high: Int, degrees: Int, re
       on.set={gesture.try_angle(angle, value)}
       on.change={draft.settle()}
       on.grab={gesture.begin_slide(angle, value)}
-      on.slide={gesture.try_angle(angle, value)}
       on.release={gesture.end(value)}
       on.interrupt={gesture.interrupt(value)}
     />

@@ -26,7 +26,6 @@ pub view Timeline() {
         disabled={trial.is_running}
         position={Int(sky.hour)}
         on.set={sky.set_hour(value)}
-        on.slide={sky.set_hour(value)}
       />
       <p class="key" aria-hidden="true">
         <span>"Morning"</span>
