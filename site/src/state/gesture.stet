@@ -14,11 +14,18 @@ const walk_per_unit = 0.4
 pub type Target = blade(Int) | turn_knob | tilt_knob | ground
 pub type Angle = turn | tilt
 
-// A leaf turns with the pointer, as if both were on a level table at the height where it's held.
-type Motion = turning(level: F64) | tilting | walking | sliding(Angle)
+// What a drag in the picture does, and from what. A leaf turns with the pointer, as if both were on
+// a level table at the height where it's held.
+type Motion = turning(from: Pose, level: F64) | tilting(from: Pose) | walking(from_bearing: F64)
 
-// One pointer's drag, and how things stood when it began. `corner` is the picture's, in the window.
-data Grip { pointer: Int, motion: Motion, corner: Point, start: Point, pose: Pose, bearing: F64 }
+// `corner` is where the picture was in the window when the drag began, and `start` is where the
+// pointer was in the picture.
+data Pull { motion: Motion, corner: Point, start: Point }
+
+type Drag = in_picture(Pull) | on_slider(Angle)
+
+// Only one pointer drags at a time.
+data Grip { pointer: Int, drag: Drag }
 
 var grip: Grip? = none
 
@@ -27,14 +34,13 @@ var pressed = Target.ground
 
 // Whatever settles the leaf ends its drag, though the pointer is still down. A key can do that, and
 // so can a hint, another finger or another tab.
-pub live is_dragging = @grip is some(held) and (held.motion == :walking or draft.is_under_way)
+live drag: Drag? = if draft.is_under_way or @is_walking { @grip?.drag } else { none }
+live is_walking = @grip?.drag is some(:in_picture(pull)) and pull.motion is :walking(_)
+
+pub live is_dragging = @drag is not none
 
 // The slider that's being dragged.
-pub live sliding: Angle? = if @is_dragging and @grip?.motion is some(:sliding(angle)) {
-  angle
-} else {
-  none
-}
+pub live sliding: Angle? = if @drag is some(:on_slider(angle)) { angle } else { none }
 
 pub fn press(target: Target) { @pressed = target }
 
@@ -42,10 +48,6 @@ pub fn press(target: Target) { @pressed = target }
 fn point_of(event: PointerEvent, corner: Point) -> Point {
   pixels = Point { x: event.client_x, y: event.client_y } - corner
   camera.point_in_picture(pixels, event.width, event.height)
-}
-
-fn corner_of(event: PointerEvent) -> Point {
-  Point { x: event.client_x - event.x, y: event.client_y - event.y }
 }
 
 fn can_begin(event: PointerEvent) -> Bool {
@@ -57,58 +59,61 @@ pub fn begin(event: PointerEvent) {
   if not can_begin(event) { return }
   if target is :blade(leaf) { selection.select(leaf) }
 
-  placed = garden.plot.leaves[selection.leaf].placed(selection.pose)
-  motion: Motion = match target {
-    _ if not shown.can_edit => :walking
-    :blade(_) => :turning(viewpoint.eye.level_on(placed, point_of(event, corner_of(event))))
-    :turn_knob => :turning(placed.tip().z)
-    :tilt_knob => :tilting
-    :ground => :walking
+  corner = Point { x: event.client_x - event.x, y: event.client_y - event.y }
+  start = point_of(event, corner)
+  motion = motion_for(target, start)
+  if motion is :walking(_) or take_leaf() {
+    @grip = Grip { pointer: event.id, drag: :in_picture(Pull { motion, corner, start }) }
   }
+}
 
-  take_hold(event, motion)
+fn motion_for(target: Target, start: Point) -> Motion {
+  placed = garden.plot.leaves[selection.leaf].placed(selection.pose)
+  match target {
+    _ if not shown.can_edit => :walking(viewpoint.bearing)
+    :blade(_) => :turning(selection.pose, viewpoint.eye.level_on(placed, start))
+    :turn_knob => :turning(selection.pose, placed.tip().z)
+    :tilt_knob => :tilting(selection.pose)
+    :ground => :walking(viewpoint.bearing)
+  }
 }
 
 pub fn begin_slide(angle: Angle, event: PointerEvent) {
-  if can_begin(event) and shown.can_edit { take_hold(event, :sliding(angle)) }
-}
-
-fn take_hold(event: PointerEvent, motion: Motion) {
-  pose = selection.pose
-  if motion != :walking {
-    if pinning.is_selected_pinned { return }
-    draft.try_pose(selection.leaf, pose)
+  if can_begin(event) and shown.can_edit and take_leaf() {
+    @grip = Grip { pointer: event.id, drag: :on_slider(angle) }
   }
-
-  corner = corner_of(event)
-  start = point_of(event, corner)
-  @grip = Grip { pointer: event.id, motion, corner, start, pose, bearing: viewpoint.bearing }
 }
 
+// Starts a move of the selected leaf, or returns false if it's pinned.
+fn take_leaf() -> Bool {
+  if pinning.is_selected_pinned { return false }
+  try_pose(selection.pose)
+  true
+}
+
+fn try_pose(pose: Pose) { draft.try_pose(selection.leaf, pose) }
+
+// A slider gives its own degrees, for a drag or a key.
 pub fn try_angle(angle: Angle, degrees: Int) {
   pose = selection.pose
-  draft.try_pose(selection.leaf, match angle {
+  try_pose(match angle {
     :turn => pose.moved(turn: degrees - pose.turn)
     :tilt => pose.moved(tilt: degrees - pose.tilt)
   })
 }
 
 pub fn follow(event: PointerEvent) {
-  held = @grip else return
-  if event.id != held.pointer or not @is_dragging { return }
+  if @grip?.pointer != event.id { return }
+  some(:in_picture(pull)) = @drag else return
 
-  point = point_of(event, held.corner)
-  match held.motion {
-    :turning(level) => {
-      swept = viewpoint.eye.bearing_at(point, level) - viewpoint.eye.bearing_at(held.start, level)
-      draft.try_pose(selection.leaf, held.pose.moved(turn: whole(swept)))
+  (start, point) = (pull.start, point_of(event, pull.corner))
+  match pull.motion {
+    :turning(from, level) => {
+      swept = viewpoint.eye.bearing_at(point, level) - viewpoint.eye.bearing_at(start, level)
+      try_pose(from.moved(turn: whole(swept)))
     }
-    :tilting => draft.try_pose(
-      selection.leaf,
-      held.pose.moved(tilt: whole((held.start.y - point.y) * tilt_per_unit)),
-    )
-    :walking => viewpoint.walk_to(held.bearing + (point.x - held.start.x) * walk_per_unit)
-    :sliding(_) => {}
+    :tilting(from) => try_pose(from.moved(tilt: whole((start.y - point.y) * tilt_per_unit)))
+    :walking(from) => viewpoint.walk_to(from + (point.x - start.x) * walk_per_unit)
   }
 }
 
