@@ -98,6 +98,9 @@ body { background: var(--paper) }
   height: 100%;
   user-select: none;
   touch-action: none;
+  /* room.stet reads these to place the knobs, so size the knobs and the numbers only by them. */
+  --knob-scale: 1;
+  --tag-scale: 1;
 }
 .scene:focus-visible { border-radius: 15px 15px 0 0; outline-offset: -2px }
 .scene path { stroke-linecap: round; stroke-linejoin: round }
@@ -137,17 +140,18 @@ body { background: var(--paper) }
 .leaf.pinned, .pinned-tag { cursor: pointer }
 .leaf:hover .blade { stroke: #fff; stroke-width: 2 }
 .shade, .rays, .stem, .bud, .orbit, .selection, .outline { pointer-events: none }
+.tag > * { scale: var(--tag-scale) }
 .tag circle { fill: #173a1d; opacity: 0.8 }
 .tag text { fill: #fff; font-size: 11px; font-weight: 600 }
 .pinned-tag circle { opacity: 1 }
 .tag .pin circle { fill: #fff; stroke: #173a1d }
-.tag .pin svg { width: 12px; height: 12px; color: #b3261e; fill: currentColor }
+.tag .pin svg { color: #b3261e; fill: currentColor }
 .orbit { fill: none; stroke: #fff; stroke-width: 1.5; stroke-dasharray: 2 7 }
 .selection { fill: none; stroke: #fff; stroke-width: 2.5 }
 .outline { fill: none; stroke-dasharray: 7 7 }
 .outline .halo { stroke: #fff; stroke-width: 5.5 }
 .outline .dashes { stroke: #b3206b; stroke-width: 3 }
-.knob { cursor: grab }
+.knob { scale: var(--knob-scale); cursor: grab }
 .knob.tilt { cursor: ns-resize }
 .knob circle { fill: #fff; stroke: #2c5a28; stroke-width: 1.5 }
 .knob:hover circle { fill: #fff1b8 }
@@ -421,8 +425,7 @@ body { background: var(--paper) }
   .overlay button.icon { width: 30px }
   .legend { gap: 4px; padding: 6px; font-size: 0.7rem }
   .scale span { width: 3px }
-  .knobs > g { scale: 1.6 }
-  .tag > * { scale: 1.5 }
+  .scene { --knob-scale: 1.6; --tag-scale: 1.5 }
   .outline { stroke-dasharray: 9 11 }
   .outline .halo { stroke-width: 9 }
   .outline .dashes { stroke-width: 5 }

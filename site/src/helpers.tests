@@ -15,6 +15,7 @@ pub data Unmeasured {}
 
 pub Unmeasured is Layout {
   fn rect(self, _selector: Str) -> Rect? { none }
+  fn number(self, _selector: Str, _property: Str) -> F64? { none }
 }
 
 pub fn posed(angles: [(Int, Int)]) -> List<Pose> {

@@ -7,6 +7,10 @@ import ../state/rivals
 import ../state/shown { Plant }
 import ../state/viewpoint { Viewpoint }
 
+// The parts that the knobs keep clear of, which room.stet finds by their `data-cover`. Anything
+// that lies over the picture while a leaf can be moved has to be one of these.
+pub type Cover = plants | tools | viewpoints | legend
+
 pub view Overlay() {
   <div class="overlay top">
     <Plants/>
@@ -23,7 +27,7 @@ pub view Overlay() {
 }
 
 view Plants() {
-  <div class="segmented" role="group" aria-label="Plant">
+  <div class="segmented" role="group" aria-label="Plant" data-cover={Cover.plants.name}>
     for plant in Plant.all {
       <button
         aria-pressed={plant == shown.plant}
@@ -37,7 +41,12 @@ view Plants() {
 }
 
 view Tools() {
-  <fieldset class="tools" aria-label="Arrangement" disabled={not shown.can_edit}>
+  <fieldset
+    class="tools"
+    aria-label="Arrangement"
+    data-cover={Cover.tools.name}
+    disabled={not shown.can_edit}
+  >
     <button
       class="ghost icon small"
       id="undo"
@@ -63,7 +72,7 @@ view Tools() {
 }
 
 view Viewpoints() {
-  <div class="segmented" role="group" aria-label="Viewpoint">
+  <div class="segmented" role="group" aria-label="Viewpoint" data-cover={Cover.viewpoints.name}>
     for choice in Viewpoint.all {
       <button aria-pressed={choice == viewpoint.chosen} on.click={viewpoint.choose(choice)}>
         {choice.label}
@@ -73,7 +82,7 @@ view Viewpoints() {
 }
 
 view Legend() {
-  <p class="legend">
+  <p class="legend" data-cover={Cover.legend.name}>
     "Starved"
     <span class="scale">
       for tenth in 0..=10 {

@@ -1,11 +1,10 @@
 // The seedling.
 import icons { Icon }
-import ../picture/area { Area }
-import ../picture/camera { Camera, Point }
+import ../picture/camera { Camera }
 import ../picture/layers
+import ../picture/tag
 import ../picture/tint
 import ../rules/leaf { Placed }
-import ../rules/outline { Spot }
 import ../rules/space { Vector }
 import ../state/gesture
 import ../state/selection
@@ -74,31 +73,22 @@ view Leaf(index: Int, placed: Placed, shade: List<List<Vector>>, camera: Camera)
   </g>
 }
 
-pub const number_radius = 9.0
-const pin_radius = 8.0
-const pin_offset = Point { x: 13.0, y: -8.0 }
-
-fn tag_place(placed: Placed, camera: Camera) -> Point {
-  camera.project(placed.point_at(Spot { along: 0.7, across: 0.0 }))
-}
-
-// Where a pinned leaf's number and pin are, if the style sheet draws them at this scale.
-pub fn tag_areas(placed: Placed, camera: Camera, scale: F64) -> List<Area> {
-  [(Point {}, number_radius), (pin_offset, pin_radius)].map(((offset, radius)) => {
-    middle = tag_place(placed, camera) + offset * scale
-    reach = Point { x: radius, y: radius } * scale
-    Area.around(middle - reach, middle + reach)
-  })
-}
-
 view Tag(index: Int, placed: Placed, camera: Camera, has_pin: Bool = false) {
-  <g class="tag" transform="translate({tag_place(placed, camera).text()})">
-    <circle r={number_radius}/>
+  <g class="tag" transform="translate({tag.place(placed, camera).text()})">
+    <circle r={tag.number.radius}/>
     <text>"{index + 1}"</text>
     if has_pin {
       <g class="pin">
-        <circle cx={pin_offset.x} cy={pin_offset.y} r={pin_radius}/>
-        <Icon name={icons.pin} x="7" y="-14" width="12" height="12"/>
+        <circle cx={tag.pin.middle.x} cy={tag.pin.middle.y} r={tag.pin.radius}/>
+        <Icon
+          name={icons.pin}
+          x={tag.icon_corner.x}
+          y={tag.icon_corner.y}
+          width={tag.icon_size}
+          height={tag.icon_size}
+          style.width="{tag.icon_size}px"
+          style.height="{tag.icon_size}px"
+        />
       </g>
     }
   </g>

@@ -12,6 +12,7 @@ import ../rules/light
 import ../rules/space { Heading }
 import ../state/viewpoint { Viewpoint }
 import ../rules/plot { Plot }
+import ../rules/outline { Spot }
 
 with test_tabs
 
