@@ -7,7 +7,7 @@ import ./picture/camera { Point }
 import ./rules/day
 import ./rules/leaf { Pose }
 import ./rules/levels { Level }
-import ./rules/progress { Progress }
+import ./rules/progress { Help, Progress, Record }
 import ./views/layout { Layout }
 
 // With this, the page measures nothing, so a test can stay in the simulated browser.
@@ -76,6 +76,19 @@ pub fn save_progress(tab: BrowserTab, progress: Progress, is_heard: Bool = true)
 pub fn progress_with(level: Level, poses: List<Pose>) -> Progress {
   var progress = Progress { last_level: level.name }
   progress.arrangements[level.name] = poses
+  progress
+}
+
+// Every plot has an arrangement, some help and a record, and no two plots have the same.
+pub fn full_progress() -> Progress {
+  var progress = Progress { last_level: "alley", wild_seed: 7 }
+  for i, level in Level.all {
+    poses = List.filled(levels.plot_for(level, 7).leaves.size, Pose { turn: i, tilt: -i })
+    progress.arrange(level, 7, none, poses)
+    progress.add_help(level, 7, Help { hints: i + 1, has_seen_answer: i % 2 == 0 })
+    progress.offer_record(level, 7, Record { poses, total: 1000 + i, stars: i % 4 })
+  }
+
   progress
 }
 

@@ -4,8 +4,9 @@ import ../rules/challenge { Challenge }
 import ../rules/leaf { Pose }
 import ../rules/levels { Level }
 import ../rules/progress { Help, Progress, Record }
+import ../rules/salvage
 
-live slot = storage.slot("progress", Progress {}, from_text: progress.from_text)
+live slot = storage.slot("progress", Progress {}, from_text: salvage.from_text)
 
 pub live last_level = Level.from_name(@slot.value.last_level) else Level.sprout
 pub live wild_seed = @slot.value.wild_seed
