@@ -382,13 +382,13 @@ body { background: var(--paper) }
 .ledger.outdated td + td, .outdated .swatch, .outdated .thief { opacity: 0.55 }
 .swatch { width: 14px; height: 14px; border: 1px solid #1f4423; border-radius: 2px 11px }
 
-/* The help. */
+/* How to play. */
 
-.help { width: min(52rem, 94vw); max-width: none }
-.help header { display: flex; align-items: center; justify-content: space-between }
-.help :is(h2, h3) { font-family: var(--font-heading) }
-.help h3 { margin: 0 0 2px; font-size: 1.1rem }
-.help p { margin: 0 0 14px }
+.how-to-play { width: min(52rem, 94vw); max-width: none }
+.how-to-play header { display: flex; align-items: center; justify-content: space-between }
+.how-to-play :is(h2, h3) { font-family: var(--font-heading) }
+.how-to-play h3 { margin: 0 0 2px; font-size: 1.1rem }
+.how-to-play p { margin: 0 0 14px }
 
 @media (max-width: 1150px) {
   .game > main { grid-template-columns: minmax(0, 1fr) 350px }

@@ -4,8 +4,8 @@ import widgets/dialog { ConfirmDialog }
 import widgets/tooltips { Tooltips }
 import ./state/keys
 import ./views/controls { LeafControls }
-import ./views/help { Help }
 import ./views/hint_card { HintCard }
+import ./views/how_to_play { HowToPlay }
 import ./views/layout { Layout, Measured }
 import ./views/ledger { Ledger }
 import ./views/plots { PlotHeading, Plots }
@@ -20,7 +20,7 @@ view Page() {
     <header>
       <h1><Icon name={icons.sprout}/>"Leaves Around a Stem"</h1>
       <Plots/>
-      <Help/>
+      <HowToPlay/>
     </header>
     <main>
       <section class="stage" aria-label="Garden">

@@ -25,6 +25,7 @@ pub fn point_in_picture(pixels: Point, element_width: F64, element_height: F64) 
 pub const home = Heading { bearing: 340.0, rise: 34.0 }
 
 // There's no perspective, so what a camera sees from the sun is just what the sun lights.
+// One of these is always called `eye`, since `camera` is this module.
 pub data Camera { frame: Frame, focus: Vector, zoom: F64 }
 
 const usual_zoom = 1.45

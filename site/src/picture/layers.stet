@@ -18,11 +18,11 @@ pub fn stem_ends(leaves: [Placed], index: Int) -> (Vector, Vector) {
 
 // Each part comes after those that it hides. Where leaves cut through each other no order is right,
 // and this picks one that leaves little for `holes` to put right.
-pub fn back_to_front(leaves: [Placed], eye: Frame) -> List<Part> {
+pub fn back_to_front(leaves: [Placed], eye_frame: Frame) -> List<Part> {
   var parts: List<Part> = [:stem(0)]
   for i in 0..leaves.size { parts += [:leaf(i), :stem(i + 1)] }
 
-  hides = overlaps(parts.map(part => surface_of(part, leaves, eye)), eye)
+  hides = overlaps(parts.map(part => surface_of(part, leaves, eye_frame)), eye_frame)
   var waiting = List.filled_by(parts.size, i => i), ordered = List<Part>()
   while waiting.min_by(part => waiting.sum(other => hides[part][other])) is some(next) {
     ordered.push(parts[next])
@@ -35,7 +35,7 @@ pub fn back_to_front(leaves: [Placed], eye: Frame) -> List<Part> {
 // For each pair of leaves, the hole that the first needs for the second to show through, which may
 // be empty. It's as much of the second as is nearer the eye, if that's painted earlier. So nothing
 // is painted over the nearest leaf, whatever the order.
-pub fn holes(leaves: [Placed], order: [Part], eye: Frame) -> List<List<List<Vector>>> {
+pub fn holes(leaves: [Placed], order: [Part], eye_frame: Frame) -> List<List<List<Vector>>> {
   blades = leaves.map(placed => placed.blade())
   var outlines = List.filled(leaves.size, List.filled(leaves.size, List<Vector>()))
   var painted = List<Int>()
@@ -45,7 +45,7 @@ pub fn holes(leaves: [Placed], order: [Part], eye: Frame) -> List<List<List<Vect
     with_stalk = blades[i].corners + [leaves[i].joint]
     for earlier in painted {
       // What hides a leaf is what would shade it, if the sun were where the eye is.
-      outline = shadows.cast(blades[earlier], blades[i], eye.toward)
+      outline = shadows.cast(blades[earlier], blades[i], eye_frame.toward)
 
       // A hole is slow to draw, and many would miss the leaf.
       if ways.any(way => are_apart(outline, with_stalk, way)) { continue }
@@ -66,23 +66,23 @@ fn are_apart(one: [Vector], other: [Vector], direction: Vector) -> Bool {
 }
 
 // A length of stem counts as a strip that faces the eye.
-fn surface_of(part: Part, leaves: [Placed], eye: Frame) -> Surface {
+fn surface_of(part: Part, leaves: [Placed], eye_frame: Frame) -> Surface {
   match part {
     :leaf(i) => leaves[i].blade()
     :stem(i) => {
       (bottom, top) = stem_ends(leaves, i)
-      half = eye.right * 6.0
+      half = eye_frame.right * 6.0
       Surface {
         corners: [bottom - half, bottom + half, top + half, top - half],
-        normal: eye.right.cross(Vector { z: 1.0 }),
+        normal: eye_frame.right.cross(Vector { z: 1.0 }),
       }
     }
   }
 }
 
 // For each pair of surfaces, on how many lines of sight the first is in front of the second.
-fn overlaps(surfaces: [Surface], eye: Frame) -> List<List<Int>> {
-  sight = Beam { frame: eye, spacing: 4.5 }
+fn overlaps(surfaces: [Surface], eye_frame: Frame) -> List<List<Int>> {
+  sight = Beam { frame: eye_frame, spacing: 4.5 }
   var hides = List.filled(surfaces.size, List.filled(surfaces.size, 0))
   var met = Map<Int, List<(Int, Int)>>()
   for i, surface in surfaces {

@@ -37,11 +37,11 @@ test "once the holes are cut, the last leaf that's painted at each point is the 
   spread = 1 + rng.below(360)
   poses = List.filled_by(12, _ => Pose { turn: rng.below(spread), tilt: rng.below(91) - 45 })
   leaves = levels.plot_for(:corner, 1).placed(poses)
-  eye = Heading { bearing: 360.0 * rng.float(), rise: 10.0 + 80.0 * rng.float() }.frame()
-  sight = Beam { frame: eye, spacing: 6.0 }
+  eye_frame = Heading { bearing: 360.0 * rng.float(), rise: 10.0 + 80.0 * rng.float() }.frame()
+  sight = Beam { frame: eye_frame, spacing: 6.0 }
 
-  order = back_to_front(leaves, eye)
-  cut = holes(leaves, order, eye)
+  order = back_to_front(leaves, eye_frame)
+  cut = holes(leaves, order, eye_frame)
   var on_top = List<Size?>.filled(beam.ray_count, none)
   for part in order {
     :leaf(i) = part else continue

@@ -23,9 +23,6 @@ pub fn Pose.moved(self, turn: Int = 0, tilt: Int = 0) -> Pose {
 // `height` is where the leaf's stalk leaves the stem. `length` and `width` are the blade's.
 pub data Leaf { outline: Outline, height: F64, stalk: F64, length: F64, width: F64 }
 
-// How far the tip is from the stem.
-pub fn Leaf.reach(self) -> F64 { @stalk + @length }
-
 // A leaf in its place in the garden. It's flat, and hinges where its stalk joins the stem.
 pub data Placed { leaf: Leaf, joint: Vector, frame: Frame }
 

@@ -19,7 +19,9 @@ live record = match trial.current {
 live poses = @record?.poses
 
 pub live current: Day? = @poses.map(poses => day.run(garden.plot, poses))
-pub live help = @record?.help else Help {}
+
+// The help that had been taken when the best day started.
+pub live help_at_start = @record?.help else Help {}
 
 // A best day's stars aren't known until the goal is.
 pub live stars: Stars? = match @current {

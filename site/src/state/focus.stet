@@ -1,5 +1,6 @@
 // A running day disables or hides some controls, and a pin disables the sliders, which takes the
 // focus from them. This gives it back afterward, to any that has an id.
+import ./gesture { Angle }
 import ./pinning
 import ./trial
 
@@ -15,7 +16,9 @@ task park_slider {
   if not Window.find(".slider :focus", "id").is_empty() { park() }
 }
 
-live waits_for_slider = pinning.is_selected_pinned and @parked is some("turn" | "tilt")
+live waits_for_slider = pinning.is_selected_pinned
+  and @parked is some(id)
+  and Angle.all.any(angle => angle.slider_id == id)
 
 // A press on bare page puts the focus nowhere, which is still the player's choice.
 task forget {

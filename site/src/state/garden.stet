@@ -14,7 +14,7 @@ pub live plot = levels.plot_for(@level, saved.wild_seed)
 pub live settled = poses_in(@level, @plot)
 
 pub live record = saved.record(@level)
-pub live help = saved.help(@level)
+pub live help_so_far = saved.help(@level)
 
 // How a plot stood at some moment. Another tab can move its leaves or dig it up at any time, so a
 // drag or a search for a hint only counts while the plot matches its snapshot.

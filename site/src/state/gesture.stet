@@ -12,7 +12,11 @@ const tilt_per_unit = 0.45
 const walk_per_unit = 0.4
 
 pub type Target = blade(Int) | turn_knob | tilt_knob | ground
-pub type Angle = turn | tilt
+
+pub table Angle | slider_id: Literal {
+  turn          | "turn"
+  tilt          | "tilt"
+}
 
 // What a drag in the picture does, and from what. A leaf turns with the pointer, as if both were on
 // a level table at the height where it's held.

@@ -36,7 +36,7 @@ pub action show_answer() {
 
   // Another tab may sow while the question is open.
   (level, seed) = (garden.level, saved.wild_seed)
-  if not garden.help.has_seen_answer {
+  if not garden.help_so_far.has_seen_answer {
     is_sure = await dialog.confirm(
       "Look at the answer?",
       detail: "If you set a new best in this plot afterward, it will say that you'd seen it.",

@@ -19,12 +19,12 @@ var chosen = Plant.yours
 live rival: Day? = match @chosen {
   :yours => none
   :spiral => rivals.current?.spiral
-  :best => if garden.help.has_seen_answer { rivals.current?.best } else { none }
+  :best => if garden.help_so_far.has_seen_answer { rivals.current?.best } else { none }
 }
 
 // Another tab can dig up the seedling whose answer is showing. The next one's has to be asked for.
 task leave_answer {
-  run while @chosen == :best and not garden.help.has_seen_answer
+  run while @chosen == :best and not garden.help_so_far.has_seen_answer
 
   @chosen = :yours
 }

@@ -5,19 +5,19 @@ import ./garden
 import ./sky
 
 pub table Viewpoint | label: Str {
-  beside            | "Garden"
+  garden            | "Garden"
   close             | "Close"
   above             | "Above"
   sun               | "Sun's eye"
 }
 
-pub var chosen = Viewpoint.beside
+pub var chosen = Viewpoint.garden
 
 // How far the player has walked around the plant, as a compass bearing.
 pub var bearing = camera.home.bearing
 
 pub live eye = match @chosen {
-  :beside => camera.wide_shot(garden.plot, @bearing)
+  :garden => camera.wide_shot(garden.plot, @bearing)
   :close => camera.close_up(Heading { ..camera.home, bearing: @bearing }, zoom: 1.9)
   :above => camera.close_up(Heading { bearing: 0.0, rise: 90.0 })
   :sun => camera.close_up(sky.heading)
@@ -30,5 +30,5 @@ pub fn choose(viewpoint: Viewpoint) {
 
 // The other two viewpoints are fixed.
 pub fn walk_to(degrees: F64) {
-  if @chosen is :beside | :close { @bearing = degrees }
+  if @chosen is :garden | :close { @bearing = degrees }
 }

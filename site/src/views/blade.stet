@@ -5,11 +5,11 @@ import ../rules/leaf { Placed }
 import ../rules/outline { Spot }
 import ../rules/space { Vector }
 
-pub view Blade(placed: Placed, camera: Camera, color: Color) {
-  <path class="stalk" d={camera.line([placed.joint, placed.point_at(on_midrib(0.05))])}/>
-  <path class="blade" d={camera.shape(placed.blade().corners)} fill={color}/>
-  <path class="fold" d={camera.shape(one_half(placed))}/>
-  <path class="veins" d={veins(placed, camera)}/>
+pub view Blade(placed: Placed, eye: Camera, color: Color) {
+  <path class="stalk" d={eye.line([placed.joint, placed.point_at(on_midrib(0.05))])}/>
+  <path class="blade" d={eye.shape(placed.blade().corners)} fill={color}/>
+  <path class="fold" d={eye.shape(one_half(placed))}/>
+  <path class="veins" d={veins(placed, eye)}/>
 }
 
 fn on_midrib(along: F64) -> Spot { Spot { along, across: 0.0 } }
@@ -19,15 +19,15 @@ fn one_half(placed: Placed) -> List<Vector> {
 }
 
 // Each pair of veins sweeps from the midrib most of the way to a corner of the edge.
-fn veins(placed: Placed, camera: Camera) -> Text {
-  var path = camera.line([placed.point_at(on_midrib(0.0)), placed.point_at(on_midrib(0.93))])
+fn veins(placed: Placed, eye: Camera) -> Text {
+  var path = eye.line([placed.point_at(on_midrib(0.0)), placed.point_at(on_midrib(0.93))])
   for corner in [6, 8, 10, 12, 14] {
     end = placed.leaf.outline.edge()[corner]
     start = max(end.along - 0.24, 0.02)
     for side in [-0.8, 0.8] {
       bend = Spot { along: 0.65 * start + 0.35 * end.along, across: 0.55 * side * end.across }
       spots = [on_midrib(start), bend, Spot { along: end.along, across: side * end.across }]
-      path += camera.line(spots.map(spot => placed.point_at(spot)))
+      path += eye.line(spots.map(spot => placed.point_at(spot)))
     }
   }
 

@@ -13,7 +13,7 @@ import ./words
 pub view LeafControls() {
   live leaf = garden.plot.leaves[selection.leaf]
   live pose = shown.poses[selection.leaf]
-  live hint = match shown.losses.get(selection.leaf) {
+  live worst_loss = match shown.losses.get(selection.leaf) {
     some(loss) => words.worst_loss(loss)
     none => "A day will show what takes this leaf's light."
   }
@@ -66,7 +66,7 @@ pub view LeafControls() {
       degrees={@pose.tilt}
       reading={words.tilt(@pose.tilt)}
     />
-    <p class="thief">{@hint}</p>
+    <p class="thief">{@worst_loss}</p>
   </section>
 }
 
@@ -74,7 +74,7 @@ view AngleSlider(angle: Angle, label: Str, low: Int, high: Int, degrees: Int, re
   <div class="slider">
     <span aria-hidden="true">{label}</span>
     <Slider
-      id={angle.name}
+      id={angle.slider_id}
       aria-label={label}
       aria-valuetext={reading}
       min={low}

@@ -22,19 +22,19 @@ fn on_ground(bearing: F64, distance: F64) -> Vector {
   Heading { bearing }.frame().toward * distance
 }
 
-fn tuft(camera: Camera, root: Vector) -> Text {
-  "M{camera.project(root).text()}q-1 -6 -6 -9m6 9q0 -8 1 -14m-1 14q2 -6 7 -9"
+fn tuft(eye: Camera, root: Vector) -> Text {
+  "M{eye.project(root).text()}q-1 -6 -6 -9m6 9q0 -8 1 -14m-1 14q2 -6 7 -9"
 }
 
 // A picture with no perspective has no horizon either, so this makes one up. It climbs out of sight
 // as the camera looks further down.
-fn horizon(camera: Camera) -> F64 {
-  slope = camera.frame.toward.z / max(camera.frame.up.z, 0.01)
-  max(camera.project(Vector {}).y - camera.zoom * (60.0 + 170.0 * slope), -2000.0)
+fn horizon(eye: Camera) -> F64 {
+  slope = eye.frame.toward.z / max(eye.frame.up.z, 0.01)
+  max(eye.project(Vector {}).y - eye.zoom * (60.0 + 170.0 * slope), -2000.0)
 }
 
-pub view Ground(camera: Camera) {
-  live top = horizon(camera)
+pub view Ground(eye: Camera) {
+  live top = horizon(eye)
 
   <g aria-hidden="true">
     <g transform="translate(0 {@top})">
@@ -52,12 +52,12 @@ pub view Ground(camera: Camera) {
     <path
       class="tufts"
       clip-path="url(#below-horizon)"
-      d={tufts.map(root => tuft(camera, root)).join("")}
+      d={tufts.map(root => tuft(eye, root)).join("")}
     />
-    <path class="soil" d={camera.shape(ring(soil_radius, 0.0))}/>
-    <path class="pebbles" d={camera.dots(pebbles)}/>
+    <path class="soil" d={eye.shape(ring(soil_radius, 0.0))}/>
+    <path class="pebbles" d={eye.dots(pebbles)}/>
     for (letter, bearing) in compass key letter {
-      at = camera.project(on_ground(bearing, soil_radius - 24.0))
+      at = eye.project(on_ground(bearing, soil_radius - 24.0))
       <text class="compass" x={at.x} y={at.y}>{letter}</text>
     }
   </g>
@@ -68,15 +68,15 @@ pub view GroundShadows(
   surfaces: List<Surface>,
   stems: List<Vector>,
   toward_sun: Vector,
-  camera: Camera,
+  eye: Camera,
 ) {
   outlines = surfaces.map(surface => shadows.cast(surface, shadows.ground, toward_sun))
 
   <g class="ground-shadows" clip-path="url(#below-horizon)">
-    <path d={camera.shapes(outlines)}/>
+    <path d={eye.shapes(outlines)}/>
     for i, top in stems key i {
-      line = camera.line([Vector { ..top, z: 0.0 }, top - toward_sun * (top.z / toward_sun.z)])
-      <path class="of-stem" d={line} stroke-width={8.0 * camera.zoom}/>
+      line = eye.line([Vector { ..top, z: 0.0 }, top - toward_sun * (top.z / toward_sun.z)])
+      <path class="of-stem" d={line} stroke-width={8.0 * eye.zoom}/>
     }
   </g>
 }

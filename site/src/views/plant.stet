@@ -14,24 +14,24 @@ import ../state/trial
 import ./blade { Blade }
 
 // `shade` has the shadows on each leaf.
-pub view Plant(leaves: List<Placed>, shade: List<List<List<Vector>>>, camera: Camera) {
-  live parts = layers.back_to_front(leaves, camera.frame)
-  live clips = layers.holes(leaves, @parts, camera.frame)
-    .map(holes => holes.map(hole => all_but(hole, camera)))
+pub view Plant(leaves: List<Placed>, shade: List<List<List<Vector>>>, eye: Camera) {
+  live parts = layers.back_to_front(leaves, eye.frame)
+  live clips =
+    layers.holes(leaves, @parts, eye.frame).map(holes => holes.map(hole => all_but(hole, eye)))
 
   for part in @parts key part {
     match part {
       :leaf(i) => <Pierced leaf={i} clips={@clips[i]}>
-        <Leaf index={i} placed={leaves[i]} shade={shade[i]} camera={camera}/>
+        <Leaf index={i} placed={leaves[i]} shade={shade[i]} eye={eye}/>
       </Pierced>
-      :stem(i) => <Stem leaves={leaves} index={i} camera={camera}/>
+      :stem(i) => <Stem leaves={leaves} index={i} eye={eye}/>
     }
   }
 }
 
 // The path of a clip that keeps all but a hole, or none if the hole is empty.
-fn all_but(hole: [Vector], camera: Camera) -> Text? {
-  if hole.is_empty() { none } else { "M-2000 -2000H2000V2000H-2000Z{camera.shape(hole)}" }
+fn all_but(hole: [Vector], eye: Camera) -> Text? {
+  if hole.is_empty() { none } else { "M-2000 -2000H2000V2000H-2000Z{eye.shape(hole)}" }
 }
 
 // Holes can overlap, so one clip couldn't cut them all, and each has a group inside the last. A
@@ -49,8 +49,8 @@ view Pierced(leaf: Int, clips: List<Text?>, children: view(), at: Int = 0) {
   }
 }
 
-view Leaf(index: Int, placed: Placed, shade: List<List<Vector>>, camera: Camera) {
-  live edge = camera.shape(placed.blade().corners)
+view Leaf(index: Int, placed: Placed, shade: List<List<Vector>>, eye: Camera) {
+  live edge = eye.shape(placed.blade().corners)
   live color = if shown.is_tinted and shown.tints is some(tints) {
     tints[index]
   } else {
@@ -63,18 +63,18 @@ view Leaf(index: Int, placed: Placed, shade: List<List<Vector>>, camera: Camera)
     data-leaf={index + 1}
     on.pointerdown={gesture.press(:blade(index))}
   >
-    <Blade placed={placed} camera={camera} color={@color}/>
+    <Blade placed={placed} eye={eye} color={@color}/>
     <clipPath id="blade-{index}"><path d={@edge}/></clipPath>
-    <path class="shade" clip-path="url(#blade-{index})" d={camera.shapes(shade)}/>
+    <path class="shade" clip-path="url(#blade-{index})" d={eye.shapes(shade)}/>
 
     // Rays are only sampled on the hour, so they wouldn't match the shadows of a moving sun.
-    if not trial.is_running { <path class="rays" d={camera.dots(sky.landings[index])}/> }
-    <Tag index={index} placed={placed} camera={camera}/>
+    if not trial.is_running { <path class="rays" d={eye.dots(sky.landings[index])}/> }
+    <Tag index={index} placed={placed} eye={eye}/>
   </g>
 }
 
-view Tag(index: Int, placed: Placed, camera: Camera, has_pin: Bool = false) {
-  <g class="tag" transform="translate({tag.place(placed, camera).text()})">
+view Tag(index: Int, placed: Placed, eye: Camera, has_pin: Bool = false) {
+  <g class="tag" transform="translate({tag.place(placed, eye).text()})">
     <circle r={tag.number.radius}/>
     <text>"{index + 1}"</text>
     if has_pin {
@@ -95,7 +95,7 @@ view Tag(index: Int, placed: Placed, camera: Camera, has_pin: Bool = false) {
 }
 
 // Each pinned leaf's number and pin, to draw over the plant, where no other leaf can hide them.
-pub view PinnedTags(leaves: List<Placed>, pinned: List<Int>, camera: Camera) {
+pub view PinnedTags(leaves: List<Placed>, pinned: List<Int>, eye: Camera) {
   // The selected leaf's goes on top. They're keyed by layer, since an element that's moved while
   // it's being pressed wouldn't give the picture the focus.
   for layer, index in pinned.sorted_by(i => i == selection.leaf) key layer {
@@ -105,18 +105,18 @@ pub view PinnedTags(leaves: List<Placed>, pinned: List<Int>, camera: Camera) {
       data-pinned={index + 1}
       on.pointerdown={gesture.press(:blade(index))}
     >
-      <Tag index={index} placed={leaves[index]} camera={camera} has_pin={true}/>
+      <Tag index={index} placed={leaves[index]} eye={eye} has_pin={true}/>
     </g>
   }
 }
 
-view Stem(leaves: List<Placed>, index: Int, camera: Camera) {
+view Stem(leaves: List<Placed>, index: Int, eye: Camera) {
   (bottom, top) = layers.stem_ends(leaves, index)
-  thickness = camera.zoom * (10.0 - 0.012 * top.z)
+  thickness = eye.zoom * (10.0 - 0.012 * top.z)
 
-  <path class="stem" d={camera.line([bottom, top])} stroke-width={thickness}/>
+  <path class="stem" d={eye.line([bottom, top])} stroke-width={thickness}/>
   if index == leaves.size {
-    <g transform="translate({camera.project(top).text()}) scale({camera.zoom})"><Bud/></g>
+    <g transform="translate({eye.project(top).text()}) scale({eye.zoom})"><Bud/></g>
   }
 }
 

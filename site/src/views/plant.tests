@@ -62,7 +62,7 @@ fn overlaps(leaves: [Placed], eye: Camera) -> List<(Point, Int)> {
 }
 
 table camera_for(viewpoint: Viewpoint, plot: Plot) -> Camera {
-  :beside | _ => camera.wide_shot(plot, camera.home.bearing)
+  :garden | _ => camera.wide_shot(plot, camera.home.bearing)
   :close  | _ => camera.close_up(camera.home, zoom: 1.9)
   :above  | _ => camera.close_up(Heading { bearing: 0.0, rise: 90.0 })
   :sun    | _ => camera.close_up(plot.season.sun_at(10.0))

@@ -48,15 +48,15 @@ pub view Scene() {
       on.pointerup={gesture.end(event)}
       on.pointercancel={gesture.interrupt(event)}
     >
-      <Ground camera={@eye}/>
-      <GroundShadows surfaces={@surfaces} stems={@stems} toward_sun={@toward_sun} camera={@eye}/>
+      <Ground eye={@eye}/>
+      <GroundShadows surfaces={@surfaces} stems={@stems} toward_sun={@toward_sun} eye={@eye}/>
       if @has_sun { <SunPath season={garden.plot.season} eye={@eye}/> }
       <Scenery plot={garden.plot} is_in_front={false} toward_sun={@toward_sun} eye={@eye}/>
       if @has_sun { <Sun heading={sky.heading} eye={@eye}/> }
       <Plant
         leaves={@leaves}
         shade={shadows.on_leaves(@surfaces, @leaves.size, @toward_sun)}
-        camera={@eye}
+        eye={@eye}
       />
       <Scenery
         plot={garden.plot}
@@ -69,7 +69,7 @@ pub view Scene() {
       if shown.can_edit {
         <Selection placed={@leaves[selection.leaf]} eye={@eye}/>
       }
-      <PinnedTags leaves={@leaves} pinned={@pinned} camera={@eye}/>
+      <PinnedTags leaves={@leaves} pinned={@pinned} eye={@eye}/>
       if shown.can_edit and not pinning.is_selected_pinned {
         <Knobs placed={@leaves[selection.leaf]} pinned={@pinned.map(i => @leaves[i])} eye={@eye}/>
       }

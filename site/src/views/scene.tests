@@ -24,7 +24,8 @@ test "a leaf is drawn where it points, and looks shorter from above once it's ti
   tab = open_tab("/")
   tab.click("Above")
   tab.type("Turn", "90")
-  reach = 1.45 * levels.plot_for(:sprout, 1).leaves[0].reach()
+  lowest = levels.plot_for(:sprout, 1).leaves[0]
+  reach = 1.45 * (lowest.stalk + lowest.length)
   expect (furthest(corners(tab, "[data-leaf='1'] .blade")) - Point { x: -reach }).length() < 0.2
 
   tab.type("Turn", "0")

@@ -56,7 +56,7 @@ view Sunflower(neighbor: Neighbor, eye: Camera) {
       stroke-width={11.0 * eye.zoom}
     />
     for i, placed in neighbor.leaves() key i {
-      <Blade placed={placed} camera={eye} color={colors.rgb(104, 146, 112)}/>
+      <Blade placed={placed} eye={eye} color={colors.rgb(104, 146, 112)}/>
     }
     <path class="petals" d={eye.shape(neighbor.bloom().corners)}/>
     <path

@@ -43,7 +43,7 @@ pub view Scoreboard() {
 view NextSteps() {
   <footer>
     if best.current is some(record) {
-      <p class="record">{words.best_day(record.score.total, best.help)}</p>
+      <p class="record">{words.best_day(record.score.total, best.help_at_start)}</p>
       if record.poses != draft.poses and not trial.is_running {
         <button class="link" id="go-back" on.click={play.restore_record()}>"Go back to it"</button>
       }

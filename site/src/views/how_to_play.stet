@@ -4,7 +4,7 @@ import widgets/dialog { Dialog }
 import widgets/shortcuts
 import ../state/keys
 
-pub view Help() {
+pub view HowToPlay() {
   var is_open = false
 
   <button
@@ -16,7 +16,7 @@ pub view Help() {
     <Icon name={icons.circle_question_mark}/>
   </button>
   if @is_open {
-    <Dialog class="help" aria-label="How to play" on.close={@is_open = false}>
+    <Dialog class="how-to-play" aria-label="How to play" on.close={@is_open = false}>
       <header>
         <h2>"How to play"</h2>
         <button class="ghost icon" aria-label="Close" on.click={@is_open = false}>
