@@ -1,10 +1,23 @@
 import test_tabs { BrowserTab, css, open_tab }
-import ./helpers { open_window, run_day, sun_x }
+import ./helpers { hint_words, open_window, run_day, sun_x, take_hint }
 import ./rules/day
 import ./rules/levels
 import ./rules/seedling
 
 with test_tabs
+
+test "README.md's first round goes as it says" {
+  set_time_limit(120s)
+  tab = open_tab("/")
+  run_day(tab)
+  expect tab.texts(css(".total strong")) == ["3,546"]
+  take_hint(tab)
+  expect hint_words(tab) == ["Leaf 2 has a better place. The plant could catch 4,103 rays."]
+  for step in ["Show me", "Move it"] { tab.click(step) }
+  run_day(tab)
+  expect tab.texts(css(".total strong")) == ["4,103"]
+  expect tab.texts(css(".mark")) == ["Spiral 4,270", "Goal 4,442", "Page's best 4,527"]
+}
 
 test "each plot shows its own seedling" {
   set_time_limit(120s)
